@@ -1,0 +1,16 @@
+# Notes
+
+## Open questions about the spec
+- **Which yields are impossible?** The spec gives no figure, and it varies with the fruit and the mill. So the terms have to state the lowest and highest possible yield, and there's no default.
+- **Is one load under two ticket numbers a duplicate?** Here it isn't. Two loads can really have the same weight, yield and grade, so only a repeated number holds up the payout.
+- **Who bears the costs?** Each cost is a fixed amount that comes out of the pot before it's divided, so members bear it in proportion to their shares. There's no fee per kilo milled.
+- **What does a grade premium mean?** It's a percentage added to the oil in a load when shares are weighed, and not a price per kilo, so premiums can never promise more than the pot holds.
+
+## Rules that must always hold
+1. The payouts and the costs add up to exactly what came in.
+2. I'm paid my exact share to within less than a cent, whatever Python answers.
+3. Spare cents go to the largest remainders, one each, and a tie goes to the lower member number.
+4. The order of the tickets never changes what anyone is paid.
+5. Nobody is paid while a ticket is duplicated, has an impossible yield or can't be read.
+6. My statement shows all my tickets, and the same amount as the payout sheet.
+7. A payout is written whole or not at all, and never over an earlier one.
