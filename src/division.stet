@@ -1,0 +1,95 @@
+// Divides a pot to the cent by largest remainder, starting from shares that aren't trusted.
+import ./amounts { Amount, Money }
+import ./shares { Points, Portion, Share, remainder_of, whole_cents }
+import ./spare_cents
+
+// What one member is paid, and the steps that led there.
+pub data Award { points: Points, portion: Portion, place: Int, paid: Money }
+
+pub type Division {
+  pub readonly pot: Amount,
+  pub readonly total: Points,
+  pub readonly spare_cents: Int,
+  pub readonly awards: List<Award>,  // in order of member number
+}
+  claim @total > 0 and @total.units == @awards.sum(award => award.points.units)
+
+  // The whole pot is paid out, and no more.
+  claim @awards.sum(award => award.paid.units) == @pot.units
+
+  // Each member gets their exact share rounded down, and at most one spare cent.
+  claim every award in @awards {
+    award.points >= 0 and 0 <= extra_cents(@pot, @total, award) <= 1
+  }
+
+  // Nobody is passed over for a smaller remainder, or for an equal one and a higher member number.
+  claim every a, lucky in @awards {
+    every b, other in @awards {
+      if extra_cents(@pot, @total, lucky) > extra_cents(@pot, @total, other) {
+        remainder_of(@pot, lucky.points, @total) > remainder_of(@pot, other.points, @total)
+          or (remainder_of(@pot, lucky.points, @total) == remainder_of(@pot, other.points, @total)
+            and a < b)
+      }
+    }
+  }
+
+// How many cents a member is paid beyond their exact share rounded down.
+pub spec fn extra_cents(pot: Money, total: Points, award: Award) -> Int {
+  award.paid.units - whole_cents(pot, award.points, total)
+}
+
+pub data WrongShares {}
+
+// `points` and `proposed` have one item for each member, in order of member number.
+pub fn Division.of(pot: Amount, points: [Points], total: Points, proposed: [Share]) -> Division {
+  proved require total > 0, total.units == points.sum(each => each.units)
+  proved require every each in points { each >= 0 }
+  claim if succeeds {
+    result.pot == pot and result.awards.map(award => award.points) == points
+  }
+
+  // Only wrong shares are refused.
+  claim succeeds
+    == (proposed.size == points.size and every at, share in proposed {
+      share.units == pot.units * points[at].units * 10_000 / total.units
+    })
+
+  if proposed.size != points.size { fail WrongShares {} }
+  var portions = List<Portion>(), left = pot.units
+  for at, share in proposed {
+    invariant portions.size == at
+    invariant left == pot.units - portions.sum(portion => portion.rounded_down.units)
+    invariant left * total.units
+      == portions.sum(portion => portion.remainder)
+        + pot.units * (total.units - points[..at].sum(each => each.units))
+    invariant every portion in portions { 0 <= portion.remainder < total.units }
+    invariant every done in 0..at {
+      portions[done].rounded_down.units == whole_cents(pot, points[done], total)
+        and portions[done].remainder == remainder_of(pot, points[done], total)
+    }
+
+    portion = shares.check_share(pot, points[at], total, share) else fail WrongShares {}
+    left -= portion.rounded_down.units
+    portions.push(portion)
+  }
+
+  proof sum_bounds(portions, portion => portion.remainder, 0, total.units)
+  prove 0 <= left <= portions.size
+  places = spare_cents.places(portions.map(portion => portion.remainder))
+  var awards = List<Award>()
+  for at, portion in portions {
+    invariant awards.sum(award => award.paid.units)
+      == portions[..at].sum(each => each.rounded_down.units)
+        + places[..at].count(place => place < left)
+
+    spare: Money = if places[at] < left { 0.01 } else { 0 }
+    awards.push(Award {
+      points: points[at],
+      portion,
+      place: places[at],
+      paid: portion.rounded_down + spare,
+    })
+  }
+
+  Division { pot, total, spare_cents: left, awards }
+}
