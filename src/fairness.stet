@@ -1,0 +1,69 @@
+// What follows from the rules of a Division, as a member would ask it. Nothing calls this code.
+import ./division { Award, Division, extra_cents }
+
+// How far a payout is above the exact share, in cents, times the units of the total points.
+spec fn excess(division: Division, award: Award) -> Int {
+  award.paid.units * division.total.units - division.pot.units * award.points.units
+}
+
+// Nobody is a whole cent or more from their exact share. So a share that comes out even, as one of
+// nothing does, is paid exactly.
+pub proof fn is_within_a_cent(division: Division, at: Int) {
+  require 0 <= at < division.awards.size
+  claim -division.total.units < excess(division, division.awards[at]) < division.total.units
+
+  // The excesses cancel out. If one were a whole cent, no other could be negative to make up for
+  // it.
+  awards = division.awards
+  excesses_add_up(division, awards)
+  if excess(division, awards[at]) >= division.total.units {
+    prove every award in awards { excess(division, award) >= 0 }
+    sum_without(awards, at, award => excess(division, award))
+    sum_le(awards.without(at), _ => 0, award => excess(division, award))
+  }
+}
+
+proof fn excesses_add_up(division: Division, awards: [Award]) {
+  claim awards.sum(award => excess(division, award))
+    == awards.sum(award => award.paid.units) * division.total.units
+      - division.pot.units * awards.sum(award => award.points.units)
+}
+
+// The rules leave no choice: the same pot and the same points always give the same payouts.
+pub proof fn has_one_outcome(first: Division, second: Division) {
+  require first.pot == second.pot, first.awards.size == second.awards.size
+  require every at, award in first.awards { award.points == second.awards[at].points }
+  claim every at, award in first.awards { award.paid == second.awards[at].paid }
+
+  prove first.total == second.total
+  prove every at in 0..first.awards.size { first.awards[at].paid == second.awards[at].paid } by {
+    pays_no_more(first, second, at)
+    pays_no_more(second, first, at)
+  }
+}
+
+proof fn pays_no_more(first: Division, second: Division, at: Int) {
+  require first.pot == second.pot, first.total == second.total, 0 <= at < first.awards.size
+  require first.awards.size == second.awards.size
+  require every index, award in first.awards { award.points == second.awards[index].points }
+  claim first.awards[at].paid <= second.awards[at].paid
+
+  // Otherwise nobody could get less from the first, and it would pay out more than the pot.
+  if first.awards[at].paid > second.awards[at].paid {
+    prove every index, award in first.awards { award.paid >= second.awards[index].paid }
+    pays_more_in_all(first.awards, second.awards, at)
+  }
+}
+
+proof fn pays_more_in_all(more: [Award], less: [Award], at: Int) {
+  require more.size == less.size
+  require every index, award in more { award.paid >= less[index].paid }
+  claim more.sum(award => award.paid.units) >= less.sum(award => award.paid.units)
+  claim if 0 <= at < more.size and more[at].paid > less[at].paid {
+    more.sum(award => award.paid.units) > less.sum(award => award.paid.units)
+  }
+
+  if more.size > 0 {
+    pays_more_in_all(more[..more.size - 1], less[..less.size - 1], at)
+  }
+}
