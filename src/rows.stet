@@ -1,0 +1,57 @@
+// Reads a spreadsheet's CSV into rows of named cells, and describes what's wrong with one.
+import csv
+import printf
+import unicode
+
+// Something that the treasurer has to settle. It has no line if it's about the file as a whole.
+pub data Problem { line: Int?, message: Text }
+
+// The failure that holds up a payout.
+pub data Held { problems: List<Problem> }
+
+pub fn Held.by(take problems: List<Problem>) -> Held {
+  problems.sort_by(problem => problem.line else Int.max_value())
+  Held { problems }
+}
+
+pub type Row { pub readonly line: Int, cells: Map<Text, Text> }
+
+// An optional column that the file leaves out reads as blank.
+pub fn Row.cell(self, column: Str) -> Str { @cells.get(column) else "" }
+
+pub fn Row.problem(self, take message: Text) -> Problem { Problem { line: @line, message } }
+
+// Returns the rows that aren't blank. A column that isn't listed is refused, since it may be a
+// misspelling of an optional one.
+pub fn read(text: Str, required: [Str], optional: [Str] = []) -> List<Row> {
+  read_cells(text, required, optional) catch csv.ParseError(e) {
+    fail Held.by([Problem { line: e.line, message: "{e.kind.message()}" }])
+  }
+}
+
+fn read_cells(text: Str, required: [Str], optional: [Str]) -> List<Row> {
+  var reader = csv.named_reader(text, csv.guess_separator(text))
+  reader.rename_columns(name => unicode.name_key(name))
+  problems = header_problems(reader.names, required, optional)
+  if not problems.is_empty() { fail Held.by(problems) }
+
+  var rows = List<Row>()
+  while reader.next() {
+    var cells = Map<Text, Text>()
+    for at, name in reader.names { cells[name] = tidy(reader.row[at]) }
+    if cells.any((_, cell) => not cell.is_empty()) { rows.push(Row { line: reader.line, cells }) }
+  }
+
+  rows
+}
+
+fn header_problems(names: [Text], required: [Str], optional: [Str]) -> List<Problem> {
+  missing = required.filter(column => not names.any(name => name == column))
+  unknown = names.filter(name => not required.has(name) and not optional.has(name))
+  messages = missing.map(column => "the column \"{column}\" is missing")
+    + unknown.map(name => "the column \"{tidy(name)}\" is unknown")
+  messages.map(message => Problem { line: none, message })
+}
+
+// Puts a cell on one line, so that it can't pass for other lines of a statement or a message.
+fn tidy(cell: Str) -> Text { printf.replace_control_chars(unicode.words(cell).join(" ")) }
