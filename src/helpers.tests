@@ -10,3 +10,20 @@ pub fn problems_of(action: fn() fails Held) -> List<Text> {
 
   []
 }
+
+// Three members divide a pot of 1,000.00. The next row would be on line 13.
+pub const small_terms = """
+  kind,name,value
+  season,Hill Mill 2026,
+  sale,Bulk oil,1200.00
+  cost,Milling,200.00
+  grade,Extra virgin,20
+  grade,Virgin,0
+  grade,Spoiled,-100
+  yield,lowest,8
+  yield,highest,30
+  member,Carla,10
+  member,Ana,1
+  member,Bruno,2
+
+  """

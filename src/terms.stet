@@ -1,0 +1,147 @@
+// The season's terms: what came in, what the members agreed on, and who they are.
+import unicode
+import ./amounts { Amount, Money, Percent, Premium, Yield, read_figure, read_number }
+import ./rows { Held, Problem, Row }
+
+pub data Entry { name: Text, amount: Amount }
+pub data Grade { name: Text, premium: Premium }
+pub data Member { number: Int, name: Text }
+
+pub type Terms {
+  pub readonly season: Text,
+  pub readonly sales: List<Entry>,
+  pub readonly costs: List<Entry>,
+  pub readonly pot: Amount,
+  pub readonly grades: List<Grade>,
+  pub readonly lowest_yield: Yield,
+  pub readonly highest_yield: Yield,
+  pub readonly members: List<Member>,
+}
+  claim @pot.units == @sales.sum(sale => sale.amount.units) - @costs.sum(cost => cost.amount.units)
+
+  // The tie rule relies on this order.
+  claim every b, later in @members {
+    every a in 0..b { @members[a].number < later.number }
+  }
+
+pub fn Terms.grade_named(self, name: Str) -> Grade? {
+  key = unicode.name_key(name)
+  @grades.first_where(grade => unicode.name_key(grade.name) == key)
+}
+
+// Returns none if the sum is more than an Amount can hold.
+pub fn total_of(entries: [Entry]) -> Amount? {
+  claim if result is some(total) { total.units == entries.sum(entry => entry.amount.units) }
+
+  var total: Amount = 0
+  for entry in entries { total = try Amount.of(total + entry.amount) }
+  total
+}
+
+// Fails with every row that's wrong, or else with what's wrong with the rows together.
+pub fn Terms.read(text: Str) -> Terms {
+  var draft = Draft {}, problems = List<Problem>()
+  for row in rows.read(text, ["kind", "name", "value"]) {
+    draft.add(row) catch problem { problems.push(problem) }
+  }
+
+  if not problems.is_empty() { fail Held.by(problems) }
+  draft.finish() catch problem { fail Held.by([problem]) }
+}
+
+type Kind = season | sale | cost | grade | yield | member
+
+type Draft {
+  season: Text? = none,
+  sales: List<Entry> = [],
+  costs: List<Entry> = [],
+  grades: List<Grade> = [],
+  lowest_yield: Yield? = none,
+  highest_yield: Yield? = none,
+  members: Map<Int, Text> = Map(),
+  first_lines: Map<Text, Int> = Map(),  // where each thing was first given
+}
+
+fn Draft.add(edit self, row: Row) {
+  name = row.cell("name")
+  value = row.cell("value")
+  kind = Kind.from_name(row.cell("kind").lower_ascii())
+    else fail row.problem("the kind must be season, sale, cost, grade, yield or member")
+  if name.is_empty() { fail row.problem("the name is blank") }
+
+  match kind {
+    :season => {
+      @note_once(row, "the season")
+      if not value.is_empty() { fail row.problem("the season takes a name, and no value") }
+      @season = name
+    }
+    :sale | :cost => {
+      @note_once(row, "the {kind.name} \"{name}\"")
+      amount = read_amount(value)
+        else fail row.problem("\"{value}\" isn't an amount from 0 to a trillion, such as 1250.50")
+      edit entries = if kind == :sale { @sales } else { @costs }
+      entries.push(Entry { name, amount })
+    }
+    :grade => {
+      @note_once(row, "the grade \"{name}\"")
+      premium = read_premium(value)
+        else fail row.problem("\"{value}\" isn't a premium from -100 to 1000 percent, such as 12.5")
+      @grades.push(Grade { name, premium })
+    }
+    :yield => {
+      @note_once(row, "the {name} yield")
+      limit = read_yield(value)
+        else fail row.problem("\"{value}\" isn't a yield above 0 and up to 100 percent")
+      match name.lower_ascii() {
+        "lowest" => @lowest_yield = limit
+        "highest" => @highest_yield = limit
+        else => fail row.problem("a yield's name must be lowest or highest")
+      }
+    }
+    :member => {
+      number = read_number(value) else fail row.problem("\"{value}\" isn't a member number")
+      @note_once(row, "member {number}")
+      @members[number] = name
+    }
+  }
+}
+
+fn read_amount(text: Str) -> Amount? { Amount.of(try read_figure<Money>(text)) }
+fn read_premium(text: Str) -> Premium? { Premium.of(try read_figure<Percent>(text)) }
+fn read_yield(text: Str) -> Yield? { Yield.of(try read_figure<Percent>(text)) }
+
+// Refuses a second row for the same thing, which would count it twice or hide the first.
+fn Draft.note_once(edit self, row: Row, what: Str) {
+  first_line = @first_lines.get_or_insert(unicode.name_key(what), row.line)
+  if first_line != row.line { fail row.problem("{what} is already on line {first_line}") }
+}
+
+fn overall(take message: Text) -> Problem { Problem { line: none, message } }
+
+fn Draft.finish(self) -> Terms {
+  season = @season else fail overall("there's no row for the season")
+  lowest_yield = @lowest_yield else fail overall("there's no row for the lowest yield")
+  highest_yield = @highest_yield else fail overall("there's no row for the highest yield")
+  if lowest_yield > highest_yield { fail overall("the lowest yield is above the highest") }
+  if @sales.is_empty() { fail overall("there's no row for a sale") }
+  if @grades.is_empty() { fail overall("there's no row for a grade") }
+  if @members.is_empty() { fail overall("there's no row for a member") }
+
+  income = total_of(@sales) else fail overall("the sales come to more than a trillion")
+  spent = total_of(@costs) else fail overall("the costs come to more than a trillion")
+  pot = Amount.of(income - spent)
+    else fail overall("the costs of {spent} are more than the sales of {income}")
+
+  var members = @members.map((number, name) => Member { number, name })
+  members.sort_by(member => member.number)
+  Terms {
+    season,
+    sales: @sales,
+    costs: @costs,
+    pot,
+    grades: @grades,
+    lowest_yield,
+    highest_yield,
+    members,
+  }
+}

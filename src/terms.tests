@@ -1,0 +1,74 @@
+import ./helpers { problems_of, small_terms }
+
+fn problems(text: Str) -> List<Text> {
+  problems_of(() => { _ = Terms.read(text) })
+}
+
+fn problems_with(rows: Str) -> List<Text> { problems("{small_terms}{rows}") }
+
+test "the pot is the sales less the costs" {
+  expect Terms.read("{small_terms}Sale,Bottles,0.55\ncost,Power,100\n").pot == 900.55
+  expect Terms.read("{small_terms}cost,Power,1000\n").pot == 0
+}
+
+test "members are in order of number, and may share a name" {
+  members = Terms.read("{small_terms}member,Ana,9\n").members
+  expect members.map(member => "{member.number} {member.name}")
+    == ["1 Ana", "2 Bruno", "9 Ana", "10 Carla"]
+}
+
+test "a grade is found in any case" {
+  terms = Terms.read(small_terms)
+  expect terms.grade_named("EXTRA virgin") == Grade { name: "Extra virgin", premium: 20 }
+  expect terms.grade_named("extra") is none
+}
+
+test "nothing may be given twice" {
+  expect problems_with("cost,MILLING,5\nmember,Dora,010\ngrade,virgin,1\nyield,lowest,9\nseason,B,")
+    == [
+      `13: the cost "MILLING" is already on line 4`,
+      "14: member 10 is already on line 10",
+      `15: the grade "virgin" is already on line 6`,
+      "16: the lowest yield is already on line 8",
+      "17: the season is already on line 2",
+    ]
+}
+
+test "every bad row is reported at once" {
+  expect problems_with(
+    "fee,A,1\ncost,,1\nsale,A,-1\ngrade,A,-101\nyield,A,0\nyield,B,9\nmember,A,x"
+  )
+    == [
+      "13: the kind must be season, sale, cost, grade, yield or member",
+      "14: the name is blank",
+      `15: "-1" isn't an amount from 0 to a trillion, such as 1250.50`,
+      `16: "-101" isn't a premium from -100 to 1000 percent, such as 12.5`,
+      `17: "0" isn't a yield above 0 and up to 100 percent`,
+      "18: a yield's name must be lowest or highest",
+      `19: "x" isn't a member number`,
+    ]
+  expect problems(small_terms.replace("2026,", "2026,5"))
+    == ["2: the season takes a name, and no value"]
+}
+
+test "nothing that's needed has a default" {
+  (start, what) = each(
+    ("season", "the season"),
+    ("sale", "a sale"),
+    ("grade", "a grade"),
+    ("member", "a member"),
+    ("yield,lowest", "the lowest yield"),
+    ("yield,highest", "the highest yield"),
+  )
+  text = small_terms.lines().filter(line => not line.starts_with(start)).join("\n")
+  expect problems(text) == ["there's no row for {what}"]
+}
+
+test "the rows have to make sense together" {
+  expect problems_with("cost,Power,1000.01")
+    == ["the costs of 1200.01 are more than the sales of 1200.00"]
+  expect problems_with("sale,More,1000000000000") == ["the sales come to more than a trillion"]
+  expect problems_with("cost,More,1000000000000") == ["the costs come to more than a trillion"]
+  expect problems(small_terms.replace("lowest,8", "lowest,31"))
+    == ["the lowest yield is above the highest"]
+}
