@@ -1,0 +1,88 @@
+// Vets the stack of delivery tickets. A payout can only be made from a Tickets, and there's no way
+// to get one while any ticket is in doubt.
+import ./amounts { Kilos, Percent, Weight, Yield, read_figure, read_number }
+import ./rows { Held, Problem, Row }
+import ./terms { Grade, Terms }
+
+pub data Load { ticket: Int, member: Int, weight: Weight, oil_yield: Yield, grade: Grade }
+
+pub type Tickets { pub readonly terms: Terms, pub readonly loads: List<Load> }
+  // No ticket is counted twice.
+  claim every b, later in @loads {
+    every a in 0..b { @loads[a].ticket != later.ticket }
+  }
+
+  // No load has an impossible yield, or belongs to nobody.
+  claim every load in @loads {
+    @terms.lowest_yield <= load.oil_yield <= @terms.highest_yield
+  }
+  claim every load in @loads { @terms.members.any(member => member.number == load.member) }
+
+// Fails with the first problem of every ticket that has one.
+pub fn Tickets.read(text: Str, terms: Terms) -> Tickets {
+  claim if succeeds { result.terms == terms }
+
+  vet(rows.read(text, ["ticket", "member", "kg", "yield", "grade"]), terms)
+}
+
+fn vet(stack: [Row], terms: Terms) -> Tickets {
+  // A doubtful ticket can't be left out to let the rest through.
+  claim if succeeds { result.terms == terms and result.loads.size == stack.size }
+
+  members = Set.of(terms.members.map(member => member.number))
+  var loads = List<Load>(), problems = List<Problem>(), first_lines = Map<Int, Int>()
+  for row in stack {
+    {
+      ticket = read_ticket_number(row)
+      if first_lines.get(ticket) is some(line) {
+        fail row.problem("ticket {ticket} is a duplicate of the one on line {line}")
+      }
+
+      first_lines[ticket] = row.line
+      loads.push(Load {
+        ticket,
+        member: read_member(row, members),
+        weight: read_weight(row),
+        oil_yield: read_yield(row, terms),
+        grade: read_grade(row, terms),
+      })
+    } catch problem {
+      problems.push(problem)
+    }
+  }
+
+  if not problems.is_empty() { fail Held.by(problems) }
+  Tickets { terms, loads }
+}
+
+fn read_ticket_number(row: Row) -> Int {
+  cell = row.cell("ticket")
+  read_number(cell) else fail row.problem("\"{cell}\" isn't a ticket number")
+}
+
+fn read_member(row: Row, members: Set<Int>) -> Int {
+  cell = row.cell("member")
+  if read_number(cell) is some(number) and members.has(number) { return number }
+  fail row.problem("\"{cell}\" isn't the number of a member in the terms")
+}
+
+fn read_weight(row: Row) -> Weight {
+  cell = row.cell("kg")
+  weight =
+    read_figure<Kilos>(cell) else fail row.problem("\"{cell}\" isn't a weight, such as 1250.5")
+  Weight.of(weight) else fail row.problem("a weight of {cell} kg is impossible")
+}
+
+fn read_yield(row: Row, terms: Terms) -> Yield {
+  cell = row.cell("yield")
+  percent =
+    read_figure<Percent>(cell) else fail row.problem("\"{cell}\" isn't a yield, such as 18.5")
+  if terms.lowest_yield <= percent <= terms.highest_yield { return percent }
+  allowed = "{terms.lowest_yield}% to {terms.highest_yield}%"
+  fail row.problem("a yield of {cell}% is impossible, as the terms allow {allowed}")
+}
+
+fn read_grade(row: Row, terms: Terms) -> Grade {
+  cell = row.cell("grade")
+  terms.grade_named(cell) else fail row.problem("\"{cell}\" isn't a grade in the terms")
+}

@@ -1,0 +1,60 @@
+import ./helpers { problems_of, small_terms }
+
+fn vetted(lines: Str) -> Tickets {
+  Tickets.read("ticket,member,kg,yield,grade\n{lines}", Terms.read(small_terms))
+}
+
+fn problems(lines: Str) -> List<Text> {
+  problems_of(() => { _ = vetted(lines) })
+}
+
+test "a ticket becomes a load" {
+  grade = Grade { name: "Extra virgin", premium: 20 }
+  expect vetted("007,10,1250.5,18.25,extra virgin").loads
+    == [Load { ticket: 7, member: 10, weight: 1250.5, oil_yield: 18.25, grade }]
+}
+
+test "a repeated number is a duplicate, however it's written and whoever it's for" {
+  expect problems("7,1,100,20,virgin\n8,1,100,20,virgin\n7,1,100,20,virgin\n007,2,55,18,virgin")
+    == [
+      "4: ticket 7 is a duplicate of the one on line 2",
+      "5: ticket 7 is a duplicate of the one on line 2",
+    ]
+}
+
+test "a duplicate is found even if the first has another problem" {
+  expect problems("7,1,0,20,virgin\n7,1,100,20,virgin")
+    == ["2: a weight of 0 kg is impossible", "3: ticket 7 is a duplicate of the one on line 2"]
+}
+
+test "the agreed limits are possible yields" {
+  expect problems("1,1,100,8,virgin\n2,1,100,30,virgin").is_empty()
+}
+
+test "any other yield is impossible" {
+  percent = each("7.99", "30.01", "0.18", "0", "-20", "185")
+  expect problems("1,1,100,{percent},virgin")
+    == ["2: a yield of {percent}% is impossible, as the terms allow 8.00% to 30.00%"]
+}
+
+test "every bad ticket is reported at once" {
+  stack = """
+    ,1,100,20,virgin
+    2,3,100,20,virgin
+    3,1,1.250,20,virgin
+    4,1,-5,20,virgin
+    5,1,1000000.01,20,virgin
+    6,1,100,,virgin
+    7,1,100,20,lampante
+    8,1,100,20,virgin
+    """
+  expect problems(stack) == [
+    `2: "" isn't a ticket number`,
+    `3: "3" isn't the number of a member in the terms`,
+    `4: "1.250" isn't a weight, such as 1250.5`,
+    "5: a weight of -5 kg is impossible",
+    "6: a weight of 1000000.01 kg is impossible",
+    `7: "" isn't a yield, such as 18.5`,
+    `8: "lampante" isn't a grade in the terms`,
+  ]
+}
