@@ -25,6 +25,12 @@ pub fn Tickets.read(text: Str, terms: Terms) -> Tickets {
   vet(rows.read(text, ["ticket", "member", "kg", "yield", "grade"]), terms)
 }
 
+// Returns a list for each member in the terms, with their loads in order of ticket number.
+pub fn Tickets.loads_by_member(self) -> List<List<Load>> {
+  groups = @loads.sorted_by(load => load.ticket).group_by(load => load.member)
+  @terms.members.map(member => groups.get(member.number) else [])
+}
+
 fn vet(stack: [Row], terms: Terms) -> Tickets {
   // A doubtful ticket can't be left out to let the rest through.
   claim if succeeds { result.terms == terms and result.loads.size == stack.size }

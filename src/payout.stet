@@ -1,0 +1,93 @@
+// Turns vetted tickets into a payout: it counts each member's points in whole numbers, asks Python
+// for the shares, and has them checked and rounded.
+import ./calculator { Calculator, Delivery }
+import ./division { Award, Division }
+import ./rows { Held, Problem }
+import ./shares { Points }
+import ./terms { Member }
+import ./tickets { Load, Tickets }
+
+pub type Payout { pub readonly tickets: Tickets, pub readonly division: Division }
+  // The payouts and the costs add up to exactly what came in.
+  claim @division.awards.sum(award => award.paid.units)
+      + @tickets.terms.costs.sum(cost => cost.amount.units)
+    == @tickets.terms.sales.sum(sale => sale.amount.units)
+
+  // Each member's award is for all of their own loads, and nobody else's.
+  claim @division.awards.size == @tickets.terms.members.size
+    and every at, member in @tickets.terms.members {
+      @division.awards[at].points.units == points_earned(@tickets.loads, member.number)
+    }
+
+// The sum of weight × yield × (100% + premium) over a member's loads, in the units of Points.
+pub spec fn points_earned(loads: [Load], member: Int) -> Int {
+  loads.sum(load => if load.member == member {
+    load.weight.units * load.oil_yield.units * (10_000 + load.grade.premium.units)
+  } else {
+    0
+  })
+}
+
+// Kilos to two places times two percentages to two places come to exactly the ten that Points has.
+pub fn points_of(load: Load) -> Points {
+  Points.units(load.weight.units * load.oil_yield.units * (load.grade.premium + 100).units)
+}
+
+pub fn Payout.of(take tickets: Tickets) -> Payout {
+  claim if succeeds { result.tickets == old tickets }
+
+  members = tickets.terms.members
+  points = points_by_member(tickets.loads, members) else fail too_many_points()
+  total = total_of(points) else fail too_many_points()
+  if total <= 0 {
+    fail held("no ticket earns any points, so there's nobody to pay")
+  }
+
+  pot = tickets.terms.pot
+  :ok(proposed) = Calculator.work_out_shares(pot, deliveries_by_member(tickets))
+    else fail NoAnswer {}
+  division = Division.of(pot, points, total, proposed)
+  Payout { tickets, division }
+}
+
+fn held(take message: Text) -> Held { Held.by([Problem { line: none, message }]) }
+
+fn too_many_points() -> Held {
+  held("the tickets earn over 922 million points, which is too many")
+}
+
+// Returns none if a member has more points than fit.
+fn points_by_member(loads: [Load], members: [Member]) -> List<Points>? {
+  claim if result is some(points) {
+    points.size == members.size and every at, member in members {
+      points[at] >= 0 and points[at].units == points_earned(loads, member.number)
+    }
+  }
+
+  var earned = Map<Int, Points>()
+  for at, load in loads {
+    invariant every member: Int {
+      (earned.get(member) else 0).units == points_earned(loads[..at], member)
+    }
+
+    invariant every member: Int { (earned.get(member) else 0) >= 0 }
+
+    earned[load.member] = try points_of(load).checked_add(earned.get(load.member) else 0)
+  }
+
+  members.map(member => earned.get(member.number) else 0)
+}
+
+fn total_of(points: [Points]) -> Points? {
+  claim if result is some(total) { total.units == points.sum(each => each.units) }
+
+  var total: Points = 0
+  for each in points { total = try total.checked_add(each) }
+  total
+}
+
+fn deliveries_by_member(tickets: Tickets) -> List<List<Delivery>> {
+  tickets.loads_by_member().map(loads => loads.map(load => {
+    Delivery { weight: load.weight, oil_yield: load.oil_yield, premium: load.grade.premium }
+  }))
+}

@@ -1,0 +1,45 @@
+import ./amounts { Money }
+import ./helpers { small_terms }
+import ./terms { Terms }
+
+fn pay(lines: Str, terms_text: Str = small_terms) -> List<Money> {
+  vetted = Tickets.read("ticket,member,kg,yield,grade\n{lines}", Terms.read(terms_text))
+  Payout.of(vetted).division.awards.map(award => award.paid)
+}
+
+test "the pot is divided by oil and grade" {
+  // Ana has 24 + 10 points, and Carla has 16.
+  expect pay("1,1,100,20,extra virgin\n2,10,200,8,virgin\n3,1,40,25,virgin\n4,2,500,20,spoiled")
+    == [680, 0, 320]
+}
+
+test "a tie goes to the lower member number, and not to the first ticket or the first listed" {
+  expect pay("1,10,100,20,virgin\n2,2,100,20,virgin\n3,1,100,20,virgin") == [333.34, 333.33, 333.33]
+}
+
+test "a season with no points is held up" {
+  expect pay(each("", "1,1,100,20,spoiled")) fails Held { .. }
+}
+
+test "a season is paid up to the most points that fit, and held up beyond" {
+  rich = small_terms.replace("highest,30", "highest,100").replace("Virgin,0", "Virgin,1000")
+  members = each(1, 2)
+  var lines = ""
+  for ticket in 0..83 {
+    lines.add("{ticket},{1 + ticket % members},1000000,100,virgin\n")
+  }
+
+  expect pay(lines, rich).sum() == 1000
+  expect pay("{lines}83,1,1000000,100,virgin", rich) fails Held { .. }
+}
+
+// `answer_next` sets the operation's next result, so these tests don't run the Python.
+test "a wrong answer from Python pays nobody" {
+  Calculator.work_out_shares.answer_next(:ok([500.01, 499.99, 0]))
+  expect pay("1,1,100,20,virgin\n2,2,100,20,virgin") fails division.WrongShares {}
+}
+
+test "no answer from Python pays nobody" {
+  Calculator.work_out_shares.answer_next(each(:timed_out, :malformed))
+  expect pay("1,1,100,20,virgin") fails NoAnswer {}
+}
