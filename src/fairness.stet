@@ -1,5 +1,19 @@
-// What follows from the rules of a Division, as a member would ask it. Nothing calls this code.
+// What follows from the rules of a payout, as a member would ask it. Nothing calls this code.
 import ./division { Award, Division, extra_cents }
+import ./payout { Payout, points_earned }
+
+// Shuffling the tickets doesn't move a cent, whatever Python answers each time.
+pub proof fn order_of_tickets_is_ignored(first: Payout, second: Payout) {
+  require first.tickets.terms == second.tickets.terms
+  require is_permutation(first.tickets.loads, second.tickets.loads)
+  claim every at, award in first.division.awards { award.paid == second.division.awards[at].paid }
+
+  prove every member: Int {
+    points_earned(first.tickets.loads, member) == points_earned(second.tickets.loads, member)
+  }
+
+  has_one_outcome(first.division, second.division)
+}
 
 // How far a payout is above the exact share, in cents, times the units of the total points.
 spec fn excess(division: Division, award: Award) -> Int {
