@@ -1,4 +1,7 @@
+import ./payout { Payout }
 import ./rows { Held }
+import ./terms { Terms }
+import ./tickets { Tickets }
 
 // Returns each problem that holds up `action`, after its line if it has one.
 pub fn problems_of(action: fn() fails Held) -> List<Text> {
@@ -27,3 +30,7 @@ pub const small_terms = """
   member,Bruno,2
 
   """
+
+pub fn small_payout(lines: Str, terms_text: Str = small_terms) -> Payout {
+  Payout.of(Tickets.read("ticket,member,kg,yield,grade\n{lines}", Terms.read(terms_text)))
+}

@@ -50,6 +50,19 @@ pub fn Payout.of(take tickets: Tickets) -> Payout {
   Payout { tickets, division }
 }
 
+// One member's part of a payout. The sheet and the statements are both written from these.
+pub data Account { member: Member, loads: List<Load>, award: Award }
+
+pub fn Payout.accounts(self) -> List<Account> {
+  claim result.map(account => account.member) == @tickets.terms.members
+  claim result.map(account => account.award) == @division.awards
+
+  loads = @tickets.loads_by_member()
+  List.filled_by(@division.awards.size, at => {
+    Account { member: @tickets.terms.members[at], loads: loads[at], award: @division.awards[at] }
+  })
+}
+
 fn held(take message: Text) -> Held { Held.by([Problem { line: none, message }]) }
 
 fn too_many_points() -> Held {

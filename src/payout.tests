@@ -1,11 +1,9 @@
 import random
 import ./amounts { Money }
-import ./helpers { small_terms }
-import ./terms { Terms }
+import ./helpers { small_payout, small_terms }
 
 fn pay(lines: Str, terms_text: Str = small_terms) -> List<Money> {
-  vetted = Tickets.read("ticket,member,kg,yield,grade\n{lines}", Terms.read(terms_text))
-  Payout.of(vetted).division.awards.map(award => award.paid)
+  small_payout(lines, terms_text).division.awards.map(award => award.paid)
 }
 
 test "the pot is divided by oil and grade" {
