@@ -10,6 +10,7 @@ import ./division { WrongShares }
 import ./payout { Payout }
 import ./rows { Held }
 import ./sheet
+import ./statement
 import ./terms { Terms }
 import ./tickets { Tickets }
 
@@ -78,6 +79,10 @@ fn save(result: Payout, out: Path) {
 
   file_trees.save_tree_with(out, options, (edit tree) => {
     tree.add_file("payouts.csv", add => add(sheet.as_csv(result)))
+    tree.add_folder("statements")
+    statement.for_each(result, (member, text) => {
+      tree.add_file("statements/member-{member}.txt", add => add(text))
+    })
   })
 }
 

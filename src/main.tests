@@ -33,6 +33,10 @@ test "a clean season is paid" with scenarios {
     expect run_command("terms tickets out") == CommandResult { stdout: summary }
     expect read_file("out/payouts.csv") is some(text)
       and text.contains("\n1,Ana,1,300.00,60,750.00\r")
+    for (member, paid) in [(1, "750.00"), (2, "250.00"), (10, "0.00")] {
+      expect read_file("out/statements/member-{member}.txt") is some(statement_text)
+        and statement_text.contains("You are paid {paid}\n")
+    }
   })
 }
 

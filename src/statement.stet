@@ -1,0 +1,158 @@
+// Words each member's statement, with every figure that they need to work out their payout by hand.
+import unicode
+import ./amounts { Money, Percent }
+import ./division { Award, Division }
+import ./payout { Account, Payout, points_of }
+import ./shares { Points }
+import ./terms { Terms }
+import ./tickets { Load }
+
+const rule = """
+  The rule: every share is rounded down to the cent. The cents left over go, one
+  each, to the members with the largest remainders, compared exactly. If two
+  remainders are equal, the lower member number goes first. The order of the
+  tickets never matters.
+  """
+
+// Passes each member's number and statement to `handle`, so only one is in memory at a time.
+pub fn for_each<E>(payout: Payout, handle: fn(Int, Str) fails E) {
+  terms = payout.tickets.terms
+  pot = pot_section(terms)
+  tied = tied_remainder(payout.division)
+  for account in payout.accounts() {
+    sections = [
+      "{terms.season}\nStatement for {account.member.name}, member {account.member.number}\n",
+      "You are paid {money(account.award.paid)}\n",
+      "YOUR DELIVERIES\n{deliveries_section(account)}",
+      "THE POT\n{pot}",
+      "YOUR SHARE\n{share_section(payout.division, account.award)}",
+      "SPARE CENTS\n{spare_cents_section(payout.division, account.award, tied)}",
+      "{rule}\n",
+    ]
+    handle(account.member.number, sections.join("\n"))
+  }
+}
+
+fn deliveries_section(account: Account) -> Text {
+  loads = account.loads
+  if loads.is_empty() { return "You have no loads to be paid for this season.\n" }
+
+  oil = column(loads.map(load => oil_in(load)) + [loads.sum(load => oil_in(load))])
+  points = column(loads.map(load => points_of(load)) + [account.award.points])
+  var lines: List<List<Text>> = [
+    ["Ticket", "Olives kg", "Yield", "Oil kg", "Grade", "Premium", "Points"],
+  ]
+  for at, load in loads {
+    lines.push([
+      "{load.ticket}",
+      load.weight.text().with_commas(),
+      "{load.oil_yield}%",
+      oil[at],
+      load.grade.name,
+      premium(load.grade.premium),
+      points[at],
+    ])
+  }
+
+  weight = loads.sum(load => load.weight).text().with_commas()
+  lines.push(["Total", weight, "", oil[loads.size], "", "", points[loads.size]])
+  layout = unicode.format_table(lines, [:left, :right, :right, :right, :left, :right, :right])
+  "A load's points are its kilos of oil, adjusted by the premium for its grade.\n\n{layout}"
+}
+
+// A load's oil is what its points would be with no premium.
+fn oil_in(load: Load) -> Points {
+  Points.units(load.weight.units * load.oil_yield.units * 10_000)
+}
+
+fn pot_section(terms: Terms) -> Text {
+  var lines = List<List<Text>>()
+  for sale in terms.sales { lines.push(["Sale: {sale.name}", money(sale.amount)]) }
+  for cost in terms.costs { lines.push(["Cost: {cost.name}", money(-cost.amount)]) }
+  lines.push(["Left to divide", money(terms.pot)])
+  unicode.format_table(lines, [:left, :right])
+}
+
+fn share_section(division: Division, award: Award) -> Text {
+  portion = award.portion
+  steps = unicode.format_table(
+    [
+      ["Rounded down to the cent", money(portion.rounded_down)],
+      ["Spare cent", money(award.paid - portion.rounded_down)],
+      ["You are paid", money(award.paid)],
+    ],
+    [:left, :right],
+  )
+
+  """
+    The pot × your points ÷ all members' points
+    = {money(division.pot)} × {exact(award.points)} ÷ {exact(division.total)}
+    = {portion.share.text().with_commas()}{ellipsis(division, award)}
+
+    {steps}
+    """
+}
+
+// Marks a share or a remainder that goes on beyond the places that are printed.
+fn ellipsis(division: Division, award: Award) -> Str {
+  if i128(award.portion.remainder) * 10_000 % division.total.units == 0 { "" } else { "..." }
+}
+
+fn spare_cents_section(division: Division, award: Award, tied: Int?) -> Text {
+  if division.spare_cents == 0 {
+    return "Every share came to whole cents, so none were left over.\n"
+  }
+
+  left_over = "Rounding down left {division.spare_cents.with_noun("cent", "cents")} over."
+  if award.portion.remainder == 0 {
+    return "{left_over}\nYour share has no remainder, so you don't get one.\n"
+  }
+
+  remainder = "0.{(award.portion.share.units % 10_000).zero_pad(4)}{ellipsis(division, award)}"
+  outcome = if award.paid > award.portion.rounded_down {
+    "you get one"
+  } else {
+    "you don't get one"
+  }
+
+  tie = if tied == award.portion.remainder {
+    "Your remainder tied with another member's, so member numbers decided it.\n"
+  } else {
+    ""
+  }
+
+  """
+    {left_over}
+    Your remainder is {remainder} of a cent.
+    That puts you in place {award.place + 1} of {division.awards.size}, so {outcome}.
+    {tie}
+    """
+}
+
+// Returns the remainder at which the spare cents ran out, if members on both sides have it.
+fn tied_remainder(division: Division) -> Int? {
+  last_in = try division.awards.first_where(award => award.place == division.spare_cents - 1)
+  first_out = try division.awards.first_where(award => award.place == division.spare_cents)
+  if last_in.portion.remainder == first_out.portion.remainder {
+    last_in.portion.remainder
+  } else {
+    none
+  }
+}
+
+fn money(amount: Money) -> Text { amount.text().with_commas() }
+fn exact(points: Points) -> Text { points.text().without_trailing_zeros().with_commas() }
+
+fn premium(percent: Percent) -> Text {
+  if percent > 0 { "+{percent}%" } else { "{percent}%" }
+}
+
+// Prints figures exactly, with as many places as the longest needs, so that they line up.
+fn column(figures: [Points]) -> List<Text> {
+  var spare_zeros = 8
+  while figures.any(figure => figure.units % 10.pow(spare_zeros) != 0) { spare_zeros -= 1 }
+  figures.map(figure => {
+    text = figure.text()
+    text[..text.size - spare_zeros].with_commas()
+  })
+}

@@ -1,0 +1,76 @@
+import ./helpers { small_payout }
+
+fn statements(lines: Str) -> Map<Int, Text> {
+  var texts = Map<Int, Text>()
+  for_each(small_payout(lines), (member, text) => { texts[member] = text })
+  texts
+}
+
+test "a statement explains each step" {
+  expect statements("3,1,40,25,virgin\n2,10,200.5,8.25,virgin\n1,1,1000.5,20,extra virgin")[1]
+    == """
+      Hill Mill 2026
+      Statement for Ana, member 1
+
+      You are paid 937.97
+
+      YOUR DELIVERIES
+      A load's points are its kilos of oil, adjusted by the premium for its grade.
+
+      Ticket  Olives kg   Yield  Oil kg  Grade         Premium  Points
+      1        1,000.50  20.00%  200.10  Extra virgin  +20.00%  240.12
+      3           40.00  25.00%   10.00  Virgin          0.00%   10.00
+      Total    1,040.50          210.10                         250.12
+
+      THE POT
+      Sale: Bulk oil  1,200.00
+      Cost: Milling    -200.00
+      Left to divide  1,000.00
+
+      YOUR SHARE
+      The pot × your points ÷ all members' points
+      = 1,000.00 × 250.12 ÷ 266.66125
+      = 937.969052...
+
+      Rounded down to the cent  937.96
+      Spare cent                  0.01
+      You are paid              937.97
+
+      SPARE CENTS
+      Rounding down left 1 cent over.
+      Your remainder is 0.9052... of a cent.
+      That puts you in place 1 of 3, so you get one.
+
+      The rule: every share is rounded down to the cent. The cents left over go, one
+      each, to the members with the largest remainders, compared exactly. If two
+      remainders are equal, the lower member number goes first. The order of the
+      tickets never matters.
+
+      """
+}
+
+test "a tie is pointed out to those that it decided, and to nobody else" {
+  texts = statements("1,10,100,20,virgin\n2,2,100,20,virgin\n3,1,100,20,virgin")
+  expect texts[1].contains("place 1 of 3, so you get one.\nYour remainder tied")
+  expect texts[2].contains("place 2 of 3, so you don't get one.\nYour remainder tied")
+
+  // Ana and Bruno each have 0.43 of a cent over, and Carla has 0.14.
+  others = statements("1,1,200,20,virgin\n2,2,200,20,virgin\n3,10,300,20,virgin")
+  expect others[2].contains("tied") and not others[10].contains("tied")
+}
+
+test "a member who delivered nothing still gets a statement, with the rule" {
+  text = statements("1,1,100,20,virgin\n2,10,200,20,virgin")[2]
+  expect text.contains("You are paid 0.00\n") and text.contains("You have no loads")
+  expect text.contains("Your share has no remainder") and text.ends_with("{rule}\n")
+}
+
+test "a share that comes out even says so" {
+  text = statements("1,1,100,20,virgin\n2,2,300,20,virgin")[1]
+  expect text.contains("= 250.000000\n") and text.contains("none were left over")
+}
+
+test "points are printed in full, however small" {
+  expect column([1234.5, 0.0000000001]) == ["1,234.5000000000", "0.0000000001"]
+  expect column([0, 7]) == ["0.00", "7.00"]
+}
