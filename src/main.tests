@@ -23,7 +23,7 @@ fn refusal(exit_code: u8, message: Str) -> CommandResult {
 test "a clean season is paid" with scenarios {
   with_tool(() => {
     summary = """
-      Hill Mill 2026: 3 members, 2 loads
+      Hill Mill 2026: 3 members, 2 loads, 0 void tickets
       Sales    1,200.00
       Costs      200.00
       Payouts  1,000.00
@@ -54,6 +54,25 @@ test "doubtful tickets hold up the payout until they're settled" with scenarios 
 
     write_file("tickets", "{header}1,1,300,20,virgin\n2,2,100,20,virgin\n3,2,100,18,virgin\n")
     expect run_command("terms tickets out").exit_code == 0
+  })
+}
+
+test "a duplicate is settled by voiding it, which the member's statement shows" with scenarios {
+  with_tool(() => {
+    write_file(
+      "tickets",
+      """
+        ticket,member,kg,yield,grade,status,note
+        1,2,300,20,virgin,void,This was Ana's load
+        1,1,300,20,virgin,,
+        2,2,100,20,virgin,,
+        """,
+    )
+    expect run_command("terms tickets out").stdout.contains("2 loads, 1 void ticket\n")
+    expect read_file("out/statements/member-2.txt") is some(bruno)
+      and bruno.contains("You are paid 250.00\n")
+      and bruno.contains("void, so they earn nothing:\nTicket 1: This was Ana's load\n")
+    expect read_file("out/statements/member-1.txt") is some(ana) and not ana.contains("void")
   })
 }
 

@@ -5,7 +5,7 @@ import ./division { Award, Division }
 import ./rows { Held, Problem }
 import ./shares { Points }
 import ./terms { Member }
-import ./tickets { Load, Tickets }
+import ./tickets { Load, Tickets, Voided }
 
 pub type Payout { pub readonly tickets: Tickets, pub readonly division: Division }
   // The payouts and the costs add up to exactly what came in.
@@ -51,15 +51,21 @@ pub fn Payout.of(take tickets: Tickets) -> Payout {
 }
 
 // One member's part of a payout. The sheet and the statements are both written from these.
-pub data Account { member: Member, loads: List<Load>, award: Award }
+pub data Account { member: Member, loads: List<Load>, voided: List<Voided>, award: Award }
 
 pub fn Payout.accounts(self) -> List<Account> {
   claim result.map(account => account.member) == @tickets.terms.members
   claim result.map(account => account.award) == @division.awards
 
   loads = @tickets.loads_by_member()
+  voided = @tickets.voided_by_member()
   List.filled_by(@division.awards.size, at => {
-    Account { member: @tickets.terms.members[at], loads: loads[at], award: @division.awards[at] }
+    Account {
+      member: @tickets.terms.members[at],
+      loads: loads[at],
+      voided: voided[at],
+      award: @division.awards[at],
+    }
   })
 }
 

@@ -34,5 +34,6 @@ pub fn summary(payout: Payout) -> Text {
   )
   members = awards.size.with_noun("member", "members")
   loads = payout.tickets.loads.size.with_noun("load", "loads")
-  "{terms.season}: {members}, {loads}\n{totals}"
+  voided = payout.tickets.voided.size.with_noun("void ticket", "void tickets")
+  "{terms.season}: {members}, {loads}, {voided}\n{totals}"
 }

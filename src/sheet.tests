@@ -21,7 +21,7 @@ test "a name can't run as a formula, or shift the columns" {
 
 test "the summary shows that the money adds up" {
   expect summary(small_payout(stack)) == """
-    Hill Mill 2026: 3 members, 3 loads
+    Hill Mill 2026: 3 members, 3 loads, 0 void tickets
     Sales    1,200.00
     Costs      200.00
     Payouts  1,000.00

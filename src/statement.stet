@@ -5,7 +5,7 @@ import ./division { Award, Division }
 import ./payout { Account, Payout, points_of }
 import ./shares { Points }
 import ./terms { Terms }
-import ./tickets { Load }
+import ./tickets { Load, Voided }
 
 const rule = """
   The rule: every share is rounded down to the cent. The cents left over go, one
@@ -23,7 +23,7 @@ pub fn for_each<E>(payout: Payout, handle: fn(Int, Str) fails E) {
     sections = [
       "{terms.season}\nStatement for {account.member.name}, member {account.member.number}\n",
       "You are paid {money(account.award.paid)}\n",
-      "YOUR DELIVERIES\n{deliveries_section(account)}",
+      "YOUR DELIVERIES\n{deliveries_section(account)}{voided_section(account.voided)}",
       "THE POT\n{pot}",
       "YOUR SHARE\n{share_section(payout.division, account.award)}",
       "SPARE CENTS\n{spare_cents_section(payout.division, account.award, tied)}",
@@ -63,6 +63,12 @@ fn deliveries_section(account: Account) -> Text {
 // A load's oil is what its points would be with no premium.
 fn oil_in(load: Load) -> Points {
   Points.units(load.weight.units * load.oil_yield.units * 10_000)
+}
+
+fn voided_section(voided: [Voided]) -> Text {
+  if voided.is_empty() { return "" }
+  lines = voided.map(each => "Ticket {each.ticket}: {each.reason}\n")
+  "\nThe treasurer marked these entries void, so they earn nothing:\n{lines.join("")}"
 }
 
 fn pot_section(terms: Terms) -> Text {

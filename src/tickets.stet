@@ -6,7 +6,14 @@ import ./terms { Grade, Terms }
 
 pub data Load { ticket: Int, member: Int, weight: Weight, oil_yield: Yield, grade: Grade }
 
-pub type Tickets { pub readonly terms: Terms, pub readonly loads: List<Load> }
+// A ticket that the treasurer has set aside. It earns nothing, but its member is told why.
+pub data Voided { ticket: Int, member: Int, reason: Text }
+
+pub type Tickets {
+  pub readonly terms: Terms,
+  pub readonly loads: List<Load>,
+  pub readonly voided: List<Voided>,
+}
   // No ticket is counted twice.
   claim every b, later in @loads {
     every a in 0..b { @loads[a].ticket != later.ticket }
@@ -22,7 +29,10 @@ pub type Tickets { pub readonly terms: Terms, pub readonly loads: List<Load> }
 pub fn Tickets.read(text: Str, terms: Terms) -> Tickets {
   claim if succeeds { result.terms == terms }
 
-  vet(rows.read(text, ["ticket", "member", "kg", "yield", "grade"]), terms)
+  vet(
+    rows.read(text, ["ticket", "member", "kg", "yield", "grade"], optional: ["status", "note"]),
+    terms,
+  )
 }
 
 // Returns a list for each member in the terms, with their loads in order of ticket number.
@@ -31,15 +41,37 @@ pub fn Tickets.loads_by_member(self) -> List<List<Load>> {
   @terms.members.map(member => groups.get(member.number) else [])
 }
 
+// The same, for void tickets.
+pub fn Tickets.voided_by_member(self) -> List<List<Voided>> {
+  groups = @voided.sorted_by(each => (each.ticket, each.reason[..])).group_by(each => each.member)
+  @terms.members.map(member => groups.get(member.number) else [])
+}
+
 fn vet(stack: [Row], terms: Terms) -> Tickets {
-  // A doubtful ticket can't be left out to let the rest through.
-  claim if succeeds { result.terms == terms and result.loads.size == stack.size }
+  // A doubtful ticket can't be left out to let the rest through. Only the treasurer can do that.
+  claim if succeeds {
+    result.terms == terms
+      and result.loads.size + result.voided.size == stack.size
+      and result.loads.size == stack.count(row => row.cell("status").is_empty())
+  }
 
   members = Set.of(terms.members.map(member => member.number))
-  var loads = List<Load>(), problems = List<Problem>(), first_lines = Map<Int, Int>()
+  var loads = List<Load>(), voided = List<Voided>()
+  var problems = List<Problem>(), first_lines = Map<Int, Int>()
   for row in stack {
+    // These keep the proof that no ticket is counted twice quick.
+    invariant every load in loads { first_lines.has(load.ticket) }
+    invariant every b, later in loads {
+      every a in 0..b { loads[a].ticket != later.ticket }
+    }
+
     {
       ticket = read_ticket_number(row)
+      if not row.cell("status").is_empty() {
+        voided.push(Voided { ticket, member: read_member(row, members), reason: read_reason(row) })
+        continue
+      }
+
       if first_lines.get(ticket) is some(line) {
         fail row.problem("ticket {ticket} is a duplicate of the one on line {line}")
       }
@@ -58,7 +90,7 @@ fn vet(stack: [Row], terms: Terms) -> Tickets {
   }
 
   if not problems.is_empty() { fail Held.by(problems) }
-  Tickets { terms, loads }
+  Tickets { terms, loads, voided }
 }
 
 fn read_ticket_number(row: Row) -> Int {
@@ -70,6 +102,17 @@ fn read_member(row: Row, members: Set<Int>) -> Int {
   cell = row.cell("member")
   if read_number(cell) is some(number) and members.has(number) { return number }
   fail row.problem("\"{cell}\" isn't the number of a member in the terms")
+}
+
+// It takes the word "void" and a note, so that a stray cell can't cost a member a load.
+fn read_reason(row: Row) -> Text {
+  status = row.cell("status")
+  if status.lower_ascii() != "void" {
+    fail row.problem("the status must be void or blank, and not \"{status}\"")
+  }
+
+  if row.cell("note").is_empty() { fail row.problem("a void ticket needs a note that says why") }
+  row.cell("note")
 }
 
 fn read_weight(row: Row) -> Weight {

@@ -58,3 +58,23 @@ test "every bad ticket is reported at once" {
     `8: "lampante" isn't a grade in the terms`,
   ]
 }
+
+fn with_status(lines: Str) -> Tickets {
+  Tickets.read("ticket,member,kg,yield,grade,status,note\n{lines}", Terms.read(small_terms))
+}
+
+test "a void ticket is no duplicate, and its figures aren't read" {
+  stack =
+    with_status("7,1,?,81,,VOID,Smudged\n7,1,100,18,virgin,,Retyped\n7,1,100,18,virgin,void,Copy")
+  expect stack.loads.map(load => load.oil_yield) == [18]
+  expect stack.voided_by_member()[0].map(each => each.reason) == ["Copy", "Smudged"]
+}
+
+test "voiding takes the word, a note and a member to tell" {
+  lines = "1,1,100,20,virgin,no,Fine\n2,1,100,20,virgin,void,\n3,4,100,20,virgin,void,Who?"
+  expect problems_of(() => { _ = with_status(lines) }) == [
+    `2: the status must be void or blank, and not "no"`,
+    "3: a void ticket needs a note that says why",
+    `4: "4" isn't the number of a member in the terms`,
+  ]
+}
