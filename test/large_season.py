@@ -1,0 +1,79 @@
+#!/usr/bin/env python3
+"""Runs the built program, $PROGRAM, on a large season, and checks it with exact fractions.
+
+To try another size, pass the numbers of members and tickets.
+"""
+import csv
+import os
+import random
+import subprocess
+import sys
+from fractions import Fraction
+from pathlib import Path
+
+member_count, ticket_count = map(int, sys.argv[1:] or (2_000, 100_000))
+rng = random.Random(1)
+members = range(1, member_count + 1)
+premiums = {"extra": "12.75", "virgin": "0", "lampante": "-20"}
+sales, costs = "999999999999.99", "1234567.89"
+
+
+def figure(low, high):
+    return f"{rng.randrange(low, high)}.{rng.randrange(100):02}"
+
+
+def write(name, rows):
+    with open(name, "w", newline="") as file:
+        csv.writer(file).writerows(rows)
+
+
+def pay(tickets, out):
+    """Returns the text of every file in the payout, by name."""
+    write("tickets.csv", [("ticket", "member", "kg", "yield", "grade"), *tickets])
+    subprocess.run([os.environ["PROGRAM"], "terms.csv", "tickets.csv", out], check=True)
+    files = (path for path in Path(out).rglob("*") if path.is_file())
+    return {path.name: path.read_text(encoding="utf-8-sig") for path in files}
+
+
+def expected_cents(tickets):
+    points = dict.fromkeys(members, Fraction(0))
+    for _, member, weight, oil_yield, grade in tickets:
+        points[member] += Fraction(weight) * Fraction(oil_yield) * (100 + Fraction(premiums[grade]))
+
+    pot, total = int((Fraction(sales) - Fraction(costs)) * 100), sum(points.values())
+    exact = {member: pot * own / total for member, own in points.items()}
+    cents = {member: int(share) for member, share in exact.items()}
+    queue = sorted(members, key=lambda member: (cents[member] - exact[member], member))
+    for member in queue[: pot - sum(cents.values())]:
+        cents[member] += 1
+    return cents
+
+
+write("terms.csv", [
+    ("kind", "name", "value"),
+    ("season", "Large", ""),
+    ("sale", "Oil", sales),
+    ("cost", "Mill", costs),
+    ("yield", "lowest", 8),
+    ("yield", "highest", 30),
+    *(("grade", name, premium) for name, premium in premiums.items()),
+    *(("member", f"Grower {member}", member) for member in members),
+])
+
+tickets = [
+    (ticket, rng.choice(members), figure(1, 4000), figure(8, 30), rng.choice(list(premiums)))
+    for ticket in range(ticket_count)
+]
+
+files = pay(tickets, "first")
+sheet = {int(row["member"]): row["payout"] for row in csv.DictReader(files["payouts.csv"].splitlines())}
+assert {member: Fraction(paid) * 100 for member, paid in sheet.items()} == expected_cents(tickets)
+
+statements = {member: files[f"member-{member}.txt"].replace(",", "") for member in members}
+for member, paid in sheet.items():
+    assert f"\nYou are paid {paid}\n" in statements[member], member
+for ticket, member, *_ in tickets:
+    assert f"\n{ticket} " in statements[member], ticket
+
+rng.shuffle(tickets)
+assert pay(tickets, "shuffled") == files
