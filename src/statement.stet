@@ -37,8 +37,8 @@ fn deliveries_section(account: Account) -> Text {
   loads = account.loads
   if loads.is_empty() { return "You have no loads to be paid for this season.\n" }
 
-  oil = column(loads.map(load => oil_in(load)) + [loads.sum(load => oil_in(load))])
-  points = column(loads.map(load => points_of(load)) + [account.award.points])
+  oil = column_with_total(loads.map(load => oil_units(load)))
+  points = column_with_total(loads.map(load => i128(points_of(load).units)))
   var lines: List<List<Text>> = [
     ["Ticket", "Olives kg", "Yield", "Oil kg", "Grade", "Premium", "Points"],
   ]
@@ -61,9 +61,7 @@ fn deliveries_section(account: Account) -> Text {
 }
 
 // A load's oil is what its points would be with no premium.
-fn oil_in(load: Load) -> Points {
-  Points.units(load.weight.units * load.oil_yield.units * 10_000)
-}
+fn oil_units(load: Load) -> i128 { load.weight.units * load.oil_yield.units * 10_000 }
 
 fn voided_section(voided: [Voided]) -> Text {
   if voided.is_empty() { return "" }
@@ -153,12 +151,13 @@ fn premium(percent: Percent) -> Text {
   if percent > 0 { "+{percent}%" } else { "{percent}%" }
 }
 
-// Prints figures exactly, with as many places as the longest needs, so that they line up.
-fn column(figures: [Points]) -> List<Text> {
-  var spare_zeros = 8
-  while figures.any(figure => figure.units % 10.pow(spare_zeros) != 0) { spare_zeros -= 1 }
-  figures.map(figure => {
-    text = figure.text()
-    text[..text.size - spare_zeros].with_commas()
+// Prints figures that are in the units of Points, and then their total, with as many places as the
+// longest needs. They're i128s because oil that earns no points isn't limited as points are.
+fn column_with_total(units: [i128]) -> List<Text> {
+  var places = 2
+  while units.any(each => each % 10.pow(10 - places) != 0) { places += 1 }
+  (units + [units.sum()]).map(each => {
+    fraction = Int(each % 10.pow(10)) / 10.pow(10 - places)
+    "{Int(each / 10.pow(10)).with_commas()}.{fraction.zero_pad(places)}"
   })
 }

@@ -71,6 +71,13 @@ test "a share that comes out even says so" {
 }
 
 test "points are printed in full, however small" {
-  expect column([1234.5, 0.0000000001]) == ["1,234.5000000000", "0.0000000001"]
-  expect column([0, 7]) == ["0.00", "7.00"]
+  expect column_with_total([12_345_000_000_000, 1])
+    == ["1,234.5000000000", "0.0000000001", "1,234.5000000001"]
+  expect column_with_total([0, 70_000_000_000]) == ["0.00", "7.00", "7.00"]
+}
+
+test "oil that earns no points may add up to more than points can" {
+  var lines = "0,2,100,20,virgin\n"
+  for ticket in 1..=4000 { lines.add("{ticket},1,1000000,30,spoiled\n") }
+  expect statements(lines)[1].contains(" 1,200,000,000.00 ")
 }
