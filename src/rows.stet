@@ -37,6 +37,12 @@ fn read_cells(text: Str, required: [Str], optional: [Str]) -> List<Row> {
 
   var rows = List<Row>()
   while reader.next() {
+    // Two stray quotes, such as ditto marks, would make one cell of all the rows between them.
+    if reader.row.any(cell => cell.has('\n')) {
+      message = "a cell in quotes runs over several lines, so it may be hiding other rows"
+      fail Held.by([Problem { line: reader.line, message }])
+    }
+
     var cells = Map<Text, Text>()
     for at, name in reader.names { cells[name] = tidy(reader.row[at]) }
     if cells.any((_, cell) => not cell.is_empty()) { rows.push(Row { line: reader.line, cells }) }
@@ -53,5 +59,5 @@ fn header_problems(names: [Text], required: [Str], optional: [Str]) -> List<Prob
   messages.map(message => Problem { line: none, message })
 }
 
-// Puts a cell on one line, so that it can't pass for other lines of a statement or a message.
+// Evens out the spaces in a cell, and keeps it from disturbing a statement or a terminal.
 fn tidy(cell: Str) -> Text { printf.replace_control_chars(unicode.words(cell).join(" ")) }

@@ -21,8 +21,8 @@ test "blank rows are skipped, and still counted as lines" {
   expect cells("name,kg\n\n,\nAna,1\n") == ["4|Ana|1|"]
 }
 
-test "a cell is put on one line" {
-  expect cells("name,kg\n\" Ana\n Ruiz\x1b\",1\n") == ["2|Ana Ruiz\u{fffd}|1|"]
+test "a cell's spaces and control characters are tidied" {
+  expect cells("name,kg\n\" Ana\t Ruiz\x1b\",1\n") == ["2|Ana Ruiz\u{fffd}|1|"]
 }
 
 test "missing and unknown columns are named" {
@@ -33,4 +33,9 @@ test "missing and unknown columns are named" {
 test "a decimal comma can't spill into the next column" {
   expect problems("name,kg\nAna,1\nBo,12,5\n")
     == ["3: a row has a different number of cells than the header"]
+}
+
+test "ditto marks can't swallow the rows between them" {
+  expect problems("name,kg,note\nAna,1,late\nBo,2,\"\nCy,3,\"\n")
+    == ["3: a cell in quotes runs over several lines, so it may be hiding other rows"]
 }
