@@ -14,3 +14,16 @@
 5. Nobody is paid while a ticket is duplicated, has an impossible yield or can't be read.
 6. My statement shows all my tickets, and the same amount as the payout sheet.
 7. A payout is written whole or not at all, and never over an earlier one.
+
+## Other rules
+- Every member in the terms gets a row and a statement, even with no loads.
+- Leading zeros don't count in ticket and member numbers, so 007 duplicates 7. Case doesn't count in grades, kinds or column names.
+- A figure with three places, such as 1.250, is refused, since it may mean 1250.
+- An unknown column is refused, since it may be a misspelled `status`. So is a cell with a line break, since stray quotes may be hiding rows in it.
+- Two sales, two costs or two grades can't have the same name. Two members can.
+- A void ticket still needs a ticket number and a known member, but its other figures aren't read, and it isn't a duplicate of anything.
+- The terms are vetted before the tickets, and only the first problem on each row is listed. A file that isn't well-formed CSV is reported at its first fault.
+- Costs above the sales hold up the payout, and so does a season in which nothing earns points. Amounts can't be negative, so a refund is entered as a cost.
+- To keep the whole-number check in range, the sales may come to a trillion, a load to 1,000,000 kg and a season to about 922 million points. A premium is from -100% to 1000%.
+- Python has ten minutes to answer.
+- Amounts have no currency sign. The sheet always has commas between cells and decimal points.
