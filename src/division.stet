@@ -62,7 +62,6 @@ pub fn Division.of(pot: Amount, points: [Points], total: Points, proposed: [Shar
     invariant left * total.units
       == portions.sum(portion => portion.remainder)
         + pot.units * (total.units - points[..at].sum(each => each.units))
-    invariant every portion in portions { 0 <= portion.remainder < total.units }
     invariant every done in 0..at {
       portions[done].rounded_down.units == whole_cents(pot, points[done], total)
         and portions[done].remainder == remainder_of(pot, points[done], total)

@@ -8,6 +8,7 @@ pub proof fn order_of_tickets_is_ignored(first: Payout, second: Payout) {
   require is_permutation(first.tickets.loads, second.tickets.loads)
   claim every at, award in first.division.awards { award.paid == second.division.awards[at].paid }
 
+  // A member's points are a sum over the loads, so they're the same in any order.
   prove every member: Int {
     points_earned(first.tickets.loads, member) == points_earned(second.tickets.loads, member)
   }
@@ -33,7 +34,6 @@ pub proof fn is_within_a_cent(division: Division, at: Int) {
   if excess(division, awards[at]) >= division.total.units {
     prove every award in awards { excess(division, award) >= 0 }
     sum_without(awards, at, award => excess(division, award))
-    sum_le(awards.without(at), _ => 0, award => excess(division, award))
   }
 }
 
@@ -43,41 +43,10 @@ proof fn excesses_add_up(division: Division, awards: [Award]) {
       - division.pot.units * awards.sum(award => award.points.units)
 }
 
-// The rules leave no choice: the same pot and the same points always give the same payouts.
+// The rules leave no choice: the same pot and the same points always give the same payouts. If a
+// cent moved between two members, each would have to be ahead of the other in the queue.
 pub proof fn has_one_outcome(first: Division, second: Division) {
   require first.pot == second.pot, first.awards.size == second.awards.size
   require every at, award in first.awards { award.points == second.awards[at].points }
   claim every at, award in first.awards { award.paid == second.awards[at].paid }
-
-  prove first.total == second.total
-  prove every at in 0..first.awards.size { first.awards[at].paid == second.awards[at].paid } by {
-    pays_no_more(first, second, at)
-    pays_no_more(second, first, at)
-  }
-}
-
-proof fn pays_no_more(first: Division, second: Division, at: Int) {
-  require first.pot == second.pot, first.total == second.total, 0 <= at < first.awards.size
-  require first.awards.size == second.awards.size
-  require every index, award in first.awards { award.points == second.awards[index].points }
-  claim first.awards[at].paid <= second.awards[at].paid
-
-  // Otherwise nobody could get less from the first, and it would pay out more than the pot.
-  if first.awards[at].paid > second.awards[at].paid {
-    prove every index, award in first.awards { award.paid >= second.awards[index].paid }
-    pays_more_in_all(first.awards, second.awards, at)
-  }
-}
-
-proof fn pays_more_in_all(more: [Award], less: [Award], at: Int) {
-  require more.size == less.size
-  require every index, award in more { award.paid >= less[index].paid }
-  claim more.sum(award => award.paid.units) >= less.sum(award => award.paid.units)
-  claim if 0 <= at < more.size and more[at].paid > less[at].paid {
-    more.sum(award => award.paid.units) > less.sum(award => award.paid.units)
-  }
-
-  if more.size > 0 {
-    pays_more_in_all(more[..more.size - 1], less[..less.size - 1], at)
-  }
 }

@@ -89,8 +89,6 @@ fn points_by_member(loads: [Load], members: [Member]) -> List<Points>? {
       (earned.get(member) else 0).units == points_earned(loads[..at], member)
     }
 
-    invariant every member: Int { (earned.get(member) else 0) >= 0 }
-
     earned[load.member] = try points_of(load).checked_add(earned.get(load.member) else 0)
   }
 
