@@ -5,9 +5,9 @@ Divides a cooperative's season of oil sales among its growers to the cent, with 
 Building needs Python 3.11 or later and a C compiler. Keep all of out/ together, since it holds the program's own Python.
 
     stet release -o out/olive-payouts
-    out/olive-payouts example/terms.csv example/tickets.csv tmp/payout
+    out/olive-payouts example/terms.csv example/tickets.csv payout
 
-That prints the totals, and makes the folder tmp/payout, with payouts.csv and a file in statements/ for each member. The folder must be new, inside one that exists.
+That prints the totals, and makes the folder payout, with payouts.csv and a file in statements/ for each member. The folder must be new, inside one that exists.
 
 ## How the money is divided
 The pot is the sales less the costs. Each load earns **kilos × yield × (100% + its grade's premium)** in points, and the pot is divided in proportion to points.
