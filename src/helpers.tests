@@ -34,3 +34,23 @@ pub const small_terms = """
 pub fn small_payout(lines: Str, terms_text: Str = small_terms) -> Payout {
   Payout.of(Tickets.read("ticket,member,kg,yield,grade\n{lines}", Terms.read(terms_text)))
 }
+
+// A season with several of everything. Its pot is 1,234.31.
+pub fn busy_payout() -> Payout {
+  terms_text = """
+    {small_terms}sale,Bottles,310.55
+    cost,Laboratory,80.25
+    sale,Pomace,5
+    cost,Postage,0.99
+    """
+  tickets_text = """
+    ticket,member,kg,yield,grade,status,note
+    12,1,100,20,virgin,void,Weighed with the trailer
+    3,1,100,20,virgin,,
+    3,1,100,20,virgin,void,Entered twice
+    5,2,100,20,virgin,void,Sent back
+    3,1,100,20,virgin,void,Entered twice
+    4,10,300,20,virgin,,
+    """
+  Payout.of(Tickets.read(tickets_text, Terms.read(terms_text)))
+}

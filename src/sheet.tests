@@ -1,4 +1,4 @@
-import ./helpers { small_payout, small_terms }
+import ./helpers { busy_payout, small_payout, small_terms }
 
 const stack = "1,1,100,20,extra virgin\n2,10,200.5,8.25,virgin\n3,1,40,25,virgin"
 
@@ -25,6 +25,16 @@ test "the summary shows that the money adds up" {
     Sales    1,200.00
     Costs      200.00
     Payouts  1,000.00
+
+    """
+}
+
+test "the summary counts every sale, cost and void ticket" {
+  expect summary(busy_payout()) == """
+    Hill Mill 2026: 3 members, 2 loads, 4 void tickets
+    Sales    1,515.55
+    Costs      281.24
+    Payouts  1,234.31
 
     """
 }

@@ -1,12 +1,14 @@
-import ./helpers { small_payout, small_terms }
+import ./helpers { busy_payout, small_payout, small_terms }
 import ./rows { Held }
 import ./tickets { Tickets }
 
-fn statements(lines: Str) -> Map<Int, Text> {
+fn statements_of(payout: Payout) -> Map<Int, Text> {
   var texts = Map<Int, Text>()
-  for_each(small_payout(lines), (member, text) => { texts[member] = text })
+  for_each(payout, (member, text) => { texts[member] = text })
   texts
 }
+
+fn statements(lines: Str) -> Map<Int, Text> { statements_of(small_payout(lines)) }
 
 test "a statement explains each step" {
   expect statements("3,1,40,25,virgin\n2,10,200.5,8.25,virgin\n1,1,1000.5,20,extra virgin")[1]
@@ -49,6 +51,42 @@ test "a statement explains each step" {
       tickets never matters.
 
       """
+}
+
+test "a statement lists all of its member's void tickets, and nobody else's" {
+  texts = statements_of(busy_payout())
+  expect texts[1].contains("""
+    The treasurer marked these entries void, so they earn nothing:
+    Ticket 3: Entered twice
+    Ticket 3: Entered twice
+    Ticket 12: Weighed with the trailer
+
+    THE POT
+    """)
+  expect texts[2].contains("""
+    You have no loads to be paid for this season.
+
+    The treasurer marked these entries void, so they earn nothing:
+    Ticket 5: Sent back
+
+    THE POT
+    """)
+  expect not texts[10].contains("void")
+}
+
+test "every statement lists every sale and cost, so that its pot adds up" {
+  expect statements_of(busy_payout())[each(1, 2, 10)].contains("""
+    THE POT
+    Sale: Bulk oil    1,200.00
+    Sale: Bottles       310.55
+    Sale: Pomace          5.00
+    Cost: Milling      -200.00
+    Cost: Laboratory    -80.25
+    Cost: Postage        -0.99
+    Left to divide    1,234.31
+
+    YOUR SHARE
+    """)
 }
 
 test "a tie is pointed out to those that it decided, and to nobody else" {
