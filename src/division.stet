@@ -33,6 +33,33 @@ pub type Division {
     }
   }
 
+  // The rest is the working that a statement prints. A member's share is the exact one, cut off at
+  // its last place, and it's split into its whole cents and what they leave over.
+  claim every award in @awards {
+    award.portion.share.units == @pot.units * award.points.units * 10_000 / @total.units
+      and award.portion.rounded_down.units == whole_cents(@pot, award.points, @total)
+      and award.portion.remainder == remainder_of(@pot, award.points, @total)
+  }
+
+  // The spare cents are what rounding down left of the pot.
+  claim @spare_cents == @pot.units - @awards.sum(award => award.portion.rounded_down.units)
+
+  // The places run from 0, by largest remainder and then by member number.
+  claim every award in @awards { 0 <= award.place < @awards.size }
+  claim every a, one in @awards {
+    every b, other in @awards {
+      (one.place < other.place)
+        == (one.portion.remainder > other.portion.remainder
+          or (one.portion.remainder == other.portion.remainder and a < b))
+    }
+  }
+
+  // A member is paid the amount rounded down, and a cent more if the spare cents reach their place.
+  claim every award in @awards {
+    award.paid.units
+      == award.portion.rounded_down.units + if award.place < @spare_cents { 1 } else { 0 }
+  }
+
 // How many cents a member is paid beyond their exact share rounded down.
 pub spec fn extra_cents(pot: Money, total: Points, award: Award) -> Int {
   award.paid.units - whole_cents(pot, award.points, total)
@@ -63,7 +90,8 @@ pub fn Division.of(pot: Amount, points: [Points], total: Points, proposed: [Shar
       == portions.sum(portion => portion.remainder)
         + pot.units * (total.units - points[..at].sum(each => each.units))
     invariant every done in 0..at {
-      portions[done].rounded_down.units == whole_cents(pot, points[done], total)
+      portions[done].share.units == pot.units * points[done].units * 10_000 / total.units
+        and portions[done].rounded_down.units == whole_cents(pot, points[done], total)
         and portions[done].remainder == remainder_of(pot, points[done], total)
     }
 

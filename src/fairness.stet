@@ -43,6 +43,30 @@ proof fn excesses_add_up(division: Division, awards: [Award]) {
       - division.pot.units * awards.sum(award => award.points.units)
 }
 
+// A statement says "so you don't get one" to a member with no remainder, and "every share came to
+// whole cents" if there are no spare cents, without looking at who was paid what. Both are true.
+pub proof fn working_is_never_misleading(division: Division, at: Int) {
+  require 0 <= at < division.awards.size
+
+  spec award = division.awards[at]
+  claim if award.portion.remainder == 0 { award.paid == award.portion.rounded_down }
+  claim if division.spare_cents == 0 { award.portion.remainder == 0 }
+
+  is_within_a_cent(division, at)
+  awards = division.awards
+  excesses_add_up(division, awards)
+  if division.spare_cents == 0 {
+    prove every each in awards { excess(division, each) <= 0 }
+    sum_without(awards, at, each => excess(division, each))
+  }
+}
+
+// Members who compare their statements find as many spare cents paid as each says were left over.
+pub proof fn every_spare_cent_is_paid(division: Division) {
+  claim division.awards.count(award => award.paid > award.portion.rounded_down)
+    == division.spare_cents
+}
+
 // The rules leave no choice: the same pot and the same points always give the same payouts. If a
 // cent moved between two members, each would have to be ahead of the other in the queue.
 pub proof fn has_one_outcome(first: Division, second: Division) {
