@@ -30,6 +30,8 @@ pub spec fn points_earned(loads: [Load], member: Int) -> Int {
 
 // Kilos to two places times two percentages to two places come to exactly the ten that Points has.
 pub fn points_of(load: Load) -> Points {
+  claim result.units == points_earned([load], load.member)
+
   Points.units(load.weight.units * load.oil_yield.units * (load.grade.premium + 100).units)
 }
 
@@ -56,6 +58,26 @@ pub data Account { member: Member, loads: List<Load>, voided: List<Voided>, awar
 pub fn Payout.accounts(self) -> List<Account> {
   claim result.map(account => account.member) == @tickets.terms.members
   claim result.map(account => account.award) == @division.awards
+
+  // An account has all of its member's loads and void tickets, once each, and nobody else's.
+  claim every account in result {
+    is_permutation(
+      account.loads,
+      @tickets.loads.filter(load => load.member == account.member.number),
+    )
+  }
+
+  claim every account in result {
+    is_permutation(
+      account.voided,
+      @tickets.voided.filter(each => each.member == account.member.number),
+    )
+  }
+
+  // The loads that it lists earn exactly the points that it's paid for.
+  claim every account in result {
+    account.award.points.units == points_earned(account.loads, account.member.number)
+  }
 
   loads = @tickets.loads_by_member()
   voided = @tickets.voided_by_member()

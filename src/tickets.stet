@@ -25,6 +25,9 @@ pub type Tickets {
   }
   claim every load in @loads { @terms.members.any(member => member.number == load.member) }
 
+  // Every void ticket has a member to tell.
+  claim every each in @voided { @terms.members.any(member => member.number == each.member) }
+
 // Fails with the first problem of every ticket that has one.
 pub fn Tickets.read(text: Str, terms: Terms) -> Tickets {
   claim if succeeds { result.terms == terms }
@@ -37,12 +40,20 @@ pub fn Tickets.read(text: Str, terms: Terms) -> Tickets {
 
 // Returns a list for each member in the terms, with their loads in order of ticket number.
 pub fn Tickets.loads_by_member(self) -> List<List<Load>> {
+  claim result.size == @terms.members.size and every at, member in @terms.members {
+    is_permutation(result[at], @loads.filter(load => load.member == member.number))
+  }
+
   groups = @loads.sorted_by(load => load.ticket).group_by(load => load.member)
   @terms.members.map(member => groups.get(member.number) else [])
 }
 
 // The same, for void tickets.
 pub fn Tickets.voided_by_member(self) -> List<List<Voided>> {
+  claim result.size == @terms.members.size and every at, member in @terms.members {
+    is_permutation(result[at], @voided.filter(each => each.member == member.number))
+  }
+
   groups = @voided.sorted_by(each => (each.ticket, each.reason[..])).group_by(each => each.member)
   @terms.members.map(member => groups.get(member.number) else [])
 }
