@@ -25,6 +25,10 @@ pub type Terms {
   }
 
 pub fn Terms.grade_named(self, name: Str) -> Grade? {
+  claim if result is some(grade) {
+    @grades.has(grade) and unicode.name_key(grade.name) == unicode.name_key(name)
+  }
+
   key = unicode.name_key(name)
   @grades.first_where(grade => unicode.name_key(grade.name) == key)
 }

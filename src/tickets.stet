@@ -58,6 +58,41 @@ pub fn Tickets.voided_by_member(self) -> List<List<Voided>> {
   @terms.members.map(member => groups.get(member.number) else [])
 }
 
+// The treasurer sets a row aside by giving it a status.
+pub spec fn is_set_aside(row: Row) -> Bool { not row.cell("status").is_empty() }
+
+// The load that a row stands for, or none if it's set aside or anything on it is in doubt. This and
+// `voided_on` say what `vet` has to do, so they don't call its helpers.
+pub spec fn load_on(row: Row, terms: Terms) -> Load? {
+  if is_set_aside(row) { return none }
+  ticket = try read_number(row.cell("ticket"))
+  member = try member_on(row, terms)
+  weight = try read_figure<Kilos>(row.cell("kg"))
+  oil_yield = try read_figure<Percent>(row.cell("yield"))
+  grade = try terms.grade_named(row.cell("grade"))
+  if 0 < weight <= 1_000_000 and terms.lowest_yield <= oil_yield <= terms.highest_yield {
+    Load { ticket, member, weight, oil_yield, grade }
+  } else {
+    none
+  }
+}
+
+// The void ticket that a row stands for, or none if it isn't properly marked void.
+pub spec fn voided_on(row: Row, terms: Terms) -> Voided? {
+  ticket = try read_number(row.cell("ticket"))
+  member = try member_on(row, terms)
+  if row.cell("status").equals_no_case_ascii("void") and not row.cell("note").is_empty() {
+    Voided { ticket, member, reason: row.cell("note") }
+  } else {
+    none
+  }
+}
+
+spec fn member_on(row: Row, terms: Terms) -> Int? {
+  number = try read_number(row.cell("member"))
+  if terms.members.any(member => member.number == number) { number } else { none }
+}
+
 fn vet(stack: [Row], terms: Terms) -> Tickets {
   // A doubtful ticket can't be left out to let the rest through. Only the treasurer can do that.
   claim if succeeds {
@@ -66,10 +101,24 @@ fn vet(stack: [Row], terms: Terms) -> Tickets {
       and result.loads.size == stack.count(row => row.cell("status").is_empty())
   }
 
+  // Each load and void ticket has just what its own row says.
+  claim if succeeds { result.loads == stack.filter_map(row => load_on(row, terms)) }
+  claim if succeeds {
+    result.voided == stack.filter_map(row => voided_on(row, terms))
+  }
+
   members = Set.of(terms.members.map(member => member.number))
   var loads = List<Load>(), voided = List<Voided>()
   var problems = List<Problem>(), first_lines = Map<Int, Int>()
-  for row in stack {
+  for at, row in stack {
+    invariant if problems.is_empty() {
+      loads == stack[..at].filter_map(each => load_on(each, terms))
+    }
+
+    invariant if problems.is_empty() {
+      voided == stack[..at].filter_map(each => voided_on(each, terms))
+    }
+
     // These keep the proof that no ticket is counted twice quick.
     invariant every load in loads { first_lines.has(load.ticket) }
     invariant every b, later in loads {
