@@ -28,6 +28,10 @@ pub spec fn points_earned(loads: [Load], member: Int) -> Int {
   })
 }
 
+pub spec fn total_earned(tickets: Tickets) -> Int {
+  tickets.terms.members.sum(member => points_earned(tickets.loads, member.number))
+}
+
 // Kilos to two places times two percentages to two places come to exactly the ten that Points has.
 pub fn points_of(load: Load) -> Points {
   claim result.units == points_earned([load], load.member)
@@ -37,6 +41,9 @@ pub fn points_of(load: Load) -> Points {
 
 pub fn Payout.of(take tickets: Tickets) -> Payout {
   claim if succeeds { result.tickets == old tickets }
+
+  // Vetted tickets are held up only if they earn no points, or more than fit.
+  claim (fails Held) == not (0 < total_earned(old tickets) <= Int.max_value())
 
   members = tickets.terms.members
   points = points_by_member(tickets.loads, members) else fail too_many_points()
@@ -105,6 +112,10 @@ fn points_by_member(loads: [Load], members: [Member]) -> List<Points>? {
     }
   }
 
+  claim if result is none {
+    any load in loads { points_earned(loads, load.member) > Int.max_value() }
+  }
+
   var earned = Map<Int, Points>()
   for at, load in loads {
     invariant every member: Int {
@@ -119,6 +130,9 @@ fn points_by_member(loads: [Load], members: [Member]) -> List<Points>? {
 
 fn total_of(points: [Points]) -> Points? {
   claim if result is some(total) { total.units == points.sum(each => each.units) }
+  claim if result is none and points.all(each => each >= 0) {
+    points.sum(each => each.units) > Int.max_value()
+  }
 
   var total: Points = 0
   for each in points { total = try total.checked_add(each) }

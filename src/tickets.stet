@@ -93,7 +93,16 @@ spec fn member_on(row: Row, terms: Terms) -> Int? {
   if terms.members.any(member => member.number == number) { number } else { none }
 }
 
+// Every row is a good load or is properly void, and no two loads have the same ticket number.
+pub spec fn is_settled(stack: [Row], terms: Terms) -> Bool {
+  stack.all(row => load_on(row, terms) is not none or voided_on(row, terms) is not none)
+    and stack.filter_map(row => load_on(row, terms)).all_distinct(load => load.ticket)
+}
+
 fn vet(stack: [Row], terms: Terms) -> Tickets {
+  // The payout is held up if any ticket is in doubt, and not otherwise.
+  claim succeeds == is_settled(stack, terms)
+
   // A doubtful ticket can't be left out to let the rest through. Only the treasurer can do that.
   claim if succeeds {
     result.terms == terms
@@ -111,6 +120,11 @@ fn vet(stack: [Row], terms: Terms) -> Tickets {
   var loads = List<Load>(), voided = List<Voided>()
   var problems = List<Problem>(), first_lines = Map<Int, Int>()
   for at, row in stack {
+    invariant problems.is_empty() == is_settled(stack[..at], terms)
+    invariant if problems.is_empty() {
+      every ticket, _ in first_lines { loads.any(load => load.ticket == ticket) }
+    }
+
     invariant if problems.is_empty() {
       loads == stack[..at].filter_map(each => load_on(each, terms))
     }
