@@ -1,6 +1,66 @@
 // What follows from the rules of a payout, as a member would ask it. Nothing calls this code.
 import ./division { Award, Division, extra_cents }
-import ./payout { Payout, points_earned }
+import ./payout { Payout, points_earned, total_earned }
+import ./rows { Row }
+import ./terms { Terms }
+import ./tickets { is_settled, load_on, vet, voided_on }
+
+spec fn has_same_rows(first: [Row], second: [Row]) -> Bool {
+  is_permutation(first.map(row => row.without_line()), second.map(row => row.without_line()))
+}
+
+// Shuffling the rows can't decide whether the payout is held up. If it isn't, the same loads are
+// paid and the same tickets are void.
+pub proof fn order_of_rows_is_ignored(first: [Row], second: [Row], terms: Terms) {
+  require has_same_rows(first, second)
+  claim if vet(first, terms) returns _ { vet(second, terms) succeeds }
+  claim if vet(first, terms) returns one and vet(second, terms) returns other {
+    is_permutation(one.loads, other.loads)
+      and is_permutation(one.voided, other.voided)
+      and total_earned(one) == total_earned(other)
+  }
+
+  a = first.map(row => row.without_line())
+  b = second.map(row => row.without_line())
+  lines_are_ignored(first, terms)
+  lines_are_ignored(second, terms)
+  permutation_filter_map(a, b, row => load_on(row, terms))
+  permutation_filter_map(a, b, row => voided_on(row, terms))
+  permutation_distinct(
+    a.filter_map(row => load_on(row, terms)),
+    b.filter_map(row => load_on(row, terms)),
+    load => load.ticket,
+  )
+  permutation_all(a, b, row => load_on(row, terms) is not none or voided_on(row, terms) is not none)
+  permutation_all(b, a, row => load_on(row, terms) is not none or voided_on(row, terms) is not none)
+  prove is_settled(a, terms) == is_settled(b, terms)
+}
+
+proof fn lines_are_ignored(stack: [Row], terms: Terms) {
+  spec bare = stack.map(row => row.without_line())
+  claim bare.filter_map(row => load_on(row, terms)) == stack.filter_map(row => load_on(row, terms))
+  claim bare.filter_map(row => voided_on(row, terms))
+    == stack.filter_map(row => voided_on(row, terms))
+  claim is_settled(bare, terms) == is_settled(stack, terms)
+}
+
+proof fn permutation_filter_map<T: Exact, U: Exact>(a: [T], b: [T], f: fn(T) -> U?) {
+  require is_permutation(a, b)
+  claim is_permutation(a.filter_map(f), b.filter_map(f))
+
+  permutation_map(a, b, f)
+  prove every y in a.filter_map(f) + b.filter_map(f) {
+    a.filter_map(f).count_of(y) == b.filter_map(f).count_of(y)
+  } by {
+    filter_map_count(a, f, y)
+    filter_map_count(b, f, y)
+    permutation_count_of(a.map(f), b.map(f), some(y))
+  }
+}
+
+proof fn filter_map_count<T: Exact, U: Exact>(items: [T], f: fn(T) -> U?, y: U) {
+  claim items.filter_map(f).count_of(y) == items.map(f).count_of(some(y))
+}
 
 // Shuffling the tickets doesn't move a cent, whatever Python answers each time.
 pub proof fn order_of_tickets_is_ignored(first: Payout, second: Payout) {

@@ -19,6 +19,9 @@ pub type Row { pub readonly line: Int, cells: Map<Text, Text> }
 // An optional column that the file leaves out reads as blank.
 pub fn Row.cell(self, column: Str) -> Str { @cells.get(column) else "" }
 
+// A row that's moved keeps its cells and changes its line, so proofs about order compare these.
+pub spec fn Row.without_line(self) -> Row { Row { line: 0, cells: @cells } }
+
 pub fn Row.problem(self, take message: Text) -> Problem { Problem { line: @line, message } }
 
 // Returns the rows that aren't blank. A column that isn't listed is refused, since it may be a

@@ -99,7 +99,7 @@ pub spec fn is_settled(stack: [Row], terms: Terms) -> Bool {
     and stack.filter_map(row => load_on(row, terms)).all_distinct(load => load.ticket)
 }
 
-fn vet(stack: [Row], terms: Terms) -> Tickets {
+pub fn vet(stack: [Row], terms: Terms) -> Tickets {
   // The payout is held up if any ticket is in doubt, and not otherwise.
   claim succeeds == is_settled(stack, terms)
 
