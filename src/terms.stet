@@ -43,9 +43,65 @@ pub fn total_of(entries: [Entry]) -> Amount? {
 }
 
 // Fails with every row that's wrong, or else with what's wrong with the rows together.
-pub fn Terms.read(text: Str) -> Terms {
+pub fn Terms.read(text: Str) -> Terms { from_rows(rows.read(text, ["kind", "name", "value"])) }
+
+// What the rows say. These tell what `from_rows` has to do, so they don't call its helpers.
+spec fn is_kind(row: Row, kind: Str) -> Bool { row.cell("kind").lower_ascii() == kind }
+
+spec fn entry_on(row: Row) -> Entry? {
+  amount = try read_figure<Money>(row.cell("value"))
+  Entry { name: row.cell("name"), amount: try Amount.of(amount) }
+}
+
+spec fn grade_on(row: Row) -> Grade? {
+  premium = try read_figure<Percent>(row.cell("value"))
+  Grade { name: row.cell("name"), premium: try Premium.of(premium) }
+}
+
+spec fn are_entries_of(entries: [Entry], stack: [Row], kind: Str) -> Bool {
+  entries.map(entry => some(entry))
+    == stack.filter(row => is_kind(row, kind)).map(row => entry_on(row))
+}
+
+spec fn are_grades_of(grades: [Grade], stack: [Row]) -> Bool {
+  grades.map(grade => some(grade))
+    == stack.filter(row => is_kind(row, "grade")).map(row => grade_on(row))
+}
+
+spec fn gives_limit(row: Row, name: Str, limit: Percent) -> Bool {
+  is_kind(row, "yield")
+    and row.cell("name").lower_ascii() == name
+    and read_figure<Percent>(row.cell("value")) == limit
+}
+
+fn from_rows(stack: [Row]) -> Terms {
+  // No sale, cost or grade is left out, counted twice or given another row's figure.
+  claim if succeeds { are_entries_of(result.sales, stack, "sale") }
+  claim if succeeds { are_entries_of(result.costs, stack, "cost") }
+  claim if succeeds { are_grades_of(result.grades, stack) }
+
+  // The limits on a yield are the ones that the rows give.
+  claim if succeeds {
+    stack.any(row => gives_limit(row, "lowest", result.lowest_yield))
+  }
+
+  claim if succeeds {
+    stack.any(row => gives_limit(row, "highest", result.highest_yield))
+  }
+
   var draft = Draft {}, problems = List<Problem>()
-  for row in rows.read(text, ["kind", "name", "value"]) {
+  for at, row in stack {
+    invariant if problems.is_empty() { are_entries_of(draft.sales, stack[..at], "sale") }
+    invariant if problems.is_empty() { are_entries_of(draft.costs, stack[..at], "cost") }
+    invariant if problems.is_empty() { are_grades_of(draft.grades, stack[..at]) }
+    invariant if draft.lowest_yield is some(limit) {
+      stack.any(each => gives_limit(each, "lowest", limit))
+    }
+
+    invariant if draft.highest_yield is some(limit) {
+      stack.any(each => gives_limit(each, "highest", limit))
+    }
+
     draft.add(row) catch problem { problems.push(problem) }
   }
 
