@@ -14,6 +14,21 @@ import ./statement
 import ./terms { Terms }
 import ./tickets { Tickets }
 
+// The only thing that's ever written is one whole folder, which can't take an earlier one's place.
+claim never uses files except [
+  io.read_text,
+  file_trees.save_tree_with,
+  file_trees.TreeWriter.add_file,
+  file_trees.TreeWriter.add_folder,
+]
+
+claim before file_trees.save_tree_with(_, options, _) {
+  not options.replace_target and not file_trees.save_tree_with called
+}
+
+// Nothing is written while anything holds up the payout.
+claim before file_trees.save_tree_with(_, _, _) { Payout.of returned _ }
+
 // Divides a season's oil sales among a cooperative's growers, to the cent.
 data Options {
   terms: cli.File,    // a CSV of the sales, costs, grades, possible yields and members
@@ -87,6 +102,10 @@ fn save(result: Payout, out: Path) {
 }
 
 fn run(options: Options) {
+  // The treasurer is never told that a payout is saved when it isn't.
+  claim before io.write_stdout(_) { file_trees.save_tree_with returned _ }
+  claim if succeeds { file_trees.save_tree_with returned _ }
+
   result = work_out(options)
   out = options.out.text()
   save(result, options.out.path()) catch e {
