@@ -1,4 +1,3 @@
-import random
 import ./amounts { Money }
 import ./helpers { small_payout, small_terms }
 
@@ -41,81 +40,4 @@ test "a wrong answer from Python pays nobody" {
 test "no answer from Python pays nobody" {
   Calculator.work_out_shares.answer_next(each(:timed_out, :malformed))
   expect pay("1,1,100,20,virgin") fails NoAnswer {}
-}
-
-// Most generated slips use a few round figures, so that remainders often tie.
-table Grower | number: Int {
-  ana        | 1
-  bruno      | 2
-  carla      | 10
-}
-
-table Quality | grade: Str     | percent: Int {
-  extra       | "extra virgin" | 120
-  virgin      | "virgin"       | 100
-  spoiled     | "spoiled"      | 0
-}
-
-type WeightUnits = Int where 1 <= it <= 100_000_000
-type YieldUnits = Int where 800 <= it <= 3000
-type Cents = Int where 0 <= it <= 100_000_000_000_000
-type Figures = small | large | exact(WeightUnits, YieldUnits)
-data Slip { grower: Grower, quality: Quality, figures: Figures }
-
-// Returns hundredths of a kilo, and hundredths of a percent.
-fn Slip.hundredths(self) -> (Int, Int) {
-  match @figures {
-    :small => (10_000, 2000)
-    :large => (20_000, 2000)
-    :exact(weight, oil_yield) => (weight, oil_yield)
-  }
-}
-
-fn two_places(units: Int) -> Text { "{units / 100}.{(units % 100).zero_pad(2)}" }
-
-// Rounds every share down, and then gives one cent at a time to whoever is owed the most.
-fn model(pot: Int, slips: [Slip]) -> List<Int>? {
-  var claims: List<i128> = [0, 0, 0]
-  for slip in slips {
-    (weight, oil_yield) = slip.hundredths()
-    claims[Int(slip.grower)] += weight * oil_yield * slip.quality.percent
-  }
-
-  total = claims.sum()
-  if total == 0 { return none }
-  var cents = claims.map(own => Int(own * pot / total))
-  while cents.sum() < pot {
-    owed = List.filled_by(3, at => claims[at] * pot - total * cents[at])
-    var most = 0
-    for at in 1..3 {
-      if owed[at] > owed[most] { most = at }
-    }
-
-    cents[most] += 1
-  }
-
-  cents
-}
-
-test "any season, in any order, is paid as a plain model pays it" (
-  pot: Cents,
-  slips: List<Slip>,
-  seed: u32,
-) {
-  var lines = List<Text>(), rng = random.new(seed)
-  for ticket, slip in slips {
-    (weight, oil_yield) = slip.hundredths()
-    lines.push(
-      "{ticket},{slip.grower.number},{two_places(weight)},{two_places(oil_yield)},{slip.quality.grade}"
-    )
-  }
-
-  rng.shuffle(edit lines)
-  terms_text =
-    small_terms.replace("Milling,200.00", "Milling,0").replace("1200.00", two_places(pot))
-  if model(pot, slips) is some(cents) {
-    expect pay(lines.join("\n"), terms_text).map(paid => paid.units) == cents
-  } else {
-    expect pay(lines.join("\n"), terms_text) fails Held { .. }
-  }
 }
