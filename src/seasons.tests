@@ -3,14 +3,16 @@ import random
 import ./helpers { problems_of, small_payout, small_terms }
 import ./payout { Payout }
 import ./rows { Held }
+import ./sheet
+import ./statement
 import ./terms { Terms }
 import ./tickets { Tickets }
 
 // Most generated slips use a few round figures, so that remainders often tie.
-table Grower | number: Int {
-  ana        | 1
-  bruno      | 2
-  carla      | 10
+table Grower | number: Int | full_name: Str {
+  ana        | 1           | "Ana"
+  bruno      | 2           | "Bruno"
+  carla      | 10          | "Carla"
 }
 
 table Quality | grade: Str     | percent: Int {
@@ -36,14 +38,20 @@ fn Slip.hundredths(self) -> (Int, Int) {
 
 fn two_places(units: Int) -> Text { "{units / 100}.{(units % 100).zero_pad(2)}" }
 
-// Rounds every share down, and then gives one cent at a time to whoever is owed the most.
-fn model(pot: Int, slips: [Slip]) -> List<Int>? {
+// Returns each grower's points, in hundred-millionths.
+fn claims_of(slips: [Slip]) -> List<i128> {
   var claims: List<i128> = [0, 0, 0]
   for slip in slips {
     (weight, oil_yield) = slip.hundredths()
     claims[Int(slip.grower)] += weight * oil_yield * slip.quality.percent
   }
 
+  claims
+}
+
+// Rounds every share down, and then gives one cent at a time to whoever is owed the most.
+fn model(pot: Int, slips: [Slip]) -> List<Int>? {
+  claims = claims_of(slips)
   total = claims.sum()
   if total == 0 { return none }
   var cents = claims.map(own => Int(own * pot / total))
@@ -139,4 +147,184 @@ test "in any order, each doubt holds up the payout until it's void, and then ear
   } else {
     expect Payout.of(vetted) fails Held { .. }
   }
+}
+
+// The rest checks every line that's written, as a member would with a pencil.
+type EntryCents = Int where 0 <= it <= 1_000_000_000_000
+type Entries = List<EntryCents> where it.size <= 5
+
+// The first sale is what covers the costs and leaves `margin` over.
+data Season {
+  margin: EntryCents,
+  other_sales: Entries,
+  costs: Entries,
+  slips: Slips,
+  voided: List<Doubt>,
+}
+
+fn Season.sales(self) -> List<Int> {
+  first: List<Int> = [@margin + @costs.sum()]
+  first + @other_sales.map(cents => Int(cents))
+}
+
+fn Season.pot(self) -> Int { @margin + @other_sales.sum() }
+
+fn Season.payout(self, seed: u32) -> Payout {
+  var lines = small_terms.lines()
+    .filter(line => not line.starts_with("sale") and not line.starts_with("cost"))
+    .map(line => "{line}")
+  for at, cents in @sales() { lines.push("sale,Lot {at},{two_places(cents)}") }
+  for at, cents in @costs { lines.push("cost,Bill {at},{two_places(cents)}") }
+  stack = shuffled_stack(@slips, @voided.map(doubt => Doubt { ..doubt, is_void: true }), seed)
+  Payout.of(Tickets.read(stack, Terms.read(lines.join("\n"))))
+}
+
+fn fixed(units: i128, places: Int) -> Text {
+  "{units / 10.pow(places)}.{Int(units % 10.pow(places)).zero_pad(places)}"
+}
+
+// Drops the layout, which the examples in the other tests check: blank lines, padding, commas and
+// a figure's trailing zeros.
+fn plain_lines(text: Str) -> List<Text> {
+  text.replace(",", "").lines().filter(line => not line.is_blank()).map(line => {
+    line.words()
+      .map(word => if word.to_float() is none { "{word}" } else { word.without_trailing_zeros() })
+      .join(" ")
+  })
+}
+
+fn expected_deliveries(season: Season, grower: Grower) -> Text {
+  var rows = "", kilos = 0, oil = 0
+  for ticket, slip in season.slips {
+    if slip.grower != grower { continue }
+    (weight, oil_yield) = slip.hundredths()
+    (grade, premium) = match slip.quality {
+      :extra => ("Extra virgin", "+20.00%")
+      :virgin => ("Virgin", "0.00%")
+      :spoiled => ("Spoiled", "-100.00%")
+    }
+
+    rows.add(
+      "{ticket} {two_places(weight)} {two_places(oil_yield)}% {fixed(weight * oil_yield, 6)} "
+    )
+    rows.add("{grade} {premium} {fixed(weight * oil_yield * slip.quality.percent, 8)}\n")
+    kilos += weight
+    oil += weight * oil_yield
+  }
+
+  if rows.is_empty() { return "You have no loads to be paid for this season." }
+  """
+    A load's points are its kilos of oil, adjusted by the premium for its grade.
+    Ticket Olives kg Yield Oil kg Grade Premium Points
+    {rows}
+    Total {two_places(kilos)} {fixed(oil, 6)} {fixed(claims_of(season.slips)[Int(grower)], 8)}
+    """
+}
+
+fn expected_voided(season: Season, grower: Grower) -> Text {
+  good = season.slips.size
+  var own = List<(Int, Text)>()
+  for at, doubt in season.voided {
+    ticket = if doubt.flaw is :duplicate(of) { Int(of) % good } else { good + at }
+    if doubt.slip.grower == grower { own.push((ticket, "doubt;{at}")) }
+  }
+
+  if own.is_empty() { return "" }
+  lines = own.sorted().map(((ticket, note)) => "Ticket {ticket}: {note}")
+  "The treasurer marked these entries void, so they earn nothing:\n{lines.join("\n")}"
+}
+
+fn expected_pot(season: Season) -> Text {
+  var text = ""
+  for at, cents in season.sales() { text.add("Sale: Lot {at} {two_places(cents)}\n") }
+  for at, cents in season.costs {
+    text.add("Cost: Bill {at} {if cents > 0 { "-" } else { "" }}{two_places(cents)}\n")
+  }
+
+  "{text}Left to divide {two_places(season.pot())}"
+}
+
+fn expected_working(season: Season, paid: [Int], own: Int) -> Text {
+  pot = season.pot()
+  claims = claims_of(season.slips)
+  total = claims.sum()
+  floors = claims.map(each => Int(each * pot / total))
+  remainders = claims.map(each => each * pot % total)
+  dots = if claims[own] * pot * 10_000 % total == 0 { "" } else { "..." }
+  share = """
+    = {two_places(pot)} × {fixed(claims[own], 8)} ÷ {fixed(total, 8)}
+    = {fixed(claims[own] * pot * 10_000 / total, 6)}{dots}
+    Rounded down to the cent {two_places(floors[own])}
+    Spare cent {two_places(paid[own] - floors[own])}
+    You are paid {two_places(paid[own])}
+    SPARE CENTS
+    """
+
+  spare = pot - floors.sum()
+  if spare == 0 {
+    return "{share}\nEvery share came to whole cents, so none were left over."
+  }
+
+  left = "{share}\nRounding down left {spare} {if spare == 1 { "cent" } else { "cents" }} over."
+  if remainders[own] == 0 {
+    return "{left}\nYour share has no remainder, so you don't get one."
+  }
+
+  growers = [0, 1, 2]
+  is_lucky = growers.map(at => paid[at] > floors[at])
+  ahead = growers.count(at => (remainders[at], -at) > (remainders[own], -own))
+  is_tied = growers.any(at => remainders[at] == remainders[own] and is_lucky[at] != is_lucky[own])
+  """
+    {left}
+    Your remainder is {fixed(remainders[own] * 10_000 / total, 4)}{dots} of a cent.
+    That puts you in place {ahead + 1} of 3, so you {if is_lucky[own] { "get" } else { "don't get" }} one.
+    {if is_tied { "Your remainder tied with another member's, so member numbers decided it." } else { "" }}
+    """
+}
+
+test "every statement, in any order, says what the model works out" (season: Season, seed: u32) {
+  paid = model(season.pot(), season.slips) else return
+  var texts = Map<Int, Text>()
+  statement.for_each(season.payout(seed), (member, text) => { texts[member] = text })
+  expect texts.keys() == [1, 2, 10]
+  for own, grower in Grower.all {
+    (working, rule) = texts[grower.number].cut_text("The rule: ")
+    expect rule is some(text) and text.contains("the lower member number goes first")
+    expect plain_lines(working) == plain_lines("""
+      Hill Mill 2026
+      Statement for {grower.full_name}, member {grower.number}
+      You are paid {two_places(paid[own])}
+      YOUR DELIVERIES
+      {expected_deliveries(season, grower)}
+      {expected_voided(season, grower)}
+      THE POT
+      {expected_pot(season)}
+      YOUR SHARE
+      The pot × your points ÷ all members' points
+      {expected_working(season, paid, own)}
+      """)
+  }
+}
+
+test "the sheet and the summary, in any order, say what the model works out" (
+  season: Season,
+  seed: u32,
+) {
+  paid = model(season.pot(), season.slips) else return
+  result = season.payout(seed)
+  expect sheet.as_csv(result).lines()[1..].map(line => "{line}") == Grower.all.map(grower => {
+    own = season.slips.filter(slip => slip.grower == grower)
+    kilos = two_places(own.sum(slip => slip.hundredths().0))
+    points = fixed(claims_of(own).sum(), 8).without_trailing_zeros()
+    "{grower.number},{grower.full_name},{own.size},{kilos},{points},{two_places(paid[Int(grower)])}"
+  })
+
+  loads = season.slips.size.with_noun("load", "loads")
+  voided = season.voided.size.with_noun("void ticket", "void tickets")
+  expect plain_lines(sheet.summary(result)) == plain_lines("""
+    Hill Mill 2026: 3 members, {loads}, {voided}
+    Sales {two_places(season.sales().sum())}
+    Costs {two_places(season.costs.sum())}
+    Payouts {two_places(season.pot())}
+    """)
 }
