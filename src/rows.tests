@@ -21,6 +21,33 @@ test "blank rows are skipped, and still counted as lines" {
   expect cells("name,kg\n\n,\nAna,1\n") == ["4|Ana|1|"]
 }
 
+table Filling | written: Str     | meaning: Str {
+  blank       | ""               | ""
+  spaces      | "  "             | ""
+  word        | "Ana"            | "Ana"
+  figure      | "12.5"           | "12.5"
+  separators  | `"1,5; ""net"""` | `1,5; "net"`
+}
+
+// The proofs start from these rows, so they wouldn't notice one that was lost here.
+test "every row with anything in it is read, each cell under its own column" (
+  lines: List<[Filling; 3]>,
+  has_semicolons: Bool,
+  has_carriage_returns: Bool,
+) {
+  separator = if has_semicolons { ";" } else { "," }
+  ending = if has_carriage_returns { "\r\n" } else { "\n" }
+  var text = ["note", "name", "kg"].join(separator), expected = List<Text>()
+  for at, line in lines {
+    text.add("{ending}{line.map(filling => filling.written).join(separator)}")
+    if line.any(filling => not filling.meaning.is_empty()) {
+      expected.push("{at + 2}|{line[1].meaning}|{line[2].meaning}|{line[0].meaning}")
+    }
+  }
+
+  expect cells(text) == expected
+}
+
 test "a cell's spaces and control characters are tidied" {
   expect cells("name,kg\n\" Ana\t Ruiz\x1b\",1\n") == ["2|Ana Ruiz\u{fffd}|1|"]
 }
@@ -28,6 +55,10 @@ test "a cell's spaces and control characters are tidied" {
 test "missing and unknown columns are named" {
   expect problems("name,kilos\n") == [`the column "kg" is missing`, `the column "kilos" is unknown`]
   expect problems("") == [`the column "name" is missing`, `the column "kg" is missing`]
+}
+
+test "a second column of the same name can't hide the first" {
+  expect problems("name,kg,{each("kg", " KG")}\nAna,1,2\n") == ["1: two columns have the same name"]
 }
 
 test "a decimal comma can't spill into the next column" {
@@ -38,4 +69,11 @@ test "a decimal comma can't spill into the next column" {
 test "ditto marks can't swallow the rows between them" {
   expect problems("name,kg,note\nAna,1,late\nBo,2,\"\nCy,3,\"\n")
     == ["3: a cell in quotes runs over several lines, so it may be hiding other rows"]
+}
+
+test "nor can they in another column, or with a file's other line endings" {
+  text = each("note,name,kg\n\",Bo,2\n\",Cy,3\n", "name,note,kg\r\nBo,\",2\r\nCy,\",3\r\n")
+  expect problems(text)
+    == ["2: a cell in quotes runs over several lines, so it may be hiding other rows"]
+  expect problems("name,kg,note\rBo,2,\"\rCy,3,\"\r") == ["1: a CR isn't followed by an LF"]
 }

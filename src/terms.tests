@@ -34,6 +34,26 @@ test "nothing may be given twice" {
     ]
 }
 
+test "a sale can't be counted twice, but may share its name with a cost" {
+  expect problems_with("sale,bulk OIL,1200.00") == [`13: the sale "bulk OIL" is already on line 3`]
+  expect Terms.read("{small_terms}cost,Bulk oil,1").pot == 999
+}
+
+test "a cost with no kind isn't skipped" {
+  expect problems_with(",Power,100")
+    == ["13: the kind must be season, sale, cost, grade, yield or member"]
+}
+
+test "a premium and a yield may reach their limits, and not pass them" {
+  widest = small_terms.replace("lowest,8", "lowest,0.01").replace("highest,30", "highest,100")
+  expect problems("{widest}grade,Best,1000").is_empty()
+  expect problems(small_terms.replace("lowest,8", "lowest,30")).is_empty()
+  expect problems_with("grade,Best,1000.01")
+    == [`13: "1000.01" isn't a premium from -100 to 1000 percent, such as 12.5`]
+  expect problems(small_terms.replace("highest,30", "highest,100.01"))
+    == [`9: "100.01" isn't a yield above 0 and up to 100 percent`]
+}
+
 test "every bad row is reported at once" {
   expect problems_with(
     "fee,A,1\ncost,,1\nsale,A,-1\ngrade,A,-101\nyield,A,0\nyield,B,9\nmember,A,x"
