@@ -88,6 +88,19 @@ test "a problem in the terms names that file" with scenarios {
   })
 }
 
+test "a season with every ticket void is held up" with scenarios {
+  with_tool(() => {
+    write_file("tickets", "ticket,member,kg,yield,grade,status,note\n1,1,300,20,virgin,void,Lost\n")
+    stderr = """
+      tickets: no ticket earns any points, so there's nobody to pay
+      olive-payouts: the payout is held up, with 1 problem to settle
+
+      """
+    expect run_command("terms tickets out") == CommandResult { exit_code: 1, stderr }
+    expect read_file("out/payouts.csv") is none
+  })
+}
+
 test "a file that can't be read exits with 2" with scenarios {
   with_tool(() => {
     write_file("latin", concat(["Jos", [0xe9]]))

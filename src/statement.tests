@@ -110,6 +110,12 @@ test "a share that comes out even says so" {
   expect text.contains("= 250.000000\n") and text.contains("none were left over")
 }
 
+test "a share is marked as cut off only if it goes on beyond its last place" {
+  // Ana has 1 point in 512, and then 1 in 1,024, which comes to 0.9765625.
+  expect statements("1,1,10,10,virgin\n2,2,5110,10,virgin")[1].contains("= 1.953125\n")
+  expect statements("1,1,10,10,virgin\n2,2,10230,10,virgin")[1].contains("= 0.976562...\n")
+}
+
 test "points are printed in full, however small" {
   expect column_with_total([12_345_000_000_000, 1])
     == ["1,234.5000000000", "0.0000000001", "1,234.5000000001"]

@@ -36,6 +36,7 @@ def pay(tickets, out):
 
 
 def expected_cents(tickets):
+    """Returns each member's cents, the queue for the spare ones, and how many of those there are."""
     points = dict.fromkeys(members, Fraction(0))
     for _, member, weight, oil_yield, grade in tickets:
         points[member] += Fraction(weight) * Fraction(oil_yield) * (100 + Fraction(premiums[grade]))
@@ -43,10 +44,12 @@ def expected_cents(tickets):
     pot, total = int((Fraction(sales) - Fraction(costs)) * 100), sum(points.values())
     exact = {member: pot * own / total for member, own in points.items()}
     cents = {member: int(share) for member, share in exact.items()}
-    queue = sorted(members, key=lambda member: (cents[member] - exact[member], member))
-    for member in queue[: pot - sum(cents.values())]:
+    with_remainder = (member for member in members if cents[member] != exact[member])
+    queue = sorted(with_remainder, key=lambda member: (cents[member] - exact[member], member))
+    spare = pot - sum(cents.values())
+    for member in queue[:spare]:
         cents[member] += 1
-    return cents
+    return cents, queue, spare
 
 
 write("terms.csv", [
@@ -67,13 +70,18 @@ tickets = [
 
 files = pay(tickets, "first")
 sheet = {int(row["member"]): row["payout"] for row in csv.DictReader(files["payouts.csv"].splitlines())}
-assert {member: Fraction(paid) * 100 for member, paid in sheet.items()} == expected_cents(tickets)
+cents, queue, spare = expected_cents(tickets)
+assert {member: Fraction(paid) * 100 for member, paid in sheet.items()} == cents
 
 statements = {member: files[f"member-{member}.txt"].replace(",", "") for member in members}
 for member, paid in sheet.items():
     assert f"\nYou are paid {paid}\n" in statements[member], member
 for ticket, member, *_ in tickets:
     assert f"\n{ticket} " in statements[member], ticket
+for place, member in enumerate(queue, 1):
+    outcome = "get" if place <= spare else "don't get"
+    assert f"left {spare} cent" in statements[member], member
+    assert f"place {place} of {member_count} so you {outcome} one" in statements[member], member
 
 rng.shuffle(tickets)
 assert pay(tickets, "shuffled") == files

@@ -45,6 +45,13 @@ expect_text payout/payouts.csv 3,Carla,1,100.00,20,33.33
 expect_exit 3 "$PROGRAM" terms.csv tickets.csv payout
 expect_text err 'already exists'
 
+# A summary that can't be printed isn't taken for a payout that wasn't saved.
+if [ -w /dev/full ]; then
+  expect_exit 3 sh -c '"$PROGRAM" terms.csv tickets.csv unannounced > /dev/full'
+  expect_text err 'the payout is saved in unannounced, but its summary was lost'
+  cmp payout/payouts.csv unannounced/payouts.csv
+fi
+
 echo 3,1,100,20,virgin >> tickets.csv
 expect_exit 1 "$PROGRAM" terms.csv tickets.csv held
 expect_text err 'tickets.csv, line 5: ticket 3 is a duplicate of the one on line 4'
