@@ -25,6 +25,8 @@ pub type Terms {
   }
 
 pub fn Terms.grade_named(self, name: Str) -> Grade? {
+  claim (result is not none)
+    == @grades.any(grade => unicode.name_key(grade.name) == unicode.name_key(name))
   claim if result is some(grade) {
     @grades.has(grade) and unicode.name_key(grade.name) == unicode.name_key(name)
   }
@@ -45,7 +47,8 @@ pub fn total_of(entries: [Entry]) -> Amount? {
 // Fails with every row that's wrong, or else with what's wrong with the rows together.
 pub fn Terms.read(text: Str) -> Terms { from_rows(rows.read(text, ["kind", "name", "value"])) }
 
-// What the rows say. These tell what `from_rows` has to do, so they don't call its helpers.
+// These say what `from_rows` has to do. They share nothing with it but the reading of a cell and a
+// figure, so that one slip can't change both.
 spec fn is_kind(row: Row, kind: Str) -> Bool { row.cell("kind").lower_ascii() == kind }
 
 spec fn entry_on(row: Row) -> Entry? {

@@ -59,10 +59,11 @@ pub fn Tickets.voided_by_member(self) -> List<List<Voided>> {
 }
 
 // The treasurer sets a row aside by giving it a status.
-pub spec fn is_set_aside(row: Row) -> Bool { not row.cell("status").is_empty() }
+spec fn is_set_aside(row: Row) -> Bool { not row.cell("status").is_empty() }
 
 // The load that a row stands for, or none if it's set aside or anything on it is in doubt. This and
-// `voided_on` say what `vet` has to do, so they don't call its helpers.
+// `voided_on` say what `vet` has to do. They share nothing with it but the reading of a cell, a
+// figure and a grade's name, so that one slip can't change both.
 pub spec fn load_on(row: Row, terms: Terms) -> Load? {
   if is_set_aside(row) { return none }
   ticket = try read_number(row.cell("ticket"))
