@@ -10,9 +10,9 @@
 1. The payouts and the costs add up to exactly what came in.
 2. I'm paid my exact share to within less than a cent, whatever Python answers.
 3. Spare cents go to the largest remainders, one each, and a tie goes to the lower member number.
-4. The order of the tickets never changes what anyone is paid.
+4. The order of the tickets never changes what anyone is paid, or whether the payout is held up.
 5. Nobody is paid while a ticket is duplicated, has an impossible yield or can't be read.
-6. My statement shows all my tickets, and the same amount as the payout sheet.
+6. My statement shows all my tickets and nobody else's, working that leads to what I'm paid, and the same amount as the payout sheet.
 7. A payout is written whole or not at all, and never over an earlier one.
 
 ## Other rules

@@ -44,13 +44,33 @@ To settle a ticket, correct it, or set its `status` to `void` and say why in its
 | 4 | Python's shares were wrong, or didn't come. |
 
 ## What's proved, and what's tested
-These are proved of every payout that the program works out, given the figures as it read them:
+The proofs start from the rows of the two files, and end at the figures that the sheet and the statements are written from. They rely on the code that reads a cell as a number, which is only tested.
+
+**The terms and the tickets**
+- Terms that are accepted have every sale, cost and grade in their rows, once each and with its own figure. Their limits on yield come from their rows too.
+- The tickets are accepted exactly when every row is a good load or is properly void, and no two loads have the same ticket number. A good load has a ticket number, a known member and grade, and a weight and yield within the limits. After that, they hold up the payout only if they earn no points, or too many.
+- Each row becomes one load, with that row's number, member, weight, yield and grade, or one void ticket, with its number, member and note.
+- The order of the tickets can't decide whether the payout is held up, or change what anyone is paid.
+
+**The money**
 - The payouts and the costs add up to exactly the sales.
 - Each member is paid less than a cent from the exact share that their own loads earn.
 - Nobody gets more than one spare cent, or is passed over for a smaller remainder, or for an equal one and a higher member number.
-- The same loads in any other order pay everyone the same.
-- No two loads have the same ticket number, and each has a yield within the agreed limits and belongs to a member. There's one load for each row that the treasurer hasn't given a status.
 
-Nothing is proved about the Python. Its shares are checked on every run, and that check is proved to accept the right shares and no others.
+**The figures behind a statement**
+- A member's account has all of their own loads and void tickets, once each, and nobody else's. Those loads earn exactly the points that they're paid for.
+- The share, the amount rounded down, the remainder, the place in the queue and the number of spare cents are all right. A member is paid the amount rounded down, and a cent more exactly when the spare cents reach their place.
 
-These are only tested: reading the files into figures, that good tickets are accepted, what the sheet and the statements say, and that the folder is saved whole or not at all and never replaces another. The tests compare generated seasons with a plain model, and one of 100,000 tickets with exact fractions. A million tickets for 50,000 members took about 9 seconds and 830 MB.
+**Saving**
+- A run writes at most one folder, and only after a payout has been worked out. It never asks for an earlier folder to be replaced, and prints the totals only once the save has succeeded.
+
+**Checked on every run.** Nothing is proved about the Python. Its shares are checked, and that check is proved to accept the right shares and no others. A sum that overflowed would stop the program, and the proofs don't rule that out.
+
+**Only tested**
+- Splitting a file into rows and cells, and reading a figure or a number.
+- That good terms are accepted, the list of members in them, and the refusal of a name that's given twice.
+- That Python gives the right shares, so that a good season is paid.
+- The text of the sheet, the statements, the totals and the messages. That includes printing the proved figures, the note about a tie, and putting each statement in the right file.
+- That the folder appears whole or not at all and never replaces another, which is tried with kills, power cuts, a failing disk and two runs at once.
+
+The tests shuffle generated seasons, with void tickets, duplicates and impossible yields, and compare every figure that's written with a plain model. They also check a season of 100,000 tickets against exact fractions. A million tickets for 50,000 members took about 9 seconds and 830 MB.
