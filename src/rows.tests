@@ -77,3 +77,8 @@ test "nor can they in another column, or with a file's other line endings" {
     == ["2: a cell in quotes runs over several lines, so it may be hiding other rows"]
   expect problems("name,kg,note\rBo,2,\"\rCy,3,\"\r") == ["1: a CR isn't followed by an LF"]
 }
+
+test "nor can they in rows that were pasted in with CR alone between them" {
+  expect problems("name,kg,note\nBo,2,\"\rCy,3,\"\n")
+    == ["2: a cell in quotes runs over several lines, so it may be hiding other rows"]
+}
