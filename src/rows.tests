@@ -82,3 +82,31 @@ test "nor can they in rows that were pasted in with CR alone between them" {
   expect problems("name,kg,note\nBo,2,\"\rCy,3,\"\n")
     == ["2: a cell in quotes runs over several lines, so it may be hiding other rows"]
 }
+
+table Ending | text: Str {
+  lf         | "\n"
+  crlf       | "\r\n"
+  cr         | "\r"
+}
+
+table Note | written: Str {
+  blank    | ""
+  word     | "late"
+  quoted   | `"late"`
+  ditto    | `"`
+}
+
+// Random files would nearly all be refused for some other fault, so this tries every short one.
+test "whatever its quotes and line endings, a file is refused or has all of its lines read" {
+  endings = [each(Ending.all), each(Ending.all), each(Ending.all)]
+  notes = [each(Note.all), each(Note.all), each(Note.all)]
+  var text = "name,kg,note"
+  for at in 0..3 { text.add("{endings[at].text}Ana,{at},{notes[at].written}") }
+
+  found = read(text, ["name", "kg", "note"]) catch _ {
+    expect endings.has(:cr) or notes.has(:ditto)
+    return
+  }
+
+  expect found.map(row => "{row.cell("kg")}") == ["0", "1", "2"]
+}
