@@ -41,7 +41,7 @@ fn read_cells(text: Str, required: [Str], optional: [Str]) -> List<Row> {
   var rows = List<Row>()
   while reader.next() {
     // Two stray quotes, such as ditto marks, would make one cell of all the rows between them.
-    if reader.row.any(cell => cell.has('\n')) {
+    if reader.row.any(cell => cell.has('\n') or cell.has('\r')) {
       message = "a cell in quotes runs over several lines, so it may be hiding other rows"
       fail Held.by([Problem { line: reader.line, message }])
     }
