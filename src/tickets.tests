@@ -78,3 +78,11 @@ test "voiding takes the word, a note and a member to tell" {
     `4: "4" isn't the number of a member in the terms`,
   ]
 }
+
+test "tickets that are lined up with tabs are accepted, whichever comes first" {
+  lined_up = List.filled_by(25, ticket => "{ticket},\t1,\t100,\t\t20,\tvirgin\n").join("")
+  typed = "99,1,100,20,virgin\n"
+  lines = each("{typed}{lined_up}", "{lined_up}{typed}")
+  stack = Tickets.read("ticket,\tmember,\tkg,\t\tyield,\tgrade\n{lines}", Terms.read(small_terms))
+  expect stack.loads.size == 26
+}
