@@ -110,3 +110,42 @@ test "whatever its quotes and line endings, a file is refused or has all of its 
 
   expect found.map(row => "{row.cell("kg")}") == ["0", "1", "2"]
 }
+
+table Mark  | text: Str {
+  comma     | ","
+  semicolon | ";"
+  tab       | "\t"
+  bar       | "|"
+}
+
+table Padding | text: Str {
+  bare        | ""
+  space       | " "
+  tab         | "\t"
+  tabs        | "\t\t"
+}
+
+// Lines come in runs, so that one kind can fill the top of the file, or be pushed out of it.
+type Repeats = Int where 1 <= it <= 30
+data Run { padding: Padding, in_note: Mark, repeats: Repeats }
+
+test "how a line is split never depends on the other lines, or on their order" (
+  separator: Mark,
+  header_padding: Padding,
+  runs: List<Run>,
+) {
+  gap = "{separator.text}{if separator == :tab { "" } else { header_padding.text }}"
+  var text = "{each("", "\u{feff}\r\n")}name{gap}kg{gap}note", expected = List<Text>()
+  for run in runs {
+    between = "{separator.text}{if separator == :tab { "" } else { run.padding.text }}"
+    mark = if run.in_note == separator { " " } else { run.in_note.text }
+    for _ in 0..run.repeats {
+      text.add("\nAna{between}12{between}a{mark}b")
+      expected.push("Ana|12|a{mark.replace("\t", " ")}b")
+    }
+  }
+
+  expect read(text, ["name", "kg", "note"])
+      .map(row => "{row.cell("name")}|{row.cell("kg")}|{row.cell("note")}")
+    == expected
+}
