@@ -33,7 +33,7 @@ pub fn read(text: Str, required: [Str], optional: [Str] = []) -> List<Row> {
 }
 
 fn read_cells(text: Str, required: [Str], optional: [Str]) -> List<Row> {
-  var reader = csv.named_reader(text, csv.guess_separator(text))
+  var reader = csv.named_reader(text, separator_of(text))
   reader.rename_columns(name => unicode.name_key(name))
   problems = header_problems(reader.names, required, optional)
   if not problems.is_empty() { fail Held.by(problems) }
@@ -52,6 +52,14 @@ fn read_cells(text: Str, required: [Str], optional: [Str]) -> List<Row> {
   }
 
   rows
+}
+
+// Only the header has a say, so that the order of the rows can't change how they're read. Tabs
+// beside another separator are just there to line up the columns.
+fn separator_of(text: Str) -> csv.Separator {
+  (header, _) = text.trim_prefix("\u{feff}").trim_start().cut('\n')
+  has_another = header.bytes.any(byte => byte is ',' | ';' | '|')
+  csv.guess_separator(if has_another { header.replace("\t", "") } else { header })
 }
 
 fn header_problems(names: [Text], required: [Str], optional: [Str]) -> List<Problem> {
