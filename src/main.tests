@@ -2,7 +2,9 @@
 import server/scenarios {
   CommandResult, check_all_or_nothing, check_concurrent, read_file, run_command, write_file,
 }
-import ./calculator { Calculator }
+import sim
+import ./amounts { Money }
+import ./calculator { Calculator, Delivery }
 import ./helpers { small_terms }
 
 const header = "ticket,member,kg,yield,grade\n"
@@ -128,6 +130,25 @@ test "a wrong answer from Python, or none, writes nothing" with scenarios {
     expect run_command("terms tickets out")
       == refusal(4, "Python's shares failed the whole-number check, so nothing was written")
     Calculator.work_out_shares.answer_next(:timed_out)
+    expect run_command("terms tickets out")
+      == refusal(4, "Python didn't answer, so nothing was written")
+    expect read_file("out/payouts.csv") is none
+  })
+}
+
+// A call to Python panics if its process is killed, or if it raises an exception.
+type DeadPython {}
+
+DeadPython is Calculator {
+  fn work_out_shares(self, _pot: Money, _members: [List<Delivery>]) -> Calculator.work_out_shares {
+    panic("the library's process ended")
+  }
+}
+
+test "if Python dies, the treasurer is told that nothing was written"
+    with scenarios, Calculator = DeadPython {} {
+  sim.allow_panics(1)
+  with_tool(() => {
     expect run_command("terms tickets out")
       == refusal(4, "Python didn't answer, so nothing was written")
     expect read_file("out/payouts.csv") is none
