@@ -1,5 +1,7 @@
+import sim
 import ./amounts { Money }
 import ./helpers { small_payout, small_terms }
+import ./shares { Share }
 
 fn pay(lines: Str, terms_text: Str = small_terms) -> List<Money> {
   small_payout(lines, terms_text).division.awards.map(award => award.paid)
@@ -40,4 +42,37 @@ test "a wrong answer from Python pays nobody" {
 test "no answer from Python pays nobody" {
   Calculator.work_out_shares.answer_next(each(:timed_out, :malformed))
   expect pay("1,1,100,20,virgin") fails NoAnswer {}
+}
+
+// Everything that a call to Python can do.
+type Conduct = panics | times_out | is_canceled | garbles | answers(List<Share>)
+type WaywardPython { conduct: Conduct }
+
+WaywardPython is Calculator {
+  fn work_out_shares(self, _pot: Money, _members: [List<Delivery>]) -> Calculator.work_out_shares {
+    match @conduct {
+      :panics => panic("Python raised an exception, or its process ended")
+      :times_out => {
+        Sim.delay(3_600_000)
+        :timed_out
+      }
+      :is_canceled => :canceled
+      :garbles => :malformed
+      :answers(proposed) => :ok(proposed)
+    }
+  }
+}
+
+test "whatever Python does, a payout is right or fails in a way that's reported" (
+  conduct: Conduct,
+) {
+  sim.allow_panics(1)
+  stack = "1,1,300,20,virgin\n2,2,100,20,virgin"
+  with Calculator = WaywardPython { conduct } {
+    match conduct {
+      :answers(proposed) if proposed == [750, 250, 0] => expect pay(stack) == [750, 250, 0]
+      :answers(_) => expect pay(stack) fails division.WrongShares {}
+      else => expect pay(stack) fails NoAnswer {}
+    }
+  }
 }
