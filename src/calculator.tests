@@ -19,3 +19,8 @@ test "the smallest load still counts beside the largest" {
   expect Calculator.work_out_shares(1_000_000_000_000, [[largest], [smallest]])
     == :ok([999_999_999_999.999990, 0.000009])
 }
+
+test "an exception in Python is a failure, and not a panic" {
+  // With no points at all, it divides by zero.
+  expect ask_for_shares(1, [[]]) fails glue.LibraryError { .. }
+}

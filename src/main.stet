@@ -4,6 +4,7 @@
 // it up.
 import cli
 import file_trees
+import glue
 import io
 import system
 import ./division { WrongShares }
@@ -78,6 +79,7 @@ fn work_out(options: Options) -> Payout {
     fail match e {
       Held(held) => held_by(options.tickets, held)
       WrongShares(_) => no_shares("Python's shares failed the whole-number check")
+      glue.LibraryError(exception) => no_shares("Python failed ({exception.message})")
       NoAnswer(_) => no_shares("Python didn't answer")
     }
   }

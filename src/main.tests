@@ -129,6 +129,9 @@ test "a wrong answer from Python, or none, writes nothing" with scenarios {
     Calculator.work_out_shares.answer_next(:ok([250, 750, 0]))
     expect run_command("terms tickets out")
       == refusal(4, "Python's shares failed the whole-number check, so nothing was written")
+    Calculator.work_out_shares.answer_next(:failed(glue.LibraryError { message: "MemoryError" }))
+    expect run_command("terms tickets out")
+      == refusal(4, "Python failed (MemoryError), so nothing was written")
     Calculator.work_out_shares.answer_next(:timed_out)
     expect run_command("terms tickets out")
       == refusal(4, "Python didn't answer, so nothing was written")
@@ -136,7 +139,7 @@ test "a wrong answer from Python, or none, writes nothing" with scenarios {
   })
 }
 
-// A call to Python panics if its process is killed, or if it raises an exception.
+// A call to Python panics if its process is killed.
 type DeadPython {}
 
 DeadPython is Calculator {

@@ -1,6 +1,6 @@
 // Turns vetted tickets into a payout: it counts each member's points in whole numbers, asks Python
 // for the shares, and has them checked and rounded.
-import ./calculator { Calculator, Delivery }
+import ./calculator { Delivery }
 import ./division { Award, Division }
 import ./rows { Held, Problem }
 import ./shares { Points }
@@ -53,8 +53,7 @@ pub fn Payout.of(take tickets: Tickets) -> Payout {
   }
 
   pot = tickets.terms.pot
-  :ok(proposed) = Calculator.work_out_shares(pot, deliveries_by_member(tickets))
-    else fail NoAnswer {}
+  proposed = calculator.ask_for_shares(pot, deliveries_by_member(tickets))
   division = Division.of(pot, points, total, proposed)
   Payout { tickets, division }
 }

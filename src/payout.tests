@@ -1,5 +1,7 @@
+import glue
 import sim
 import ./amounts { Money }
+import ./calculator { Calculator }
 import ./helpers { small_payout, small_terms }
 import ./shares { Share }
 
@@ -45,19 +47,21 @@ test "no answer from Python pays nobody" {
 }
 
 // Everything that a call to Python can do.
-type Conduct = panics | times_out | is_canceled | garbles | answers(List<Share>)
+type Conduct = panics | raises | times_out | is_canceled | garbles | is_right | answers(List<Share>)
 type WaywardPython { conduct: Conduct }
 
 WaywardPython is Calculator {
   fn work_out_shares(self, _pot: Money, _members: [List<Delivery>]) -> Calculator.work_out_shares {
     match @conduct {
-      :panics => panic("Python raised an exception, or its process ended")
+      :panics => panic("the library's process ended")
+      :raises => :failed(glue.LibraryError { message: "MemoryError" })
       :times_out => {
         Sim.delay(3_600_000)
         :timed_out
       }
       :is_canceled => :canceled
       :garbles => :malformed
+      :is_right => :ok([750, 250, 0])
       :answers(proposed) => :ok(proposed)
     }
   }
@@ -70,8 +74,11 @@ test "whatever Python does, a payout is right or fails in a way that's reported"
   stack = "1,1,300,20,virgin\n2,2,100,20,virgin"
   with Calculator = WaywardPython { conduct } {
     match conduct {
-      :answers(proposed) if proposed == [750, 250, 0] => expect pay(stack) == [750, 250, 0]
-      :answers(_) => expect pay(stack) fails division.WrongShares {}
+      :answers(proposed) if proposed != [750, 250, 0] => {
+        expect pay(stack) fails division.WrongShares {}
+      }
+      :answers(_) | :is_right => expect pay(stack) == [750, 250, 0]
+      :raises => expect pay(stack) fails glue.LibraryError { .. }
       else => expect pay(stack) fails NoAnswer {}
     }
   }
