@@ -24,11 +24,19 @@ claim never uses files except [
 ]
 
 claim before file_trees.save_tree_with(_, options, _) {
-  not options.replace_target and not file_trees.save_tree_with called
+  not options.replace_target
+    and not options.allow_empty_target
+    and not file_trees.save_tree_with called
 }
 
 // Nothing is written while anything holds up the payout.
 claim before file_trees.save_tree_with(_, _, _) { Payout.of returned _ }
+
+// The treasurer is never told that a payout is saved when it isn't, or when a power cut could still
+// lose it. Apart from the help, nothing is printed to standard output before then.
+claim before file_trees.save_tree_with(_, options, _) { options.durable }
+claim before io.write_stdout(_) { file_trees.save_tree_with returned _ }
+claim never uses Console except [cli.read, cli.report, io.write_stdout]
 
 // Divides a season's oil sales among a cooperative's growers, to the cent.
 data Options {
@@ -104,8 +112,6 @@ fn save(result: Payout, out: Path) {
 }
 
 fn run(options: Options) {
-  // The treasurer is never told that a payout is saved when it isn't.
-  claim before io.write_stdout(_) { file_trees.save_tree_with returned _ }
   claim if succeeds { file_trees.save_tree_with returned _ }
 
   result = work_out(options)
@@ -123,6 +129,9 @@ fn run(options: Options) {
 }
 
 fn main() -> u8 {
+  // Only a saved payout exits with 0, unless the run ended at the command line, as --help does.
+  claim if result == 0 { file_trees.save_tree_with returned _ or cli.report called }
+
   options = cli.read<Options>("olive-payouts") catch e { return cli.report(e) }
   run(options) catch failure {
     for line in failure.details { io.print_error(line) }

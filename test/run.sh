@@ -45,6 +45,10 @@ expect_text payout/payouts.csv 3,Carla,1,100.00,20,33.33
 expect_exit 3 "$PROGRAM" terms.csv tickets.csv payout
 expect_text err 'already exists'
 
+mkdir empty
+expect_exit 3 "$PROGRAM" terms.csv tickets.csv empty
+expect_text err 'already exists'
+
 # A summary that can't be printed isn't taken for a payout that wasn't saved.
 if [ -w /dev/full ]; then
   expect_exit 3 sh -c '"$PROGRAM" terms.csv tickets.csv unannounced > /dev/full'
