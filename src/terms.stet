@@ -47,8 +47,8 @@ pub fn total_of(entries: [Entry]) -> Amount? {
 // Fails with every row that's wrong, or else with what's wrong with the rows together.
 pub fn Terms.read(text: Str) -> Terms { from_rows(rows.read(text, ["kind", "name", "value"])) }
 
-// These say what `from_rows` has to do. They share nothing with it but the reading of a cell and a
-// figure, so that one slip can't change both.
+// These say what `from_rows` has to do. They share nothing with it but the reading of a cell, a
+// figure and a number, so that one slip can't change both.
 spec fn is_kind(row: Row, kind: Str) -> Bool { row.cell("kind").lower_ascii() == kind }
 
 spec fn entry_on(row: Row) -> Entry? {
@@ -77,6 +77,10 @@ spec fn gives_limit(row: Row, name: Str, limit: Percent) -> Bool {
     and read_figure<Percent>(row.cell("value")) == limit
 }
 
+spec fn gives_member(row: Row, number: Int) -> Bool {
+  is_kind(row, "member") and read_number(row.cell("value")) == number
+}
+
 fn from_rows(stack: [Row]) -> Terms {
   // No sale, cost or grade is left out, counted twice or given another row's figure.
   claim if succeeds { are_entries_of(result.sales, stack, "sale") }
@@ -92,6 +96,21 @@ fn from_rows(stack: [Row]) -> Terms {
     stack.any(row => gives_limit(row, "highest", result.highest_yield))
   }
 
+  // No member is left out or made up, and each has the name that's given with their number.
+  claim if succeeds {
+    every row in stack {
+      if is_kind(row, "member") {
+        result.members.any(member => gives_member(row, member.number))
+      }
+    }
+  }
+
+  claim if succeeds {
+    every member in result.members {
+      stack.any(row => gives_member(row, member.number) and row.cell("name") == member.name)
+    }
+  }
+
   var draft = Draft {}, problems = List<Problem>()
   for at, row in stack {
     invariant if problems.is_empty() { are_entries_of(draft.sales, stack[..at], "sale") }
@@ -103,6 +122,18 @@ fn from_rows(stack: [Row]) -> Terms {
 
     invariant if draft.highest_yield is some(limit) {
       stack.any(each => gives_limit(each, "highest", limit))
+    }
+
+    invariant if problems.is_empty() {
+      every each in stack[..at] {
+        if is_kind(each, "member") {
+          read_number(each.cell("value")) is some(number) and draft.members.has(number)
+        }
+      }
+    }
+
+    invariant every number, name in draft.members {
+      stack.any(each => gives_member(each, number) and each.cell("name") == name)
     }
 
     draft.add(row) catch problem { problems.push(problem) }
