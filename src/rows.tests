@@ -57,6 +57,12 @@ test "missing and unknown columns are named" {
   expect problems("") == [`the column "name" is missing`, `the column "kg" is missing`]
 }
 
+test "problems are listed by line, and those about the whole file come last" {
+  lines: List<Int?> = [none, 10, 2]
+  held = Held.by(lines.map(line => Problem { line, message: "" }))
+  expect held.problems.map(problem => problem.line) == [2, 10, none]
+}
+
 test "a second column of the same name can't hide the first" {
   expect problems("name,kg,{each("kg", " KG")}\nAna,1,2\n") == ["1: two columns have the same name"]
 }
