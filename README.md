@@ -33,13 +33,13 @@ Both are CSV in UTF-8, with commas or semicolons. Figures have at most two place
 ## When the payout is held up
 A repeated ticket number, an impossible yield or weight, an unknown member or grade, or a cell that can't be read stops the whole payout. Nothing is written, and each problem is listed with its line.
 
-To settle a ticket, correct it, or set its `status` to `void` and say why in its `note`. A void ticket earns nothing, and its member's statement shows the note. Then run the command again.
+To settle a ticket, correct it, or set its `status` to `void` and say why in its `note`. A void ticket earns nothing, and its member's statement shows the note, so it still needs a ticket number and a known member. Then run the command again.
 
 | Exit code | Meaning |
 |-|-|
 | 0 | The payout is saved. |
 | 1 | It's held up. |
-| 2 | The command line is wrong, or a file can't be read. |
+| 2 | The command line is wrong, a file can't be read, or the program's own Python is missing. |
 | 3 | The folder already exists or couldn't be saved, or the totals couldn't be printed. |
 | 4 | Python's shares were wrong, or didn't come. |
 
@@ -48,6 +48,7 @@ The proofs start from the rows of the two files, and end at the figures that the
 
 **The terms and the tickets**
 - Terms that are accepted have every sale, cost and grade in their rows, once each and with its own figure. Their limits on yield come from their rows too.
+- They have every member number in their rows and no other, each with a name that's given for that number.
 - The tickets are accepted exactly when every row is a good load or is properly void, and no two loads have the same ticket number. A good load has a ticket number, a known member and grade, and a weight and yield within the limits. After that, they hold up the payout only if they earn no points, or too many.
 - Each row becomes one load, with that row's number, member, weight, yield and grade, or one void ticket, with its number, member and note.
 - The order of the tickets can't decide whether the payout is held up, or change what anyone is paid.
@@ -62,14 +63,15 @@ The proofs start from the rows of the two files, and end at the figures that the
 - The share, the amount rounded down, the remainder, the place in the queue and the number of spare cents are all right. A member is paid the amount rounded down, and a cent more exactly when the spare cents reach their place.
 
 **Saving**
-- A run writes at most one folder, and only after a payout has been worked out. It never asks for an earlier folder to be replaced, and prints the totals only once the save has succeeded.
+- A run writes at most one folder, and only after a payout has been worked out. It always asks for the folder to be synced to disk, and never for it to replace another, even an empty one.
+- It prints the totals, or exits with 0, only once the save has succeeded. A run that ends at the command line, as `--help` does, may exit with 0 too.
 
 **Checked on every run.** Nothing is proved about the Python. Its shares are checked, and that check is proved to accept the right shares and no others. A sum that overflowed would stop the program, and the proofs don't rule that out.
 
 **Only tested**
-- Splitting a file into rows and cells, and reading a figure or a number.
-- That good terms are accepted, the list of members in them, and the refusal of a name that's given twice.
-- That Python gives the right shares, so that a good season is paid.
+- Splitting a file into rows and cells, with no row lost and whatever their order, and reading a figure or a number.
+- That good terms are accepted, and the refusal of a name or a member number that's given twice.
+- That Python gives the right shares, so that a good season is paid, and that the run exits with 4 if Python fails or dies.
 - The text of the sheet, the statements, the totals and the messages. That includes printing the proved figures, the note about a tie, and putting each statement in the right file.
 - That the folder appears whole or not at all and never replaces another, which is tried with kills, power cuts, a failing disk and two runs at once.
 
