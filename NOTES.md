@@ -1,13 +1,7 @@
 # Notes
 
 ## Open questions about the spec
-- **Which yields are impossible?** The spec gives no figure, and it varies with the fruit and the mill. So the terms have to state the lowest and highest possible yield, and there's no default.
-- **Is one load under two ticket numbers a duplicate?** Here it isn't. Two loads can really have the same weight, yield and grade, so only a repeated number holds up the payout.
-- **Who bears the costs?** Each cost is a fixed amount that comes out of the pot before it's divided, so members bear it in proportion to their shares. There's no fee per kilo milled.
-- **What does a grade premium mean?** It's a percentage added to the oil in a load when shares are weighed, and not a price per kilo, so premiums can never promise more than the pot holds.
-- **Should the terms say how many tickets there are?** Here they don't, so a file that has lost whole rows is paid as it stands, and only the count of loads in the totals shows it. A required count or total weight would hold that up, but is one more figure to keep.
-- **Can a ticket from someone who isn't a member be void?** Here it can't, since a mistyped number would keep the note from the member who lost the load. The treasurer has to correct the row or delete it, which leaves no record. The alternative is to list such tickets for her.
-- **Should the sheet follow the treasurer's spreadsheet?** It always has commas between cells and decimal points. A spreadsheet that's set to semicolons and decimal commas has to import it, and may take 709.441 points for 709441. The alternative is to write it the way that the terms are written.
+None.
 
 ## Rules that must always hold
 1. The payouts and the costs add up to exactly what came in.
@@ -17,10 +11,21 @@
 5. Nobody is paid while a ticket is duplicated, has an impossible yield or can't be read.
 6. My statement shows all my tickets and nobody else's, working that leads to what I'm paid, and the same amount as the payout sheet.
 7. A payout is written whole or not at all, and never over an earlier one.
+8. Nobody is paid while the loads differ from a total that the terms state.
+9. Totals that agree never hold up a payout or change what anyone is paid, whatever the order of the tickets.
+10. The sheet has the same names and amounts in either form, with commas or with semicolons.
 
 ## Other rules
+- The terms state the lowest and highest possible yield, with no default.
+- Only a repeated ticket number is a duplicate, since two loads can really be alike. The totals are the guard against one load under two numbers.
+- A cost is a fixed amount that comes out of the pot before it's divided. There's no fee per kilo milled.
+- A premium is a percentage on a load's oil, and not a price per kilo.
+- A void ticket needs a known member, so that its note reaches whoever lost the load.
+- The terms may state a total of `loads` and a total of `kg`, once each. `loads` is digits alone, and `kg` is a figure that may be above the limit for one load. Either may be 0, and neither may be negative.
+- The totals are compared exactly with the loads, once no ticket has a problem of its own, and before points are counted. Each that differs is one problem with the tickets' file as a whole, loads first. Void tickets count toward neither, and a load that earns no points counts toward both.
+- The sheet has semicolons and decimal commas when the terms' header is separated by semicolons, and otherwise commas and points. Nothing else has a say, and the statements and the printed totals always have points.
 - Every member in the terms gets a row and a statement, even with no loads.
-- Leading zeros don't count in ticket and member numbers, so 007 duplicates 7. Case doesn't count in grades, kinds or column names.
+- Leading zeros don't count in ticket and member numbers, so 007 duplicates 7. Case doesn't count in grades, kinds, the names of totals or column names.
 - A figure with three places, such as 1.250, is refused, since it may mean 1250.
 - An unknown column is refused, since it may be a misspelled `status`. So is a cell with a line break, since stray quotes may be hiding rows in it.
 - A file's separator is taken from its header alone, and may also be a tab or a bar. Spaces and tabs around a cell don't count, and a control character or a direction mark in one is shown as �.
