@@ -1,11 +1,16 @@
 // The season's terms: what came in, what the members agreed on, and who they are.
 import unicode
-import ./amounts { Amount, Money, Percent, Premium, Yield, read_figure, read_number }
+import ./amounts {
+  Amount, Kilos, Money, Percent, Premium, TotalWeight, Yield, read_figure, read_number,
+}
 import ./rows { Held, Problem, Row }
 
 pub data Entry { name: Text, amount: Amount }
 pub data Grade { name: Text, premium: Premium }
 pub data Member { number: Int, name: Text }
+
+// What the weighbridge says the season's loads come to. The terms needn't state either.
+pub data Totals { loads: Int? = none, weight: TotalWeight? = none }
 
 pub type Terms {
   pub readonly season: Text,
@@ -16,6 +21,7 @@ pub type Terms {
   pub readonly lowest_yield: Yield,
   pub readonly highest_yield: Yield,
   pub readonly members: List<Member>,
+  pub readonly totals: Totals,
 }
   claim @pot.units == @sales.sum(sale => sale.amount.units) - @costs.sum(cost => cost.amount.units)
 
@@ -143,7 +149,7 @@ fn from_rows(stack: [Row]) -> Terms {
   draft.finish() catch problem { fail Held.by([problem]) }
 }
 
-type Kind = season | sale | cost | grade | yield | member
+type Kind = season | sale | cost | grade | yield | member | total
 
 type Draft {
   season: Text? = none,
@@ -153,6 +159,7 @@ type Draft {
   lowest_yield: Yield? = none,
   highest_yield: Yield? = none,
   members: Map<Int, Text> = Map(),
+  totals: Totals = Totals {},
   first_lines: Map<Text, Int> = Map(),  // where each thing was first given
 }
 
@@ -160,7 +167,7 @@ fn Draft.add(edit self, row: Row) {
   name = row.cell("name")
   value = row.cell("value")
   kind = Kind.from_name(row.cell("kind").lower_ascii())
-    else fail row.problem("the kind must be season, sale, cost, grade, yield or member")
+    else fail row.problem("the kind must be season, sale, cost, grade, yield, member or total")
   if name.is_empty() { fail row.problem("the name is blank") }
 
   match kind {
@@ -197,12 +204,28 @@ fn Draft.add(edit self, row: Row) {
       @note_once(row, "member {number}")
       @members[number] = name
     }
+    :total => match name.lower_ascii() {
+      "loads" => {
+        @note_once(row, "the total of loads")
+        count = read_number(value)
+          else fail row.problem("\"{value}\" isn't a number of loads, such as 600")
+        @totals.loads = count
+      }
+      "kg" => {
+        @note_once(row, "the total of kg")
+        weight = read_total_weight(value)
+          else fail row.problem("\"{value}\" isn't a weight of 0 or more, such as 1318400.50")
+        @totals.weight = weight
+      }
+      else => fail row.problem("a total's name must be loads or kg")
+    }
   }
 }
 
 fn read_amount(text: Str) -> Amount? { Amount.of(try read_figure<Money>(text)) }
 fn read_premium(text: Str) -> Premium? { Premium.of(try read_figure<Percent>(text)) }
 fn read_yield(text: Str) -> Yield? { Yield.of(try read_figure<Percent>(text)) }
+fn read_total_weight(text: Str) -> TotalWeight? { TotalWeight.of(try read_figure<Kilos>(text)) }
 
 // Refuses a second row for the same thing, which would count it twice or hide the first.
 fn Draft.note_once(edit self, row: Row, what: Str) {
@@ -237,5 +260,6 @@ fn Draft.finish(self) -> Terms {
     lowest_yield,
     highest_yield,
     members,
+    totals: @totals,
   }
 }

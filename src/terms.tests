@@ -41,7 +41,7 @@ test "a sale can't be counted twice, but may share its name with a cost" {
 
 test "a cost with no kind isn't skipped" {
   expect problems_with(",Power,100")
-    == ["13: the kind must be season, sale, cost, grade, yield or member"]
+    == ["13: the kind must be season, sale, cost, grade, yield, member or total"]
 }
 
 test "a premium and a yield may reach their limits, and not pass them" {
@@ -59,7 +59,7 @@ test "every bad row is reported at once" {
     "fee,A,1\ncost,,1\nsale,A,-1\ngrade,A,-101\nyield,A,0\nyield,B,9\nmember,A,x"
   )
     == [
-      "13: the kind must be season, sale, cost, grade, yield or member",
+      "13: the kind must be season, sale, cost, grade, yield, member or total",
       "14: the name is blank",
       `15: "-1" isn't an amount from 0 to a trillion, such as 1250.50`,
       `16: "-101" isn't a premium from -100 to 1000 percent, such as 12.5`,
@@ -91,4 +91,37 @@ test "the rows have to make sense together" {
   expect problems_with("cost,More,1000000000000") == ["the costs come to more than a trillion"]
   expect problems(small_terms.replace("lowest,8", "lowest,31"))
     == ["the lowest yield is above the highest"]
+}
+
+test "each total is optional, and its name may be in any case" {
+  expect Terms.read(small_terms).totals == Totals { loads: none, weight: none }
+  expect Terms.read("{small_terms}total,Loads,600").totals == Totals { loads: 600 }
+  expect Terms.read("{small_terms}TOTAL,KG,1318400.5").totals == Totals { weight: 1_318_400.50 }
+  expect Terms.read("{small_terms}total,kg,0\ntotal,loads,0").totals
+    == Totals { loads: 0, weight: 0 }
+}
+
+test "a total can't be given twice, even with the same value" {
+  expect problems_with("total,loads,3\ntotal,kg,5\ntotal,Loads,3\ntotal,KG,6")
+    == ["15: the total of loads is already on line 13", "16: the total of kg is already on line 14"]
+}
+
+test "a total with another name isn't skipped" {
+  expect problems_with("total,kilos,5\ntotal,kilos,5\ntotal,,5") == [
+    "13: a total's name must be loads or kg",
+    "14: a total's name must be loads or kg",
+    "15: the name is blank",
+  ]
+}
+
+test "a total of loads is a whole number" {
+  value = each("", "-1", "2.5", "1.200", "many", "99999999999999999999")
+  expect problems_with("total,loads,{value}")
+    == ["13: \"{value}\" isn't a number of loads, such as 600"]
+}
+
+test "a total of kg is a figure that isn't negative" {
+  value = each("", "-0.01", "1.250", "5 kg", "99999999999999999999")
+  expect problems_with("total,kg,{value}")
+    == ["13: \"{value}\" isn't a weight of 0 or more, such as 1318400.50"]
 }

@@ -2,7 +2,7 @@
 // to get one while any ticket is in doubt.
 import ./amounts { Kilos, Percent, Weight, Yield, read_figure, read_number }
 import ./rows { Held, Problem, Row }
-import ./terms { Grade, Terms }
+import ./terms { Grade, Terms, Totals }
 
 pub data Load { ticket: Int, member: Int, weight: Weight, oil_yield: Yield, grade: Grade }
 
@@ -28,7 +28,7 @@ pub type Tickets {
   // Every void ticket has a member to tell.
   claim every each in @voided { @terms.members.any(member => member.number == each.member) }
 
-// Fails with the first problem of every ticket that has one.
+// Fails with the first problem of every ticket that has one, or else with each total that differs.
 pub fn Tickets.read(text: Str, terms: Terms) -> Tickets {
   claim if succeeds { result.terms == terms }
 
@@ -100,9 +100,18 @@ pub spec fn is_settled(stack: [Row], terms: Terms) -> Bool {
     and stack.filter_map(row => load_on(row, terms)).all_distinct(load => load.ticket)
 }
 
+// The loads come to each total that's stated.
+pub spec fn agree_with(loads: [Load], totals: Totals) -> Bool {
+  (totals.loads is none or totals.loads is some(count) and count == loads.size)
+    and (totals.weight is none
+      or totals.weight is some(weight) and weight.units == loads.sum(load => load.weight.units))
+}
+
 pub fn vet(stack: [Row], terms: Terms) -> Tickets {
-  // The payout is held up if any ticket is in doubt, and not otherwise.
-  claim succeeds == is_settled(stack, terms)
+  // The payout is held up if any ticket is in doubt or a total differs, and not otherwise.
+  claim succeeds
+    == (is_settled(stack, terms)
+      and agree_with(stack.filter_map(row => load_on(row, terms)), terms.totals))
 
   // A doubtful ticket can't be left out to let the rest through. Only the treasurer can do that.
   claim if succeeds {
@@ -165,7 +174,27 @@ pub fn vet(stack: [Row], terms: Terms) -> Tickets {
   }
 
   if not problems.is_empty() { fail Held.by(problems) }
+
+  differences = differences_from(terms.totals, loads)
+  if not differences.is_empty() { fail Held.by(differences) }
   Tickets { terms, loads, voided }
+}
+
+fn differences_from(totals: Totals, loads: [Load]) -> List<Problem> {
+  var messages = List<Text>()
+  if totals.loads is some(expected) and expected != loads.size {
+    noun = if expected == 1 { "load" } else { "loads" }
+    messages.push("the terms expect {expected} {noun}, but the tickets have {loads.size}")
+  }
+
+  if totals.weight is some(expected) {
+    weight = loads.sum(load => load.weight)
+    if weight != expected {
+      messages.push("the terms expect {expected} kg, but the tickets have {weight}")
+    }
+  }
+
+  messages.map(message => Problem { line: none, message })
 }
 
 fn read_ticket_number(row: Row) -> Int {

@@ -86,3 +86,46 @@ test "tickets that are lined up with tabs are accepted, whichever comes first" {
   stack = Tickets.read("ticket,\tmember,\tkg,\t\tyield,\tgrade\n{lines}", Terms.read(small_terms))
   expect stack.loads.size == 26
 }
+
+fn problems_against(totals: Str, lines: Str) -> List<Text> {
+  terms = Terms.read("{small_terms}{totals}")
+  problems_of(() => {
+    _ = Tickets.read("ticket,member,kg,yield,grade,status,note\n{lines}", terms)
+  })
+}
+
+const two_loads = "1,1,1000,20,virgin,,\n2,2,1500.5,20,virgin,,\n"
+
+test "each total that differs is a problem, and loads come first" {
+  expect problems_against("total,kg,3500.5\ntotal,loads,3", two_loads) == [
+    "the terms expect 3 loads, but the tickets have 2",
+    "the terms expect 3500.50 kg, but the tickets have 2500.50",
+  ]
+}
+
+test "a total is compared exactly, whether it's too high or too low" {
+  (loads, expected) = each((0, "0 loads"), (1, "1 load"), (1200, "1200 loads"))
+  expect problems_against("total,loads,{loads}\ntotal,kg,2500.5", two_loads)
+    == ["the terms expect {expected}, but the tickets have 2"]
+
+  weight = each("0.00", "2500.49", "2500.51", "92233720368547758.07")
+  expect problems_against("total,loads,2\ntotal,kg,{weight}", two_loads)
+    == ["the terms expect {weight} kg, but the tickets have 2500.50"]
+}
+
+test "a file with no tickets is compared too" {
+  expect problems_against("total,loads,2\ntotal,kg,5", "") == [
+    "the terms expect 2 loads, but the tickets have 0",
+    "the terms expect 5.00 kg, but the tickets have 0.00",
+  ]
+}
+
+test "a load that earns no points counts toward the totals, and a void ticket doesn't" {
+  lines = "{two_loads}3,1,1000,20,spoiled,,\n4,1,70,20,virgin,void,Sent back"
+  expect problems_against("total,loads,3\ntotal,kg,3500.5", lines).is_empty()
+}
+
+test "the totals aren't compared while a ticket has a problem of its own" {
+  expect problems_against("total,loads,9\ntotal,kg,9", "{two_loads}3,1,0,20,virgin,,")
+    == ["4: a weight of 0 kg is impossible"]
+}
