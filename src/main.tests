@@ -103,6 +103,103 @@ test "a season with every ticket void is held up" with scenarios {
   })
 }
 
+const mill_terms = """
+  kind,name,value
+  season,Mill 2026,
+  sale,Bulk oil,1000.00
+  cost,Milling,100.00
+  grade,Virgin,0
+  grade,Rejected,-100
+  yield,lowest,8
+  yield,highest,30
+  member,Ana,1
+  member,Luis,2
+
+  """
+
+const both_totals = "total,loads,3\ntotal,kg,3500.5\n"
+const two_loads = "1,1,1000,20,virgin,,\n2,2,1500.5,20,virgin,,\n"
+const three_loads = "{two_loads}3,1,1000,20,rejected,,\n"
+
+fn run_mill(totals: Str, lines: Str, out: Str = "out") -> CommandResult {
+  write_file("terms", "{mill_terms}{totals}")
+  write_file("tickets", "ticket,member,kg,yield,grade,status,note\n{lines}")
+  run_command("terms tickets {out}")
+}
+
+fn mill_summary(counts: Str, out: Str = "out") -> CommandResult {
+  stdout = """
+    Mill 2026: 2 members, {counts}
+    Sales    1,000.00
+    Costs      100.00
+    Payouts    900.00
+    Saved in {out}
+
+    """
+  CommandResult { stdout }
+}
+
+test "a lost row is shown by both totals, and nothing is written" with scenarios {
+  with_tool(() => {
+    stderr = """
+      tickets: the terms expect 3 loads, but the tickets have 2
+      tickets: the terms expect 3500.50 kg, but the tickets have 2500.50
+      olive-payouts: the payout is held up, with 2 problems to settle
+
+      """
+    expect run_mill(both_totals, two_loads) == CommandResult { exit_code: 1, stderr }
+    expect read_file("out/payouts.csv") is none
+  })
+}
+
+test "one total can hold up the payout, and other problems come before it" with scenarios {
+  with_tool(() => {
+    (totals, lines, problem) = each(
+      (
+        "total,loads,3\n",
+        "{three_loads}4,2,1500.5,20,virgin,,\n",
+        "tickets: the terms expect 3 loads, but the tickets have 4",
+      ),
+      (
+        "total,kg,3500.50\n",
+        three_loads.replace("1500.5", "1500.51"),
+        "tickets: the terms expect 3500.50 kg, but the tickets have 3500.51",
+      ),
+      (
+        "{both_totals}",
+        "{three_loads}2,2,1500.5,20,virgin,,\n",
+        "tickets, line 5: ticket 2 is a duplicate of the one on line 3",
+      ),
+      (
+        "{both_totals}total,Loads,3\n",
+        "{three_loads}",
+        "terms, line 13: the total of loads is already on line 11",
+      ),
+    )
+    stderr = "{problem}\nolive-payouts: the payout is held up, with 1 problem to settle\n"
+    expect run_mill(totals, lines) == CommandResult { exit_code: 1, stderr }
+    expect read_file("out/payouts.csv") is none
+  })
+}
+
+test "totals that agree change nothing that's printed or written" with scenarios {
+  with_tool(() => {
+    lines = "{three_loads}3,1,1000,20,rejected,void,Entered twice\n"
+    expect run_mill(both_totals, lines) == mill_summary("3 loads, 1 void ticket")
+    expect run_mill("", lines, "without") == mill_summary("3 loads, 1 void ticket", "without")
+    for name in ["payouts.csv", "statements/member-1.txt", "statements/member-2.txt"] {
+      expect read_file("out/{name}") is some(text) and read_file("without/{name}") == text
+    }
+  })
+}
+
+test "a season's weight may be above the limit for one load" with scenarios {
+  with_tool(() => {
+    expect run_mill("TOTAL,KG,1200000\n", "1,1,600000,20,virgin,,\n2,2,600000,10,virgin,,\n")
+      == mill_summary("2 loads, 0 void tickets")
+  })
+}
+
 test "a file that can't be read exits with 2" with scenarios {
   with_tool(() => {
     write_file("latin", concat(["Jos", [0xe9]]))

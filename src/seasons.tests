@@ -149,6 +149,60 @@ test "in any order, each doubt holds up the payout until it's void, and then ear
   }
 }
 
+// The terms, with the totals of the slips that crossed the weighbridge.
+fn terms_with_totals(pot: Cents, weighed: [Slip]) -> Terms {
+  kilos = two_places(weighed.sum(slip => slip.hundredths().0))
+  Terms.read("{terms_with_pot(pot)}total,kg,{kilos}\ntotal,loads,{weighed.size}")
+}
+
+fn all_void(doubts: [Doubt]) -> List<Doubt> {
+  doubts.map(doubt => Doubt { ..doubt, is_void: true })
+}
+
+test "in any order, a season whose totals agree is paid as the model pays it" (
+  pot: Cents,
+  slips: Slips,
+  doubts: List<Doubt>,
+  seed: u32,
+) {
+  stack = shuffled_stack(slips, all_void(doubts), seed)
+  vetted = Tickets.read(stack, terms_with_totals(pot, slips))
+  if model(pot, slips) is some(cents) {
+    expect cents_paid(Payout.of(vetted)) == cents
+  } else {
+    expect Payout.of(vetted) fails Held { .. }
+  }
+}
+
+type Mistake = lost | entered_twice | wrong_weight(WeightUnits)
+
+test "in any order, the totals show a lost load, one under two numbers, or a wrong weight" (
+  others: Slips,
+  slip: Slip,
+  mistake: Mistake,
+  doubts: List<Doubt>,
+  seed: u32,
+) {
+  (weight, _) = slip.hundredths()
+  entries: List<Slip> = match mistake {
+    :lost => []
+    :entered_twice => [slip, slip]
+    :wrong_weight(typed) if typed == weight => return
+    :wrong_weight(typed) => [Slip { ..slip, figures: :exact(typed, 2000) }]
+  }
+
+  weighed = others + [slip]
+  entered = others + entries
+  kilos = [weighed, entered].map(slips => two_places(slips.sum(each => each.hundredths().0)))
+  var expected: List<Text> = ["the terms expect {kilos[0]} kg, but the tickets have {kilos[1]}"]
+  if mistake is :lost | :entered_twice {
+    expected.insert(0, "the terms expect {weighed.size} loads, but the tickets have {entered.size}")
+  }
+
+  stack = shuffled_stack(entered, all_void(doubts), seed)
+  expect problems_of(() => { _ = Tickets.read(stack, terms_with_totals(100, weighed)) }) == expected
+}
+
 // The rest checks every line that's written, as a member would with a pencil.
 type EntryCents = Int where 0 <= it <= 1_000_000_000_000
 type Entries = List<EntryCents> where it.size <= 5
@@ -175,7 +229,7 @@ fn Season.payout(self, seed: u32) -> Payout {
     .map(line => "{line}")
   for at, cents in @sales() { lines.push("sale,Lot {at},{two_places(cents)}") }
   for at, cents in @costs { lines.push("cost,Bill {at},{two_places(cents)}") }
-  stack = shuffled_stack(@slips, @voided.map(doubt => Doubt { ..doubt, is_void: true }), seed)
+  stack = shuffled_stack(@slips, all_void(@voided), seed)
   Payout.of(Tickets.read(stack, Terms.read(lines.join("\n"))))
 }
 

@@ -27,10 +27,16 @@ def write(name, rows):
         csv.writer(file).writerows(rows)
 
 
+def run(tickets, out):
+    write("tickets.csv", [("ticket", "member", "kg", "yield", "grade"), *tickets])
+    command = [os.environ["PROGRAM"], "terms.csv", "tickets.csv", out]
+    return subprocess.run(command, stderr=subprocess.PIPE, text=True)
+
+
 def pay(tickets, out):
     """Returns the text of every file in the payout, by name."""
-    write("tickets.csv", [("ticket", "member", "kg", "yield", "grade"), *tickets])
-    subprocess.run([os.environ["PROGRAM"], "terms.csv", "tickets.csv", out], check=True)
+    result = run(tickets, out)
+    assert result.returncode == 0, result
     files = (path for path in Path(out).rglob("*") if path.is_file())
     return {path.name: path.read_text(encoding="utf-8-sig") for path in files}
 
@@ -52,7 +58,7 @@ def expected_cents(tickets):
     return cents, queue, spare
 
 
-write("terms.csv", [
+terms = [
     ("kind", "name", "value"),
     ("season", "Large", ""),
     ("sale", "Oil", sales),
@@ -61,7 +67,8 @@ write("terms.csv", [
     ("yield", "highest", 30),
     *(("grade", name, premium) for name, premium in premiums.items()),
     *(("member", f"Grower {member}", member) for member in members),
-])
+]
+write("terms.csv", terms)
 
 tickets = [
     (ticket, rng.choice(members), figure(1, 4000), figure(8, 30), rng.choice(list(premiums)))
@@ -85,3 +92,15 @@ for place, member in enumerate(queue, 1):
 
 rng.shuffle(tickets)
 assert pay(tickets, "shuffled") == files
+
+# Totals that agree change nothing, and they show a single lost row.
+hundredths = sum(int(weight.replace(".", "")) for _, _, weight, *_ in tickets)
+kilos = f"{hundredths // 100}.{hundredths % 100:02}"
+terms += [("total", "loads", ticket_count), ("total", "kg", kilos)]
+write("terms.csv", terms)
+assert pay(tickets, "with-totals") == files
+
+held = run(tickets[1:], "held")
+assert held.returncode == 1 and not Path("held").exists(), held
+assert f"expect {ticket_count} loads, but the tickets have {ticket_count - 1}\n" in held.stderr
+assert f"expect {kilos} kg" in held.stderr
