@@ -2,6 +2,7 @@
 import server/scenarios {
   CommandResult, check_all_or_nothing, check_concurrent, read_file, run_command, write_file,
 }
+import csv
 import sim
 import ./amounts { Money }
 import ./calculator { Calculator, Delivery }
@@ -197,6 +198,41 @@ test "a season's weight may be above the limit for one load" with scenarios {
   with_tool(() => {
     expect run_mill("TOTAL,KG,1200000\n", "1,1,600000,20,virgin,,\n2,2,600000,10,virgin,,\n")
       == mill_summary("2 loads, 0 void tickets")
+  })
+}
+
+test "the sheet follows the terms, and the statements and the totals don't" with scenarios {
+  with_tool(() => {
+    write_file(
+      "terms",
+      """
+        kind;name;value
+        season;Mill 2026;
+        sale;Bulk oil;1000,00
+        cost;Milling;100,00
+        grade;Extra;15
+        grade;Virgin;0
+        yield;lowest;8
+        yield;highest;30
+        member;"Ruiz; Ana";1
+        member;Luis;2
+        total;kg;3340,5
+        """,
+    )
+    write_file(
+      "tickets",
+      "ticket,member,kg,yield,grade,status,note\n1,1,1840,17.6,extra,,\n2,2,1500.5,20,virgin,,\n",
+    )
+    expect run_command("terms tickets out") == mill_summary("2 loads, 0 void tickets")
+    written = read_file("out/payouts.csv") else panic("the payout was saved")
+    expect csv.rows(written, ';') == [
+      ["member", "name", "loads", "kg", "points", "payout"],
+      ["1", "Ruiz; Ana", "1", "1840,00", "372,416", "498,39"],
+      ["2", "Luis", "1", "1500,50", "300,1", "401,61"],
+    ]
+    expect written.starts_with("\u{feff}") and written.count("\r\n") == 3
+    expect read_file("out/statements/member-1.txt") is some(text)
+      and text.contains("You are paid 498.39\n")
   })
 }
 

@@ -56,7 +56,7 @@ fn read_cells(text: Str, required: [Str], optional: [Str]) -> List<Row> {
 
 // Only the header has a say, so that the order of the rows can't change how they're read. Tabs
 // beside another separator are just there to line up the columns.
-fn separator_of(text: Str) -> csv.Separator {
+pub fn separator_of(text: Str) -> csv.Separator {
   (header, _) = text.trim_prefix("\u{feff}").trim_start().cut('\n')
   has_another = header.bytes.any(byte => byte is ',' | ';' | '|')
   csv.guess_separator(if has_another { header.replace("\t", "") } else { header })

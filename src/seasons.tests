@@ -214,6 +214,7 @@ data Season {
   costs: Entries,
   slips: Slips,
   voided: List<Doubt>,
+  has_semicolons: Bool,
 }
 
 fn Season.sales(self) -> List<Int> {
@@ -230,7 +231,8 @@ fn Season.payout(self, seed: u32) -> Payout {
   for at, cents in @sales() { lines.push("sale,Lot {at},{two_places(cents)}") }
   for at, cents in @costs { lines.push("cost,Bill {at},{two_places(cents)}") }
   stack = shuffled_stack(@slips, all_void(@voided), seed)
-  Payout.of(Tickets.read(stack, Terms.read(lines.join("\n"))))
+  terms_text = lines.join("\n").replace(",", if @has_semicolons { ";" } else { "," })
+  Payout.of(Tickets.read(stack, Terms.read(terms_text)))
 }
 
 fn fixed(units: i128, places: Int) -> Text {
@@ -366,11 +368,15 @@ test "the sheet and the summary, in any order, say what the model works out" (
 ) {
   paid = model(season.pot(), season.slips) else return
   result = season.payout(seed)
-  expect sheet.as_csv(result).lines()[1..].map(line => "{line}") == Grower.all.map(grower => {
+  written = sheet.as_csv(result)
+  unquoted = if season.has_semicolons { written.replace(`"`, "") } else { written }
+  expect unquoted.lines()[1..].map(line => "{line}") == Grower.all.map(grower => {
     own = season.slips.filter(slip => slip.grower == grower)
     kilos = two_places(own.sum(slip => slip.hundredths().0))
     points = fixed(claims_of(own).sum(), 8).without_trailing_zeros()
-    "{grower.number},{grower.full_name},{own.size},{kilos},{points},{two_places(paid[Int(grower)])}"
+    payout = two_places(paid[Int(grower)])
+    line = "{grower.number},{grower.full_name},{own.size},{kilos},{points},{payout}"
+    if season.has_semicolons { line.replace(",", ";").replace(".", ",") } else { line }
   })
 
   loads = season.slips.size.with_noun("load", "loads")

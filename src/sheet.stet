@@ -3,18 +3,27 @@ import csv
 import unicode
 import ./payout { Payout }
 
+// A spreadsheet that separates cells with semicolons may take 709.441 for 709441.
+table Form   | separator: csv.Separator | decimal_mark: Str {
+  commas     | ','                      | "."
+  semicolons | ';'                      | ","
+}
+
+fn Form.figure(self, with_point: Str) -> Text { with_point.replace(".", @decimal_mark) }
+
 // It has no row of totals, so that summing a column or importing it can't count anything twice.
 pub fn as_csv(payout: Payout) -> Text {
-  var writer = csv.Writer.for_people(',', [:general, :words])
+  form: Form = if payout.tickets.terms.has_semicolons { :semicolons } else { :commas }
+  var writer = csv.Writer.for_people(form.separator, [:general, :words])
   writer.write_row(["member", "name", "loads", "kg", "points", "payout"])
   for account in payout.accounts() {
     writer.write_row([
       "{account.member.number}",
       account.member.name,
       "{account.loads.size}",
-      "{account.loads.sum(load => load.weight)}",
-      account.award.points.text().without_trailing_zeros(),
-      "{account.award.paid}",
+      form.figure(account.loads.sum(load => load.weight).text()),
+      form.figure(account.award.points.text().without_trailing_zeros()),
+      form.figure(account.award.paid.text()),
     ])
   }
 

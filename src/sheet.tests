@@ -1,4 +1,6 @@
 import ./helpers { busy_payout, small_payout, small_terms }
+import ./terms { Terms }
+import ./tickets { Tickets }
 
 const stack = "1,1,100,20,extra virgin\n2,10,200.5,8.25,virgin\n3,1,40,25,virgin"
 
@@ -17,6 +19,59 @@ test "a name can't run as a formula, or shift the columns" {
   terms_text = "{small_terms}member,=1+1,11\nmember,\"Ruiz, Eva\",12"
   expect as_csv(small_payout(stack, terms_text)).lines().last_items(2)
     == [`"11","'=1+1","0","0.00","0","0.00"`, `12,"Ruiz, Eva",0,0.00,0,0.00`]
+}
+
+test "terms with semicolons get a sheet with semicolons and decimal commas" {
+  // It's still so after a mark and a blank line, or with tabs that line up the columns.
+  terms_text = each("", "\u{feff}\r\n") + small_terms.replace(",", each(";", "\t;\t"))
+  expect as_csv(small_payout(stack, terms_text)).replace(`"`, "")  // Any cell may be in quotes.
+    == [
+      "\u{feff}member;name;loads;kg;points;payout",
+      "1;Ana;2;140,00;34;672,72",
+      "2;Bruno;0;0,00;0;0,00",
+      "10;Carla;1;200,50;16,54125;327,28",
+      "",
+    ].join("\r\n")
+}
+
+test "any other terms get commas and points, whatever the tickets and the figures have" {
+  terms_text = small_terms
+    .replace(",", each(",", "\t", "|"))
+    .replace("1200.00", `"1200,00"`)
+    .replace("Bulk oil", "Oil; bulk; first; second")
+  tickets_text = "ticket,member,kg,yield,grade\n{stack}".replace(",", ";").replace(".", ",")
+  expect as_csv(Payout.of(Tickets.read(tickets_text, Terms.read(terms_text))))
+    == as_csv(small_payout(stack))
+}
+
+// The parts of a name that a separator, a decimal mark or the guard against formulas could disturb.
+table Piece | text: Str {
+  word      | "Ruiz"
+  digit     | "1"
+  space     | " "
+  point     | "."
+  comma     | ","
+  semicolon | ";"
+  quote     | `"`
+  equals    | "="
+  minus     | "-"
+}
+
+fn cells_with_member(name: Str, separator: csv.Separator) -> List<List<Text>> {
+  terms_text =
+    small_terms.replace(",", "{Char(separator)}").replace("Ana", "\"{name.replace(`"`, `""`)}\"")
+  csv.rows(as_csv(small_payout(stack, terms_text)), separator)
+}
+
+test "a name is the same in either form of the sheet, and stays in its column" (
+  pieces: List<Piece>,
+) {
+  name = pieces.map(piece => piece.text).join("")
+  if name.is_blank() { return }
+  with_commas = cells_with_member(name, ',')[1]
+  expect with_commas == ["1", with_commas[1], "2", "140.00", "34", "672.72"]
+  expect cells_with_member(name, ';')[1] == ["1", with_commas[1], "2", "140,00", "34", "672,72"]
+  expect csv.unescape_formula(with_commas[1]) == name.words().list().join(" ")
 }
 
 test "the summary shows that the money adds up" {

@@ -22,6 +22,7 @@ pub type Terms {
   pub readonly highest_yield: Yield,
   pub readonly members: List<Member>,
   pub readonly totals: Totals,
+  pub readonly has_semicolons: Bool,  // between the cells of the header, which the sheet follows
 }
   claim @pot.units == @sales.sum(sale => sale.amount.units) - @costs.sum(cost => cost.amount.units)
 
@@ -51,7 +52,9 @@ pub fn total_of(entries: [Entry]) -> Amount? {
 }
 
 // Fails with every row that's wrong, or else with what's wrong with the rows together.
-pub fn Terms.read(text: Str) -> Terms { from_rows(rows.read(text, ["kind", "name", "value"])) }
+pub fn Terms.read(text: Str) -> Terms {
+  from_rows(rows.read(text, ["kind", "name", "value"]), rows.separator_of(text) == ';')
+}
 
 // These say what `from_rows` has to do. They share nothing with it but the reading of a cell, a
 // figure and a number, so that one slip can't change both.
@@ -87,7 +90,7 @@ spec fn gives_member(row: Row, number: Int) -> Bool {
   is_kind(row, "member") and read_number(row.cell("value")) == number
 }
 
-fn from_rows(stack: [Row]) -> Terms {
+fn from_rows(stack: [Row], has_semicolons: Bool) -> Terms {
   // No sale, cost or grade is left out, counted twice or given another row's figure.
   claim if succeeds { are_entries_of(result.sales, stack, "sale") }
   claim if succeeds { are_entries_of(result.costs, stack, "cost") }
@@ -146,7 +149,7 @@ fn from_rows(stack: [Row]) -> Terms {
   }
 
   if not problems.is_empty() { fail Held.by(problems) }
-  draft.finish() catch problem { fail Held.by([problem]) }
+  draft.finish(has_semicolons) catch problem { fail Held.by([problem]) }
 }
 
 type Kind = season | sale | cost | grade | yield | member | total
@@ -235,7 +238,7 @@ fn Draft.note_once(edit self, row: Row, what: Str) {
 
 fn overall(take message: Text) -> Problem { Problem { line: none, message } }
 
-fn Draft.finish(self) -> Terms {
+fn Draft.finish(self, has_semicolons: Bool) -> Terms {
   season = @season else fail overall("there's no row for the season")
   lowest_yield = @lowest_yield else fail overall("there's no row for the lowest yield")
   highest_yield = @highest_yield else fail overall("there's no row for the highest yield")
@@ -261,5 +264,6 @@ fn Draft.finish(self) -> Terms {
     highest_yield,
     members,
     totals: @totals,
+    has_semicolons,
   }
 }

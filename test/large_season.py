@@ -22,9 +22,9 @@ def figure(low, high):
     return f"{rng.randrange(low, high)}.{rng.randrange(100):02}"
 
 
-def write(name, rows):
+def write(name, rows, separator=","):
     with open(name, "w", newline="") as file:
-        csv.writer(file).writerows(rows)
+        csv.writer(file, delimiter=separator).writerows(rows)
 
 
 def run(tickets, out):
@@ -104,3 +104,11 @@ held = run(tickets[1:], "held")
 assert held.returncode == 1 and not Path("held").exists(), held
 assert f"expect {ticket_count} loads, but the tickets have {ticket_count - 1}\n" in held.stderr
 assert f"expect {kilos} kg" in held.stderr
+
+# Terms with semicolons change the sheet's form, and nothing else.
+write("terms.csv", terms, ";")
+others = pay(tickets, "semicolons")
+assert list(csv.reader(others.pop("payouts.csv").splitlines(), delimiter=";")) == [
+    [cell.replace(".", ",") for cell in row] for row in csv.reader(files.pop("payouts.csv").splitlines())
+]
+assert others == files
