@@ -90,6 +90,24 @@ spec fn gives_member(row: Row, number: Int) -> Bool {
   is_kind(row, "member") and read_number(row.cell("value")) == number
 }
 
+spec fn is_total(row: Row, name: Str) -> Bool {
+  is_kind(row, "total") and row.cell("name").lower_ascii() == name
+}
+
+// The row states one of these totals.
+spec fn gives_total(row: Row, totals: Totals) -> Bool {
+  (totals.loads is some(count) and gives_loads(row, count))
+    or (totals.weight is some(weight) and gives_weight(row, weight))
+}
+
+spec fn gives_loads(row: Row, count: Int) -> Bool {
+  is_total(row, "loads") and read_number(row.cell("value")) == count
+}
+
+spec fn gives_weight(row: Row, weight: Kilos) -> Bool {
+  is_total(row, "kg") and read_figure<Kilos>(row.cell("value")) == weight
+}
+
 fn from_rows(stack: [Row], has_semicolons: Bool) -> Terms {
   // No sale, cost or grade is left out, counted twice or given another row's figure.
   claim if succeeds { are_entries_of(result.sales, stack, "sale") }
@@ -120,6 +138,22 @@ fn from_rows(stack: [Row], has_semicolons: Bool) -> Terms {
     }
   }
 
+  // No total is made up. None is left out or hidden by another either, so long as each row has a
+  // line of its own, as in any file.
+  claim if succeeds and result.totals.loads is some(count) {
+    stack.any(row => gives_loads(row, count))
+  }
+
+  claim if succeeds and result.totals.weight is some(weight) {
+    stack.any(row => gives_weight(row, weight))
+  }
+
+  claim if succeeds and stack.all_distinct(row => row.line) {
+    every row in stack {
+      if is_kind(row, "total") { gives_total(row, result.totals) }
+    }
+  }
+
   var draft = Draft {}, problems = List<Problem>()
   for at, row in stack {
     invariant if problems.is_empty() { are_entries_of(draft.sales, stack[..at], "sale") }
@@ -143,6 +177,27 @@ fn from_rows(stack: [Row], has_semicolons: Bool) -> Terms {
 
     invariant every number, name in draft.members {
       stack.any(each => gives_member(each, number) and each.cell("name") == name)
+    }
+
+    invariant if draft.totals.loads is some(count) { stack.any(each => gives_loads(each, count)) }
+
+    invariant if draft.totals.weight is some(weight) {
+      stack.any(each => gives_weight(each, weight))
+    }
+
+    invariant every _, line in draft.first_lines { stack[..at].any(each => each.line == line) }
+    invariant if draft.totals.loads is not none {
+      draft.first_lines.has(unicode.name_key("the total of loads"))
+    }
+
+    invariant if draft.totals.weight is not none {
+      draft.first_lines.has(unicode.name_key("the total of kg"))
+    }
+
+    invariant if problems.is_empty() and stack.all_distinct(each => each.line) {
+      every each in stack[..at] {
+        if is_kind(each, "total") { gives_total(each, draft.totals) }
+      }
     }
 
     draft.add(row) catch problem { problems.push(problem) }

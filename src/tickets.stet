@@ -28,6 +28,12 @@ pub type Tickets {
   // Every void ticket has a member to tell.
   claim every each in @voided { @terms.members.any(member => member.number == each.member) }
 
+  // The loads never differ from a total that the terms state.
+  claim if @terms.totals.loads is some(count) { @loads.size == count }
+  claim if @terms.totals.weight is some(weight) {
+    @loads.sum(load => load.weight.units) == weight.units
+  }
+
 // Fails with the first problem of every ticket that has one, or else with each total that differs.
 pub fn Tickets.read(text: Str, terms: Terms) -> Tickets {
   claim if succeeds { result.terms == terms }
@@ -141,6 +147,12 @@ pub fn vet(stack: [Row], terms: Terms) -> Tickets {
 
     invariant if problems.is_empty() {
       voided == stack[..at].filter_map(each => voided_on(each, terms))
+    }
+
+    // This keeps the proof that no row is left out quick.
+    invariant if problems.is_empty() {
+      loads.size + voided.size == at
+        and loads.size == stack[..at].count(each => each.cell("status").is_empty())
     }
 
     // These keep the proof that no ticket is counted twice quick.
