@@ -3,7 +3,7 @@ import ./division { Award, Division, extra_cents }
 import ./payout { Payout, points_earned, total_earned }
 import ./rows { Row }
 import ./terms { Terms }
-import ./tickets { is_settled, load_on, vet, voided_on }
+import ./tickets { agree_with, is_settled, load_on, vet, voided_on }
 
 spec fn has_same_rows(first: [Row], second: [Row]) -> Bool {
   is_permutation(first.map(row => row.without_line()), second.map(row => row.without_line()))
@@ -20,6 +20,21 @@ pub proof fn order_of_rows_is_ignored(first: [Row], second: [Row], terms: Terms)
       and total_earned(one) == total_earned(other)
   }
 
+  rows_are_read_in_any_order(first, second, terms)
+}
+
+proof fn rows_are_read_in_any_order(first: [Row], second: [Row], terms: Terms) {
+  require has_same_rows(first, second)
+  claim is_settled(first, terms) == is_settled(second, terms)
+  claim is_permutation(
+    first.filter_map(row => load_on(row, terms)),
+    second.filter_map(row => load_on(row, terms)),
+  )
+  claim is_permutation(
+    first.filter_map(row => voided_on(row, terms)),
+    second.filter_map(row => voided_on(row, terms)),
+  )
+
   a = first.map(row => row.without_line())
   b = second.map(row => row.without_line())
   lines_are_ignored(first, terms)
@@ -34,6 +49,32 @@ pub proof fn order_of_rows_is_ignored(first: [Row], second: [Row], terms: Terms)
   permutation_all(a, b, row => load_on(row, terms) is not none or voided_on(row, terms) is not none)
   permutation_all(b, a, row => load_on(row, terms) is not none or voided_on(row, terms) is not none)
   prove is_settled(a, terms) == is_settled(b, terms)
+}
+
+// Tickets that are accepted without totals are still accepted, in any order, with totals that
+// agree. The same loads are paid, and the same tickets are void.
+pub proof fn totals_that_agree_are_ignored(first: [Row], second: [Row], terms: Terms) {
+  require has_same_rows(first, second)
+  claim if vet(first, terms.without_totals()) returns one and agree_with(one.loads, terms.totals) {
+    vet(second, terms) succeeds
+  }
+
+  claim if vet(first, terms.without_totals()) returns one and vet(second, terms) returns other {
+    is_permutation(one.loads, other.loads)
+      and is_permutation(one.voided, other.voided)
+      and total_earned(one) == total_earned(other)
+  }
+
+  rows_are_read_without_totals(first, terms)
+  rows_are_read_in_any_order(first, second, terms)
+}
+
+proof fn rows_are_read_without_totals(stack: [Row], terms: Terms) {
+  spec bare = terms.without_totals()
+  claim stack.filter_map(row => load_on(row, bare)) == stack.filter_map(row => load_on(row, terms))
+  claim stack.filter_map(row => voided_on(row, bare))
+    == stack.filter_map(row => voided_on(row, terms))
+  claim is_settled(stack, bare) == is_settled(stack, terms)
 }
 
 proof fn lines_are_ignored(stack: [Row], terms: Terms) {
@@ -61,9 +102,9 @@ proof fn filter_map_count<T: Exact, U: Exact>(items: [T], f: fn(T) -> U?, y: U) 
   claim items.filter_map(f).count_of(y) == items.map(f).count_of(some(y))
 }
 
-// Shuffling the tickets doesn't move a cent, whatever Python answers each time.
+// Neither shuffling the tickets nor stating totals moves a cent, whatever Python answers each time.
 pub proof fn order_of_tickets_is_ignored(first: Payout, second: Payout) {
-  require first.tickets.terms == second.tickets.terms
+  require first.tickets.terms.without_totals() == second.tickets.terms.without_totals()
   require is_permutation(first.tickets.loads, second.tickets.loads)
   claim every at, award in first.division.awards { award.paid == second.division.awards[at].paid }
 

@@ -31,6 +31,8 @@ pub type Terms {
     every a in 0..b { @members[a].number < later.number }
   }
 
+pub spec fn Terms.without_totals(self) -> Terms { Terms { ..self, totals: Totals {} } }
+
 pub fn Terms.grade_named(self, name: Str) -> Grade? {
   claim (result is not none)
     == @grades.any(grade => unicode.name_key(grade.name) == unicode.name_key(name))
