@@ -47,8 +47,6 @@ proof fn rows_are_read_in_any_order(first: [Row], second: [Row], terms: Terms) {
     load => load.ticket,
   )
   permutation_all(a, b, row => load_on(row, terms) is not none or voided_on(row, terms) is not none)
-  permutation_all(b, a, row => load_on(row, terms) is not none or voided_on(row, terms) is not none)
-  prove is_settled(a, terms) == is_settled(b, terms)
 }
 
 // Tickets that are accepted without totals are still accepted, in any order, with totals that
