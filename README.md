@@ -27,11 +27,19 @@ Both are CSV in UTF-8, with commas or semicolons. Figures have at most two place
 | grade | its name | its premium in percent, negative for a discount | one or more |
 | yield | `lowest` or `highest` | the limit of what's possible, in percent | one of each |
 | member | their name | their member number | one or more |
+| total | `loads` or `kg` | the season's number of loads, or their weight | at most one of each |
+
+**Give both totals,** from the weighbridge's own record and not from the tickets' file. Without them, a lost row, a load entered under two numbers or an extra zero on a weight is paid as it stands. Void tickets count toward neither total, and a load whose grade earns no points counts toward both. The totals can't catch slips that cancel out, or a wrong member, grade or yield.
 
 **The tickets** ([example](example/tickets.csv)) have the columns `ticket` (a whole number), `member` (their number), `kg`, `yield` (oil, as a percentage of the weight) and `grade`. They may also have `status` and `note`.
 
+## The sheet
+When the terms' header is separated by semicolons, payouts.csv has semicolons between its cells, and a decimal comma in `kg`, `points` and `payout`. With any other separator, it has commas and decimal points. The tickets' separator, and how any figure was typed, have no say. Cells may be in quotes. The statements and the printed totals are the same either way.
+
 ## When the payout is held up
 A repeated ticket number, an impossible yield or weight, an unknown member or grade, or a cell that can't be read stops the whole payout. Nothing is written, and each problem is listed with its line.
+
+Once no ticket has a problem of its own, the loads are compared exactly with the totals in the terms. Each total that differs stops the payout too, as in `the terms expect 3 loads, but the tickets have 2`.
 
 To settle a ticket, correct it, or set its `status` to `void` and say why in its `note`. A void ticket earns nothing, and its member's statement shows the note, so it still needs a ticket number and a known member. Then run the command again.
 
@@ -49,9 +57,12 @@ The proofs start from the rows of the two files, and end at the figures that the
 **The terms and the tickets**
 - Terms that are accepted have every sale, cost and grade in their rows, once each and with its own figure. Their limits on yield come from their rows too.
 - They have every member number in their rows and no other, each with a name that's given for that number.
-- The tickets are accepted exactly when every row is a good load or is properly void, and no two loads have the same ticket number. A good load has a ticket number, a known member and grade, and a weight and yield within the limits. After that, they hold up the payout only if they earn no points, or too many.
+- They have every total in their rows, with its own figure, and no other. That relies on each row having its own line number, which is only tested.
+- The tickets are accepted exactly when every row is a good load or is properly void, no two loads have the same ticket number, and the loads come to each total that's stated. A good load has a ticket number, a known member and grade, and a weight and yield within the limits. After that, they hold up the payout only if they earn no points, or too many.
 - Each row becomes one load, with that row's number, member, weight, yield and grade, or one void ticket, with its number, member and note.
 - The order of the tickets can't decide whether the payout is held up, or change what anyone is paid.
+- Nobody is paid while the number or the weight of the loads differs from a total in the terms.
+- Once the terms are accepted, totals that agree never hold up a payout or change what anyone is paid, whatever the order of the tickets. That terms with good totals are accepted is only tested.
 
 **The money**
 - The payouts and the costs add up to exactly the sales.
@@ -70,9 +81,10 @@ The proofs start from the rows of the two files, and end at the figures that the
 
 **Only tested**
 - Splitting a file into rows and cells, with no row lost and whatever their order, and reading a figure or a number.
-- That good terms are accepted, and the refusal of a name or a member number that's given twice.
+- That good terms are accepted, and the refusal of a name, a member number or a total that's given twice.
 - That Python gives the right shares, so that a good season is paid, and that the run exits with 4 if Python fails or dies.
 - The text of the sheet, the statements, the totals and the messages. That includes printing the proved figures, the note about a tie, and putting each statement in the right file.
+- Which form the sheet takes, and that both forms have the same names and amounts.
 - That the folder appears whole or not at all and never replaces another, which is tried with kills, power cuts, a failing disk and two runs at once.
 
-The tests shuffle generated seasons, with void tickets, duplicates and impossible yields, and compare every figure that's written with a plain model. They also check a season of 100,000 tickets against exact fractions. A million tickets for 50,000 members took about 9 seconds and 830 MB.
+The tests shuffle generated seasons, with void tickets, duplicates, impossible yields and totals, and compare every figure that's written with a plain model. They also check a season of 100,000 tickets against exact fractions. A million tickets for 50,000 members took about 9 seconds and 830 MB.

@@ -13,3 +13,5 @@ member,Ana Ruiz,1
 member,José Molina,2
 member,Carmen Vega,5
 member,Iñaki Soto,12
+total,loads,7
+total,kg,11545.50
