@@ -3,8 +3,8 @@ import ./amounts { Amount, Money }
 import ./shares { Points, Portion, Share, remainder_of, whole_cents }
 import ./spare_cents
 
-// What one member is paid, and the steps that led there.
-pub data Award { points: Points, portion: Portion, place: Int, paid: Money }
+// One member's share in whole cents, and the steps that led there.
+pub data Award { points: Points, portion: Portion, place: Int, amount: Money }
 
 pub type Division {
   pub readonly pot: Amount,
@@ -14,8 +14,8 @@ pub type Division {
 }
   claim @total > 0 and @total.units == @awards.sum(award => award.points.units)
 
-  // The whole pot is paid out, and no more.
-  claim @awards.sum(award => award.paid.units) == @pot.units
+  // The whole pot is shared out, and no more.
+  claim @awards.sum(award => award.amount.units) == @pot.units
 
   // Each member gets their exact share rounded down, and at most one spare cent.
   claim every award in @awards {
@@ -54,15 +54,15 @@ pub type Division {
     }
   }
 
-  // A member is paid the amount rounded down, and a cent more if the spare cents reach their place.
+  // A member gets the amount rounded down, and a cent more if the spare cents reach their place.
   claim every award in @awards {
-    award.paid.units
+    award.amount.units
       == award.portion.rounded_down.units + if award.place < @spare_cents { 1 } else { 0 }
   }
 
-// How many cents a member is paid beyond their exact share rounded down.
+// How many cents a member gets beyond their exact share rounded down.
 pub spec fn extra_cents(pot: Money, total: Points, award: Award) -> Int {
-  award.paid.units - whole_cents(pot, award.points, total)
+  award.amount.units - whole_cents(pot, award.points, total)
 }
 
 pub data WrongShares {}
@@ -105,7 +105,7 @@ pub fn Division.of(pot: Amount, points: [Points], total: Points, proposed: [Shar
   places = spare_cents.places(portions.map(portion => portion.remainder))
   var awards = List<Award>()
   for at, portion in portions {
-    invariant awards.sum(award => award.paid.units)
+    invariant awards.sum(award => award.amount.units)
       == portions[..at].sum(each => each.rounded_down.units)
         + places[..at].count(place => place < left)
 
@@ -114,7 +114,7 @@ pub fn Division.of(pot: Amount, points: [Points], total: Points, proposed: [Shar
       points: points[at],
       portion,
       place: places[at],
-      paid: portion.rounded_down + spare,
+      amount: portion.rounded_down + spare,
     })
   }
 

@@ -1,5 +1,5 @@
 fn paid(pot: Amount, points: [Points], proposed: [Share]) -> List<Money> {
-  Division.of(pot, points, points.sum(), proposed).awards.map(award => award.paid)
+  Division.of(pot, points, points.sum(), proposed).awards.map(award => award.amount)
 }
 
 test "a spare cent goes to the largest remainder, and not to the largest share" {

@@ -9,7 +9,7 @@ import ./tickets { Load, Tickets, Voided }
 
 pub type Payout { pub readonly tickets: Tickets, pub readonly division: Division }
   // The payouts and the costs add up to exactly what came in.
-  claim @division.awards.sum(award => award.paid.units)
+  claim @division.awards.sum(award => award.amount.units)
       + @tickets.terms.costs.sum(cost => cost.amount.units)
     == @tickets.terms.sales.sum(sale => sale.amount.units)
 

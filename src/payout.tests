@@ -6,7 +6,7 @@ import ./helpers { small_payout, small_terms }
 import ./shares { Share }
 
 fn pay(lines: Str, terms_text: Str = small_terms) -> List<Money> {
-  small_payout(lines, terms_text).division.awards.map(award => award.paid)
+  small_payout(lines, terms_text).division.awards.map(award => award.amount)
 }
 
 test "the pot is divided by oil and grade" {

@@ -77,7 +77,9 @@ fn terms_with_pot(pot: Cents) -> Text {
   small_terms.replace("Milling,200.00", "Milling,0").replace("1200.00", two_places(pot))
 }
 
-fn cents_paid(result: Payout) -> List<Int> { result.division.awards.map(award => award.paid.units) }
+fn cents_paid(result: Payout) -> List<Int> {
+  result.division.awards.map(award => award.amount.units)
+}
 
 test "any season, in any order, is paid as a plain model pays it" (
   pot: Cents,

@@ -23,7 +23,7 @@ pub fn as_csv(payout: Payout) -> Text {
       "{account.loads.size}",
       form.figure(account.loads.sum(load => load.weight).text()),
       form.figure(account.award.points.text().without_trailing_zeros()),
-      form.figure(account.award.paid.text()),
+      form.figure(account.award.amount.text()),
     ])
   }
 
@@ -37,7 +37,7 @@ pub fn summary(payout: Payout) -> Text {
     [
       ["Sales", terms.sales.sum(sale => sale.amount).text().with_commas()],
       ["Costs", terms.costs.sum(cost => cost.amount).text().with_commas()],
-      ["Payouts", awards.sum(award => award.paid).text().with_commas()],
+      ["Payouts", awards.sum(award => award.amount).text().with_commas()],
     ],
     [:left, :right],
   )

@@ -22,7 +22,7 @@ pub fn for_each<E>(payout: Payout, handle: fn(Int, Str) fails E) {
   for account in payout.accounts() {
     sections = [
       "{terms.season}\nStatement for {account.member.name}, member {account.member.number}\n",
-      "You are paid {money(account.award.paid)}\n",
+      "You are paid {money(account.award.amount)}\n",
       "YOUR DELIVERIES\n{deliveries_section(account)}{voided_section(account.voided)}",
       "THE POT\n{pot}",
       "YOUR SHARE\n{share_section(payout.division, account.award)}",
@@ -82,8 +82,8 @@ fn share_section(division: Division, award: Award) -> Text {
   steps = unicode.format_table(
     [
       ["Rounded down to the cent", money(portion.rounded_down)],
-      ["Spare cent", money(award.paid - portion.rounded_down)],
-      ["You are paid", money(award.paid)],
+      ["Spare cent", money(award.amount - portion.rounded_down)],
+      ["You are paid", money(award.amount)],
     ],
     [:left, :right],
   )
@@ -113,7 +113,7 @@ fn spare_cents_section(division: Division, award: Award, tied: Int?) -> Text {
   }
 
   remainder = "0.{(award.portion.share.units % 10_000).zero_pad(4)}{ellipsis(division, award)}"
-  outcome = if award.paid > award.portion.rounded_down {
+  outcome = if award.amount > award.portion.rounded_down {
     "you get one"
   } else {
     "you don't get one"
