@@ -16,6 +16,7 @@ pub type Terms {
   pub readonly season: Text,
   pub readonly sales: List<Entry>,
   pub readonly costs: List<Entry>,
+  pub readonly fees: List<Entry>,  // each is an amount per 100 kg
   pub readonly pot: Amount,
   pub readonly grades: List<Grade>,
   pub readonly lowest_yield: Yield,
@@ -111,9 +112,10 @@ spec fn gives_weight(row: Row, weight: Kilos) -> Bool {
 }
 
 fn from_rows(stack: [Row], has_semicolons: Bool) -> Terms {
-  // No sale, cost or grade is left out, counted twice or given another row's figure.
+  // No sale, cost, fee or grade is left out, counted twice or given another row's figure.
   claim if succeeds { are_entries_of(result.sales, stack, "sale") }
   claim if succeeds { are_entries_of(result.costs, stack, "cost") }
+  claim if succeeds { are_entries_of(result.fees, stack, "fee") }
   claim if succeeds { are_grades_of(result.grades, stack) }
 
   // The limits on a yield are the ones that the rows give.
@@ -160,6 +162,7 @@ fn from_rows(stack: [Row], has_semicolons: Bool) -> Terms {
   for at, row in stack {
     invariant if problems.is_empty() { are_entries_of(draft.sales, stack[..at], "sale") }
     invariant if problems.is_empty() { are_entries_of(draft.costs, stack[..at], "cost") }
+    invariant if problems.is_empty() { are_entries_of(draft.fees, stack[..at], "fee") }
     invariant if problems.is_empty() { are_grades_of(draft.grades, stack[..at]) }
     invariant if draft.lowest_yield is some(limit) {
       stack.any(each => gives_limit(each, "lowest", limit))
@@ -209,12 +212,13 @@ fn from_rows(stack: [Row], has_semicolons: Bool) -> Terms {
   draft.finish(has_semicolons) catch problem { fail Held.by([problem]) }
 }
 
-type Kind = season | sale | cost | grade | yield | member | total
+type Kind = season | sale | cost | fee | grade | yield | member | total
 
 type Draft {
   season: Text? = none,
   sales: List<Entry> = [],
   costs: List<Entry> = [],
+  fees: List<Entry> = [],
   grades: List<Grade> = [],
   lowest_yield: Yield? = none,
   highest_yield: Yield? = none,
@@ -227,7 +231,7 @@ fn Draft.add(edit self, row: Row) {
   name = row.cell("name")
   value = row.cell("value")
   kind = Kind.from_name(row.cell("kind").lower_ascii())
-    else fail row.problem("the kind must be season, sale, cost, grade, yield, member or total")
+    else fail row.problem("the kind must be season, sale, cost, fee, grade, yield, member or total")
   if name.is_empty() { fail row.problem("the name is blank") }
 
   match kind {
@@ -236,11 +240,11 @@ fn Draft.add(edit self, row: Row) {
       if not value.is_empty() { fail row.problem("the season takes a name, and no value") }
       @season = name
     }
-    :sale | :cost => {
+    :sale | :cost | :fee => {
       @note_once(row, "the {kind.name} \"{name}\"")
       amount = read_amount(value)
         else fail row.problem("\"{value}\" isn't an amount from 0 to a trillion, such as 1250.50")
-      edit entries = if kind == :sale { @sales } else { @costs }
+      edit entries = if kind == :sale { @sales } else if kind == :cost { @costs } else { @fees }
       entries.push(Entry { name, amount })
     }
     :grade => {
@@ -315,6 +319,7 @@ fn Draft.finish(self, has_semicolons: Bool) -> Terms {
     season,
     sales: @sales,
     costs: @costs,
+    fees: @fees,
     pot,
     grades: @grades,
     lowest_yield,

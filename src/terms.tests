@@ -41,7 +41,7 @@ test "a sale can't be counted twice, but may share its name with a cost" {
 
 test "a cost with no kind isn't skipped" {
   expect problems_with(",Power,100")
-    == ["13: the kind must be season, sale, cost, grade, yield, member or total"]
+    == ["13: the kind must be season, sale, cost, fee, grade, yield, member or total"]
 }
 
 test "a premium and a yield may reach their limits, and not pass them" {
@@ -56,10 +56,10 @@ test "a premium and a yield may reach their limits, and not pass them" {
 
 test "every bad row is reported at once" {
   expect problems_with(
-    "fee,A,1\ncost,,1\nsale,A,-1\ngrade,A,-101\nyield,A,0\nyield,B,9\nmember,A,x"
+    "tax,A,1\ncost,,1\nsale,A,-1\ngrade,A,-101\nyield,A,0\nyield,B,9\nmember,A,x"
   )
     == [
-      "13: the kind must be season, sale, cost, grade, yield, member or total",
+      "13: the kind must be season, sale, cost, fee, grade, yield, member or total",
       "14: the name is blank",
       `15: "-1" isn't an amount from 0 to a trillion, such as 1250.50`,
       `16: "-101" isn't a premium from -100 to 1000 percent, such as 12.5`,
@@ -124,4 +124,18 @@ test "a total of kg is a figure that isn't negative" {
   value = each("", "-0.01", "1.250", "5 kg", "99999999999999999999")
   expect problems_with("total,kg,{value}")
     == ["13: \"{value}\" isn't a weight of 0 or more, such as 1318400.50"]
+}
+
+test "a fee is an amount, and may share its name with a cost" {
+  expect Terms.read(small_terms).fees.is_empty()
+  expect Terms.read("{small_terms}fee,Milling,9\nFEE,Laboratory,0").fees
+    == [Entry { name: "Milling", amount: 9 }, Entry { name: "Laboratory", amount: 0 }]
+}
+
+test "a fee can't be given twice, or be anything but an amount" {
+  expect problems_with("fee,Milling,9\nfee,MILLING,9\nfee,Rebate,-1\nfee,Laboratory,0.355") == [
+    `14: the fee "MILLING" is already on line 13`,
+    `15: "-1" isn't an amount from 0 to a trillion, such as 1250.50`,
+    `16: "0.355" isn't an amount from 0 to a trillion, such as 1250.50`,
+  ]
 }
