@@ -6,6 +6,7 @@ pub type Percent = Decimal(2)
 
 // The upper limits are far above any real season. They keep the whole-number arithmetic in range.
 pub type Amount = Money where 0 <= it <= 1_000_000_000_000
+pub type ReceiptAmount = Money where 0 < it <= 1_000_000_000_000
 pub type Weight = Kilos where 0 < it <= 1_000_000
 pub type Yield = Percent where 0 < it <= 100
 pub type Premium = Percent where -100 <= it <= 1000
@@ -23,7 +24,7 @@ pub fn read_figure<D: Decimal>(text: Str) -> D? {
   D.read(with_point)
 }
 
-// Reads the number of a ticket or a member. Leading zeros don't count, so 007 is 7.
+// Reads the number of a ticket, a receipt or a member. Leading zeros don't count, so 007 is 7.
 pub fn read_number(text: Str) -> Int? {
   if is_digits(text) { text.to_int() } else { none }
 }

@@ -214,7 +214,7 @@ fn read_ticket_number(row: Row) -> Int {
   read_number(cell) else fail row.problem("\"{cell}\" isn't a ticket number")
 }
 
-fn read_member(row: Row, members: Set<Int>) -> Int {
+pub fn read_member(row: Row, members: Set<Int>) -> Int {
   cell = row.cell("member")
   if read_number(cell) is some(number) and members.has(number) { return number }
   fail row.problem("\"{cell}\" isn't the number of a member in the terms")
