@@ -1,4 +1,5 @@
 import ./payout { Payout }
+import ./receipts
 import ./rows { Held }
 import ./terms { Terms }
 import ./tickets { Tickets }
@@ -53,4 +54,19 @@ pub fn busy_payout() -> Payout {
     4,10,300,20,virgin,,
     """
   Payout.of(Tickets.read(tickets_text, Terms.read(terms_text)))
+}
+
+// Ana is paid 390.00 of her share, Bruno owes 90.00 after his, and Carla has only a debt.
+pub fn itemized_payout(separator: Str = ",") -> Payout {
+  terms_text = "{small_terms}fee,Milling,9.00".replace("1200.00", "1100.00")
+  agreed = Terms.read(terms_text.replace(",", separator))
+  tickets_text = "ticket,member,kg,yield,grade\n1,1,1000,20,virgin\n2,2,500,20,virgin"
+  receipts_text = """
+    receipt,member,kind,amount,note
+    10,2,advance,200,December
+    1,1,advance,400,
+    2,2,oil,285.00,50 litres
+    3,10,debt,25.50,From last season
+    """
+  Payout.of(Tickets.read(tickets_text, agreed), receipts.read(receipts_text, agreed))
 }

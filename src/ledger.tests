@@ -12,6 +12,19 @@ fn ledger_of(more_terms: Str, loads: Str = "", receipt_lines: Str = "") -> Ledge
 
 const one_tonne = "1,1,1000,20,virgin,,"
 
+test "the pot is the sales less the costs" {
+  expect ledger_of("Sale,Bottles,0.55\ncost,Power,100\n").pot == 900.55
+  expect ledger_of("cost,Power,1000\n").pot == 0
+}
+
+test "fees and oil may cover costs above the sales, but the pot can't be below zero" {
+  more_terms = "cost,Power,1100\nfee,Milling,9"
+  expect ledger_of(more_terms, one_tonne, "1,2,oil,10").pot == 0
+  expect ledger_of(more_terms, one_tonne, "1,2,oil,9.99\n2,2,advance,50\n3,2,debt,50") fails NoPot {
+    reason: "the costs of 1300.00 are more than the sales, fees and oil of 1299.99",
+  }
+}
+
 test "each fee is worked out once on a member's total weight, and rounded down" {
   // Load by load, Ana would pay 18.00 for milling. With the fees as one, Bruno would pay 31.16.
   loads = "1,1,100.10,20,virgin,,\n2,1,100.10,20,virgin,,\n3,2,333.33,20,virgin,,"

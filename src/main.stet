@@ -8,6 +8,7 @@ import glue
 import io
 import system
 import ./division { WrongShares }
+import ./ledger { NoPot }
 import ./payout { Payout }
 import ./rows { Held }
 import ./sheet
@@ -65,11 +66,13 @@ fn read_input(file: cli.File) -> Text {
 }
 
 fn held_by(file: cli.File, held: Held) -> Failure {
-  details = held.problems.map(problem => {
+  held_up(held.problems.map(problem => {
     place = if problem.line is some(line) { ", line {line}" } else { "" }
     "{file.text()}{place}: {problem.message}"
-  })
+  }))
+}
 
+fn held_up(take details: List<Text>) -> Failure {
   count = details.size.with_noun("problem", "problems")
   Failure { exit: :held, message: "the payout is held up, with {count} to settle", details }
 }
@@ -86,6 +89,7 @@ fn work_out(options: Options) -> Payout {
   Payout.of(vetted) catch e {
     fail match e {
       Held(held) => held_by(options.tickets, held)
+      NoPot(problem) => held_up([problem.reason])
       WrongShares(_) => no_shares("Python's shares failed the whole-number check")
       glue.LibraryError(exception) => no_shares("Python failed ({exception.message})")
       NoAnswer(_) => no_shares("Python didn't answer")

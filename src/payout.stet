@@ -1,16 +1,32 @@
-// Turns vetted tickets into a payout: it counts each member's points in whole numbers, asks Python
-// for the shares, and has them checked and rounded.
+// Turns vetted tickets and receipts into a payout: it counts each member's points in whole numbers,
+// asks Python for the shares, has them checked and rounded, and sets each member's bill against
+// theirs.
+import ./amounts { Money }
 import ./calculator { Delivery }
 import ./division { Award, Division }
+import ./ledger { Bill, Ledger }
+import ./receipts { Receipt }
 import ./rows { Held, Problem }
 import ./shares { Points }
 import ./terms { Member }
 import ./tickets { Load, Tickets, Voided }
 
-pub type Payout { pub readonly tickets: Tickets, pub readonly division: Division }
-  // The payouts and the costs add up to exactly what came in.
-  claim @division.awards.sum(award => award.amount.units)
-      + @tickets.terms.costs.sum(cost => cost.amount.units)
+// What's left of a member's share after their bill, or what it falls short by.
+pub data Balance { paid: Money, owed: Money }
+
+pub type Payout {
+  pub readonly tickets: Tickets,
+  pub readonly receipts: List<Receipt>,
+  pub readonly division: Division,
+  pub readonly bills: List<Bill>,  // in order of member number
+  pub readonly balances: List<Balance>,  // in the same order
+  pub readonly is_itemized: Bool,  // if there's a fee or a file of receipts, even an empty one
+}
+  // Costs, advances, debts and payouts, less what's owed, add up to exactly the sales.
+  claim @tickets.terms.costs.sum(cost => cost.amount.units)
+      + @receipts.sum(receipt => if receipt.kind == :oil { 0 } else { receipt.amount.units })
+      + @balances.sum(balance => balance.paid.units)
+      - @balances.sum(balance => balance.owed.units)
     == @tickets.terms.sales.sum(sale => sale.amount.units)
 
   // Each member's award is for all of their own loads, and nobody else's.
@@ -39,7 +55,8 @@ pub fn points_of(load: Load) -> Points {
   Points.units(load.weight.units * load.oil_yield.units * (load.grade.premium + 100).units)
 }
 
-pub fn Payout.of(take tickets: Tickets) -> Payout {
+// `given` is none if there's no file of receipts.
+pub fn Payout.of(take tickets: Tickets, take given: List<Receipt>? = none) -> Payout {
   claim if succeeds { result.tickets == old tickets }
 
   // Vetted tickets are held up only if they earn no points, or more than fit.
@@ -52,14 +69,29 @@ pub fn Payout.of(take tickets: Tickets) -> Payout {
     fail held("no ticket earns any points, so there's nobody to pay")
   }
 
-  pot = tickets.terms.pot
+  is_itemized = given is not none or not tickets.terms.fees.is_empty()
+  receipts = given else []
+  Ledger { bills, pot } = Ledger.of(tickets, receipts)
   proposed = calculator.ask_for_shares(pot, deliveries_by_member(tickets))
   division = Division.of(pot, points, total, proposed)
-  Payout { tickets, division }
+  balances = List.filled_by(bills.size, at => balance_of(division.awards[at].amount, bills[at]))
+  Payout { tickets, receipts, division, bills, balances, is_itemized }
+}
+
+fn balance_of(share: Money, bill: Bill) -> Balance {
+  left = share - bill.total()
+  if left >= 0 { Balance { paid: left, owed: 0 } } else { Balance { paid: 0, owed: -left } }
 }
 
 // One member's part of a payout. The sheet and the statements are both written from these.
-pub data Account { member: Member, loads: List<Load>, voided: List<Voided>, award: Award }
+pub data Account {
+  member: Member,
+  loads: List<Load>,
+  voided: List<Voided>,
+  award: Award,
+  bill: Bill,
+  balance: Balance,
+}
 
 pub fn Payout.accounts(self) -> List<Account> {
   claim result.map(account => account.member) == @tickets.terms.members
@@ -93,6 +125,8 @@ pub fn Payout.accounts(self) -> List<Account> {
       loads: loads[at],
       voided: voided[at],
       award: @division.awards[at],
+      bill: @bills[at],
+      balance: @balances[at],
     }
   })
 }

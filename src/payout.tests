@@ -2,8 +2,9 @@ import glue
 import sim
 import ./amounts { Money }
 import ./calculator { Calculator }
-import ./helpers { small_payout, small_terms }
+import ./helpers { itemized_payout, small_payout, small_terms }
 import ./shares { Share }
+import ./terms { Terms }
 
 fn pay(lines: Str, terms_text: Str = small_terms) -> List<Money> {
   small_payout(lines, terms_text).division.awards.map(award => award.amount)
@@ -17,6 +18,28 @@ test "the pot is divided by oil and grade" {
 
 test "a tie goes to the lower member number, and not to the first ticket or the first listed" {
   expect pay("1,10,100,20,virgin\n2,2,100,20,virgin\n3,1,100,20,virgin") == [333.34, 333.33, 333.33]
+}
+
+test "a member's own fees and receipts come out of their share, and they owe what it can't cover" {
+  result = itemized_payout()
+  expect result.division.awards.map(award => award.amount) == [880, 440, 0]
+  expect result.balances == [
+    Balance { paid: 390, owed: 0 },
+    Balance { paid: 0, owed: 90 },
+    Balance { paid: 0, owed: 25.50 },
+  ]
+}
+
+test "a spare cent counts toward what a member owes" {
+  agreed = Terms.read(small_terms)
+  stack = "ticket,member,kg,yield,grade\n1,10,100,20,virgin\n2,2,100,20,virgin\n3,1,100,20,virgin"
+  advances =
+    "receipt,member,kind,amount\n1,1,advance,333.34\n2,2,advance,333.34\n3,10,advance,333.32"
+  expect Payout.of(Tickets.read(stack, agreed), receipts.read(advances, agreed)).balances == [
+    Balance { paid: 0, owed: 0 },
+    Balance { paid: 0, owed: 0.01 },
+    Balance { paid: 0.01, owed: 0 },
+  ]
 }
 
 test "a season with no points is held up" {

@@ -4,7 +4,6 @@ import ./amounts { Money, Percent }
 import ./division { Award, Division }
 import ./payout { Account, Payout, points_of }
 import ./shares { Points }
-import ./terms { Terms }
 import ./tickets { Load, Voided }
 
 const rule = """
@@ -17,7 +16,7 @@ const rule = """
 // Passes each member's number and statement to `handle`, so only one is in memory at a time.
 pub fn for_each<E>(payout: Payout, handle: fn(Int, Str) fails E) {
   terms = payout.tickets.terms
-  pot = pot_section(terms)
+  pot = pot_section(payout)
   tied = tied_remainder(payout.division)
   for account in payout.accounts() {
     sections = [
@@ -69,11 +68,12 @@ fn voided_section(voided: [Voided]) -> Text {
   "\nThe treasurer marked these entries void, so they earn nothing:\n{lines.join("")}"
 }
 
-fn pot_section(terms: Terms) -> Text {
+fn pot_section(payout: Payout) -> Text {
+  terms = payout.tickets.terms
   var lines = List<List<Text>>()
   for sale in terms.sales { lines.push(["Sale: {sale.name}", money(sale.amount)]) }
   for cost in terms.costs { lines.push(["Cost: {cost.name}", money(-cost.amount)]) }
-  lines.push(["Left to divide", money(terms.pot)])
+  lines.push(["Left to divide", money(payout.division.pot)])
   unicode.format_table(lines, [:left, :right])
 }
 

@@ -1,5 +1,6 @@
 import ./helpers { busy_payout, small_payout, small_terms }
 import ./rows { Held }
+import ./terms { Terms }
 import ./tickets { Tickets }
 
 fn statements_of(payout: Payout) -> Map<Int, Text> {
@@ -149,5 +150,5 @@ test "a damaged file is held up or paid in full, and never panics" (
     paid += Money.read(shown) else panic("a statement's fourth line has the payout")
   })
 
-  expect paid == agreed.pot
+  expect paid == agreed.sales.sum(sale => sale.amount) - agreed.costs.sum(cost => cost.amount)
 }

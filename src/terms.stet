@@ -17,7 +17,6 @@ pub type Terms {
   pub readonly sales: List<Entry>,
   pub readonly costs: List<Entry>,
   pub readonly fees: List<Entry>,  // each is an amount per 100 kg
-  pub readonly pot: Amount,
   pub readonly grades: List<Grade>,
   pub readonly lowest_yield: Yield,
   pub readonly highest_yield: Yield,
@@ -25,8 +24,6 @@ pub type Terms {
   pub readonly totals: Totals,
   pub readonly has_semicolons: Bool,  // between the cells of the header, which the sheet follows
 }
-  claim @pot.units == @sales.sum(sale => sale.amount.units) - @costs.sum(cost => cost.amount.units)
-
   // The tie rule relies on this order.
   claim every b, later in @members {
     every a in 0..b { @members[a].number < later.number }
@@ -55,8 +52,17 @@ pub fn total_of(entries: [Entry]) -> Amount? {
 }
 
 // Fails with every row that's wrong, or else with what's wrong with the rows together.
-pub fn Terms.read(text: Str) -> Terms {
-  from_rows(rows.read(text, ["kind", "name", "value"]), rows.separator_of(text) == ';')
+pub fn Terms.read(text: Str, has_receipts: Bool = false) -> Terms {
+  terms = from_rows(rows.read(text, ["kind", "name", "value"]), rows.separator_of(text) == ';')
+
+  // If nothing else can add to the pot, the terms alone show that it's below zero.
+  income = terms.sales.sum(sale => sale.amount)
+  spent = terms.costs.sum(cost => cost.amount)
+  if terms.fees.is_empty() and not has_receipts and spent > income {
+    fail Held.by([overall("the costs of {spent} are more than the sales of {income}")])
+  }
+
+  terms
 }
 
 // These say what `from_rows` has to do. They share nothing with it but the reading of a cell, a
@@ -308,10 +314,8 @@ fn Draft.finish(self, has_semicolons: Bool) -> Terms {
   if @grades.is_empty() { fail overall("there's no row for a grade") }
   if @members.is_empty() { fail overall("there's no row for a member") }
 
-  income = total_of(@sales) else fail overall("the sales come to more than a trillion")
-  spent = total_of(@costs) else fail overall("the costs come to more than a trillion")
-  pot = Amount.of(income - spent)
-    else fail overall("the costs of {spent} are more than the sales of {income}")
+  if total_of(@sales) is none { fail overall("the sales come to more than a trillion") }
+  if total_of(@costs) is none { fail overall("the costs come to more than a trillion") }
 
   var members = @members.map((number, name) => Member { number, name })
   members.sort_by(member => member.number)
@@ -320,7 +324,6 @@ fn Draft.finish(self, has_semicolons: Bool) -> Terms {
     sales: @sales,
     costs: @costs,
     fees: @fees,
-    pot,
     grades: @grades,
     lowest_yield,
     highest_yield,

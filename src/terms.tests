@@ -6,11 +6,6 @@ fn problems(text: Str) -> List<Text> {
 
 fn problems_with(rows: Str) -> List<Text> { problems("{small_terms}{rows}") }
 
-test "the pot is the sales less the costs" {
-  expect Terms.read("{small_terms}Sale,Bottles,0.55\ncost,Power,100\n").pot == 900.55
-  expect Terms.read("{small_terms}cost,Power,1000\n").pot == 0
-}
-
 test "members are in order of number, and may share a name" {
   members = Terms.read("{small_terms}member,Ana,9\n").members
   expect members.map(member => "{member.number} {member.name}")
@@ -36,7 +31,7 @@ test "nothing may be given twice" {
 
 test "a sale can't be counted twice, but may share its name with a cost" {
   expect problems_with("sale,bulk OIL,1200.00") == [`13: the sale "bulk OIL" is already on line 3`]
-  expect Terms.read("{small_terms}cost,Bulk oil,1").pot == 999
+  expect Terms.read("{small_terms}cost,Bulk oil,1").costs.map(cost => cost.amount) == [200, 1]
 }
 
 test "a cost with no kind isn't skipped" {
@@ -138,4 +133,9 @@ test "a fee can't be given twice, or be anything but an amount" {
     `15: "-1" isn't an amount from 0 to a trillion, such as 1250.50`,
     `16: "0.355" isn't an amount from 0 to a trillion, such as 1250.50`,
   ]
+}
+
+test "the costs may be above the sales if a fee or a receipt could cover them" {
+  expect problems_with("cost,Power,1000.01\nfee,Milling,0").is_empty()
+  expect Terms.read("{small_terms}cost,Power,1000.01", has_receipts: true).costs.size == 2
 }
