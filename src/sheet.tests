@@ -1,4 +1,4 @@
-import ./helpers { busy_payout, small_payout, small_terms }
+import ./helpers { busy_payout, itemized_payout, small_payout, small_terms }
 import ./terms { Terms }
 import ./tickets { Tickets }
 
@@ -92,4 +92,38 @@ test "the summary counts every sale, cost and void ticket" {
     Payouts  1,234.31
 
     """
+}
+
+test "with a fee or receipts, the sheet leads from each share to the amount to transfer" {
+  lines = [
+    "\u{feff}member,name,loads,kg,points,payout,owes,share,fees,oil,advances,debts",
+    "1,Ana,1,1000.00,200,390.00,0.00,880.00,90.00,0.00,400.00,0.00",
+    "2,Bruno,1,500.00,100,0.00,90.00,440.00,45.00,285.00,200.00,0.00",
+    "10,Carla,0,0.00,0,0.00,25.50,0.00,0.00,0.00,0.00,25.50",
+    "",
+  ].join("\r\n")
+  expect as_csv(itemized_payout()) == lines
+  expect as_csv(itemized_payout(";")).replace(`"`, "") == lines.replace(",", ";").replace(".", ",")
+}
+
+test "with a fee or receipts, the summary has every total" {
+  expect summary(itemized_payout()) == """
+    Hill Mill 2026: 3 members, 2 loads, 0 void tickets
+    Sales     1,100.00
+    Fees        135.00
+    Oil         285.00
+    Costs       200.00
+    Shares    1,320.00
+    Advances    600.00
+    Debts        25.50
+    Payouts     390.00
+    Owed        115.50
+
+    """
+}
+
+test "a fee of nothing still brings the longer sheet and summary" {
+  result = small_payout(stack, "{small_terms}fee,Milling,0")
+  expect as_csv(result).lines()[1] == "1,Ana,2,140.00,34,672.72,0.00,672.72,0.00,0.00,0.00,0.00"
+  expect summary(result).contains("\nFees          0.00\n")
 }
