@@ -2,8 +2,10 @@
 import unicode
 import ./amounts { Money, Percent }
 import ./division { Award, Division }
-import ./payout { Account, Payout, points_of }
+import ./ledger { total_for }
+import ./payout { Account, Balance, Payout, points_of }
 import ./shares { Points }
+import ./terms { Entry }
 import ./tickets { Load, Voided }
 
 const rule = """
@@ -18,18 +20,28 @@ pub fn for_each<E>(payout: Payout, handle: fn(Int, Str) fails E) {
   terms = payout.tickets.terms
   pot = pot_section(payout)
   tied = tied_remainder(payout.division)
+  share_label = if payout.is_itemized { "Your share" } else { "You are paid" }
   for account in payout.accounts() {
-    sections = [
+    (outcome, amount) = outcome_of(account.balance)
+    var sections: List<Text> = [
       "{terms.season}\nStatement for {account.member.name}, member {account.member.number}\n",
-      "You are paid {money(account.award.amount)}\n",
+      "{outcome} {money(amount)}\n",
       "YOUR DELIVERIES\n{deliveries_section(account)}{voided_section(account.voided)}",
       "THE POT\n{pot}",
-      "YOUR SHARE\n{share_section(payout.division, account.award)}",
+      "YOUR SHARE\n{share_section(payout.division, account.award, share_label)}",
       "SPARE CENTS\n{spare_cents_section(payout.division, account.award, tied)}",
       "{rule}\n",
     ]
+    if payout.is_itemized {
+      sections.push("YOUR FEES AND RECEIPTS\n{bill_section(terms.fees, account)}")
+    }
+
     handle(account.member.number, sections.join("\n"))
   }
+}
+
+fn outcome_of(balance: Balance) -> (Text, Money) {
+  if balance.owed > 0 { ("You owe", balance.owed) } else { ("You are paid", balance.paid) }
 }
 
 fn deliveries_section(account: Account) -> Text {
@@ -72,18 +84,26 @@ fn pot_section(payout: Payout) -> Text {
   terms = payout.tickets.terms
   var lines = List<List<Text>>()
   for sale in terms.sales { lines.push(["Sale: {sale.name}", money(sale.amount)]) }
+  for at, fee in terms.fees {
+    lines.push(["Fee: {fee.name}", money(payout.bills.sum(bill => bill.fees[at]))])
+  }
+
+  if payout.is_itemized {
+    lines.push(["Oil taken home", money(total_for(payout.receipts, :oil))])
+  }
+
   for cost in terms.costs { lines.push(["Cost: {cost.name}", money(-cost.amount)]) }
   lines.push(["Left to divide", money(payout.division.pot)])
   unicode.format_table(lines, [:left, :right])
 }
 
-fn share_section(division: Division, award: Award) -> Text {
+fn share_section(division: Division, award: Award, label: Str) -> Text {
   portion = award.portion
   steps = unicode.format_table(
     [
       ["Rounded down to the cent", money(portion.rounded_down)],
       ["Spare cent", money(award.amount - portion.rounded_down)],
-      ["You are paid", money(award.amount)],
+      [label, money(award.amount)],
     ],
     [:left, :right],
   )
@@ -142,6 +162,30 @@ fn tied_remainder(division: Division) -> Int? {
   } else {
     none
   }
+}
+
+// The workings and the notes come last on their lines, so that a long one moves no figure.
+fn bill_section(fees: [Entry], account: Account) -> Text {
+  bill = account.bill
+  var lines: List<List<Text>> = [["Your share", money(account.award.amount)]]
+  for at, fee in fees {
+    working = "{bill.weight.text().with_commas()} kg × {money(fee.amount)} per 100 kg"
+    lines.push(["Fee: {fee.name}", money(-bill.fees[at]), working])
+  }
+
+  for receipt in bill.receipts {
+    lines.push([
+      "Receipt {receipt.number}: {receipt.kind.name}",
+      money(-receipt.amount),
+      receipt.note,
+    ])
+  }
+
+  (outcome, amount) = outcome_of(account.balance)
+  lines.push([outcome, money(amount)])
+  layout = unicode.format_table(lines, [:left, :right, :left])
+  if fees.is_empty() { return layout }
+  "Each fee is on the total weight of your loads, and is rounded down to the cent.\n\n{layout}"
 }
 
 fn money(amount: Money) -> Text { amount.text().with_commas() }

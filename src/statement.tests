@@ -1,4 +1,4 @@
-import ./helpers { busy_payout, small_payout, small_terms }
+import ./helpers { busy_payout, itemized_payout, small_payout, small_terms }
 import ./rows { Held }
 import ./terms { Terms }
 import ./tickets { Tickets }
@@ -52,6 +52,77 @@ test "a statement explains each step" {
       tickets never matters.
 
       """
+}
+
+test "a statement leads from the share, through fees and receipts, to what its member owes" {
+  expect statements_of(itemized_payout())[2] == """
+    Hill Mill 2026
+    Statement for Bruno, member 2
+
+    You owe 90.00
+
+    YOUR DELIVERIES
+    A load's points are its kilos of oil, adjusted by the premium for its grade.
+
+    Ticket  Olives kg   Yield  Oil kg  Grade   Premium  Points
+    2          500.00  20.00%  100.00  Virgin    0.00%  100.00
+    Total      500.00          100.00                   100.00
+
+    THE POT
+    Sale: Bulk oil  1,100.00
+    Fee: Milling      135.00
+    Oil taken home    285.00
+    Cost: Milling    -200.00
+    Left to divide  1,320.00
+
+    YOUR SHARE
+    The pot × your points ÷ all members' points
+    = 1,320.00 × 100 ÷ 300
+    = 440.000000
+
+    Rounded down to the cent  440.00
+    Spare cent                  0.00
+    Your share                440.00
+
+    SPARE CENTS
+    Every share came to whole cents, so none were left over.
+
+    {rule}
+
+    YOUR FEES AND RECEIPTS
+    Each fee is on the total weight of your loads, and is rounded down to the cent.
+
+    Your share            440.00
+    Fee: Milling          -45.00  500.00 kg × 9.00 per 100 kg
+    Receipt 2: oil       -285.00  50 litres
+    Receipt 10: advance  -200.00  December
+    You owe                90.00
+
+    """
+}
+
+test "a member who is paid is told the amount to transfer, and never that their share is paid" {
+  text = statements_of(itemized_payout())[1]
+  expect text.lines()[3] == "You are paid 390.00" and text.count("paid") == 2
+  expect text.ends_with("""
+    Your share           880.00
+    Fee: Milling         -90.00  1,000.00 kg × 9.00 per 100 kg
+    Receipt 1: advance  -400.00
+    You are paid         390.00
+
+    """)
+}
+
+test "a member with no loads is still told what they owe" {
+  text = statements_of(itemized_payout())[10]
+  expect text.lines()[3] == "You owe 25.50" and not text.contains("You are paid")
+  expect text.ends_with("""
+    Your share         0.00
+    Fee: Milling       0.00  0.00 kg × 9.00 per 100 kg
+    Receipt 3: debt  -25.50  From last season
+    You owe           25.50
+
+    """)
 }
 
 test "a statement lists all of its member's void tickets, and nobody else's" {
