@@ -1,6 +1,6 @@
-// olive-payouts TERMS TICKETS OUT
+// olive-payouts TERMS TICKETS OUT [--receipts FILE]
 //
-// Reads the two files, and either saves the whole payout in the new folder OUT or says what holds
+// Reads the files, and either saves the whole payout in the new folder OUT or says what holds
 // it up.
 import cli
 import file_trees
@@ -10,6 +10,7 @@ import system
 import ./division { WrongShares }
 import ./ledger { NoPot }
 import ./payout { Payout }
+import ./receipts { Receipt }
 import ./rows { Held }
 import ./sheet
 import ./statement
@@ -41,12 +42,15 @@ claim never uses Console except [cli.read, cli.report, io.write_stdout]
 
 // Divides a season's oil sales among a cooperative's growers, to the cent.
 data Options {
-  terms: cli.File,    // a CSV of the sales, costs, grades, possible yields and members
-  tickets: cli.File,  // a CSV of the delivery tickets
-  out: cli.File,      // a new folder for the payout sheet and the statements
+  terms: cli.File,      // a CSV of the sales, costs, fees, grades, possible yields and members
+  tickets: cli.File,    // a CSV of the delivery tickets
+  out: cli.File,        // a new folder for the payout sheet and the statements
+  receipts: cli.File?,  // a CSV of the members' oil taken home, advances and debts
 }
 
-Options is cli.Cli { terms as "TERMS", tickets as "TICKETS", out as "OUT" }
+Options is cli.Cli {
+  terms as "TERMS", tickets as "TICKETS", out as "OUT", receipts as "--receipts FILE"
+}
 
 table Exit   | code: u8 {
   held       | 1
@@ -84,9 +88,20 @@ fn no_shares(reason: Str) -> Failure {
 fn work_out(options: Options) -> Payout {
   terms_text = read_input(options.terms)
   tickets_text = read_input(options.tickets)
-  agreed = Terms.read(terms_text) catch held { fail held_by(options.terms, held) }
+  var receipts_text = ""
+  if options.receipts is some(file) { receipts_text = read_input(file) }
+
+  agreed = Terms.read(terms_text, has_receipts: options.receipts is not none) catch held {
+    fail held_by(options.terms, held)
+  }
+
   vetted = Tickets.read(tickets_text, agreed) catch held { fail held_by(options.tickets, held) }
-  Payout.of(vetted) catch e {
+  var given: List<Receipt>? = none
+  if options.receipts is some(file) {
+    given = receipts.read(receipts_text, agreed) catch held { fail held_by(file, held) }
+  }
+
+  Payout.of(vetted, given) catch e {
     fail match e {
       Held(held) => held_by(options.tickets, held)
       NoPot(problem) => held_up([problem.reason])
@@ -136,7 +151,11 @@ fn main() -> u8 {
   // Only a saved payout exits with 0, unless the run ended at the command line, as --help does.
   claim if result == 0 { file_trees.save_tree_with returned _ or cli.report called }
 
-  options = cli.read<Options>("olive-payouts") catch e { return cli.report(e) }
+  // A second --receipts would otherwise hide the first, and its advances would be paid again.
+  options = cli.read<Options>("olive-payouts", reject_repeats: true) catch e {
+    return cli.report(e)
+  }
+
   run(options) catch failure {
     for line in failure.details { io.print_error(line) }
     return io.report(failure.exit.code, "olive-payouts: {system.unquoted_line(failure.message)}")

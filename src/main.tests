@@ -236,12 +236,166 @@ test "the sheet follows the terms, and the statements and the totals don't" with
   })
 }
 
+const third_member = "member,Eva,3\n"
+const milling = "fee,Milling,9.00\n"
+const receipts_header = "receipt,member,kind,amount\n"
+
+// Ana has two thirds of the points, Luis has a third, and Eva has none.
+fn run_with_receipts(terms_text: Str, receipts_text: Str) -> CommandResult {
+  write_file("terms", "{terms_text}{third_member}")
+  write_file("tickets", "{header}1,1,1000,20,virgin\n2,2,500,20,virgin\n")
+  write_file("receipts.csv", receipts_text)
+  run_command("terms tickets out --receipts receipts.csv")
+}
+
+// `figures` has the nine totals, with spaces between them.
+fn itemized_summary(figures: Str, counts: Str = "2 loads, 0 void tickets") -> CommandResult {
+  names = ["Sales", "Fees", "Oil", "Costs", "Shares", "Advances", "Debts", "Payouts", "Owed"]
+  amounts = figures.words().list()
+  width = amounts.map(amount => amount.size).max() else 0
+  var stdout = "Mill 2026: 3 members, {counts}\n"
+  for at, name in names {
+    stdout.add("{name.pad_end(10)}{amounts[at].pad_start(width)}\n")
+  }
+
+  CommandResult { stdout: "{stdout}Saved in out\n" }
+}
+
+fn held_for(problem: Str) -> CommandResult {
+  stderr = "{problem}\nolive-payouts: the payout is held up, with 1 problem to settle\n"
+  CommandResult { exit_code: 1, stderr }
+}
+
+test "advances come out of the payouts, and not out of the pot" with scenarios {
+  with_tool(() => {
+    expect run_with_receipts(mill_terms, "{receipts_header}1,1,advance,250\n2,2,advance,300.00\n")
+      == itemized_summary("1,000.00 0.00 0.00 100.00 900.00 550.00 0.00 350.00 0.00")
+  })
+}
+
+test "receipts with a header alone still bring every total" with scenarios {
+  with_tool(() => {
+    expect run_with_receipts(mill_terms, receipts_header)
+      == itemized_summary("1,000.00 0.00 0.00 100.00 900.00 0.00 0.00 900.00 0.00")
+  })
+}
+
+test "fees need no receipts, and a load that earns nothing leaves its fees owed" with scenarios {
+  with_tool(() => {
+    lines = """
+      1,1,100.10,20,virgin,,
+      2,1,100.10,20,virgin,,
+      3,2,333.33,20,virgin,,
+      3,2,333.33,20,virgin,void,Entered twice
+      4,3,200,20,rejected,,
+      """
+    expect run_mill("{third_member}{milling}Fee,Laboratory,0.35\n", lines) == itemized_summary(
+      "1,000.00 68.56 0.00 100.00 968.56 0.00 0.00 918.70 18.70",
+      "4 loads, 1 void ticket",
+    )
+  })
+}
+
+test "a member who owes holds up nobody" with scenarios {
+  with_tool(() => {
+    receipts_text = """
+      receipt,member,kind,amount,note
+      4,2,advance,200,December
+      1,1,advance,400,December
+      2,2,oil,285.00,50 litres
+      3,3,debt,25.50,From last season
+      """
+    expect run_with_receipts("{mill_terms}{milling}", receipts_text)
+      == itemized_summary("1,000.00 135.00 285.00 100.00 1,320.00 600.00 25.50 390.00 115.50")
+    expect read_file("out/payouts.csv") is some(written)
+      and written.lines()[1..] == [
+        "1,Ana,1,1000.00,200,390.00,0.00,880.00,90.00,0.00,400.00,0.00",
+        "2,Luis,1,500.00,100,0.00,90.00,440.00,45.00,285.00,200.00,0.00",
+        "3,Eva,0,0.00,0,0.00,25.50,0.00,0.00,0.00,0.00,25.50",
+      ]
+    for (member, opening) in [
+      (1, "You are paid 390.00"),
+      (2, "You owe 90.00"),
+      (3, "You owe 25.50"),
+    ] {
+      expect read_file("out/statements/member-{member}.txt") is some(text)
+        and text.lines()[3] == opening
+    }
+  })
+}
+
+fn lean_terms() -> Text {
+  mill_terms.replace("1000.00", "200.00").replace("100.00", "500.00")
+}
+
+test "fees and oil may cover costs above the sales" with scenarios {
+  with_tool(() => {
+    expect run_with_receipts(
+      "{lean_terms()}{milling}",
+      "Receipt;Member;Kind;Amount\n1;01;OIL;465,03\n",
+    ) == itemized_summary("200.00 135.00 465.03 500.00 300.03 0.00 0.00 55.01 355.01")
+  })
+}
+
+test "oil alone may cover them too" with scenarios {
+  with_tool(() => {
+    expect run_with_receipts(lean_terms(), "{receipts_header}1,3,oil,300\n")
+      == itemized_summary("200.00 0.00 300.00 500.00 0.00 0.00 0.00 0.00 300.00")
+  })
+}
+
+test "a pot below zero holds up the payout, whatever the advances and debts" with scenarios {
+  with_tool(() => {
+    lines = "1,1,oil,164.99\n2,2,advance,50\n3,2,debt,50\n"
+    expect run_with_receipts("{lean_terms()}{milling}", "{receipts_header}{lines}")
+      == held_for("the costs of 500.00 are more than the sales, fees and oil of 499.99")
+    expect read_file("out/payouts.csv") is none
+  })
+}
+
+test "doubtful receipts hold up the payout, and nothing is written" with scenarios {
+  with_tool(() => {
+    (lines, problem) = each(
+      (
+        "7,1,advance,100\n007,2,oil,30\n",
+        "receipts.csv, line 3: receipt 7 is a duplicate of the one on line 2",
+      ),
+      (
+        "1,1,advance,100\n2,9,debt,30\n",
+        `receipts.csv, line 3: "9" isn't the number of a member in the terms`,
+      ),
+      ("1,1,debt,999999999000.01\n", "the sales, fees and receipts come to more than a trillion"),
+    )
+    expect run_with_receipts(mill_terms, "{receipts_header}{lines}") == held_for(problem)
+    expect read_file("out/payouts.csv") is none
+  })
+}
+
+test "receipts aren't vetted until the tickets pass" with scenarios {
+  with_tool(() => {
+    expect run_with_receipts("{mill_terms}total,loads,3\n", "{receipts_header}1,9,loan,0\n")
+      == held_for("tickets: the terms expect 3 loads, but the tickets have 2")
+  })
+}
+
+test "a second file of receipts is refused, and doesn't hide the first" with scenarios {
+  with_tool(() => {
+    write_file("advances", "{receipts_header}1,1,advance,100\n")
+    write_file("oil", "{receipts_header}2,1,oil,100\n")
+    result = run_command("terms tickets out --receipts advances --receipts oil")
+    expect result.exit_code == 2 and result.stderr.contains("--receipts was given twice")
+    expect read_file("out/payouts.csv") is none
+  })
+}
+
 test "a file that can't be read exits with 2" with scenarios {
   with_tool(() => {
     write_file("latin", concat(["Jos", [0xe9]]))
     expect run_command("terms gone out") == refusal(2, "gone: no such file or folder")
     expect run_command("latin tickets out")
       == refusal(2, `latin: it isn't UTF-8 text (save it as "CSV UTF-8")`)
+    expect run_command("terms tickets out --receipts gone")
+      == refusal(2, "gone: no such file or folder")
     expect run_command("terms tickets").exit_code == 2
   })
 }

@@ -56,6 +56,15 @@ if [ -w /dev/full ]; then
   cmp payout/payouts.csv unannounced/payouts.csv
 fi
 
+# The program's limits let it read the receipts, wherever the option stands.
+printf 'receipt,member,kind,amount\n1,3,advance,40\n' > receipts.csv
+expect_exit 0 "$PROGRAM" terms.csv tickets.csv after --receipts receipts.csv
+expect_text after/payouts.csv 3,Carla,1,100.00,20,0.00,6.67,33.33,0.00,0.00,40.00,0.00
+expect_exit 0 "$PROGRAM" --receipts receipts.csv terms.csv tickets.csv before
+expect_exit 0 "$PROGRAM" terms.csv --receipts=receipts.csv tickets.csv between
+cmp after/payouts.csv before/payouts.csv
+cmp after/payouts.csv between/payouts.csv
+
 echo 3,1,100,20,virgin >> tickets.csv
 expect_exit 1 "$PROGRAM" terms.csv tickets.csv held
 expect_text err 'tickets.csv, line 5: ticket 3 is a duplicate of the one on line 4'
