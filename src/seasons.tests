@@ -2,6 +2,7 @@
 import random
 import ./helpers { problems_of, small_payout, small_terms }
 import ./payout { Payout }
+import ./receipts
 import ./rows { Held }
 import ./sheet
 import ./statement
@@ -209,6 +210,14 @@ test "in any order, the totals show a lost load, one under two numbers, or a wro
 type EntryCents = Int where 0 <= it <= 1_000_000_000_000
 type Entries = List<EntryCents> where it.size <= 5
 
+type FeeCents = Int where 0 <= it <= 5000
+type Fees = List<FeeCents> where it.size <= 3
+type ChitCents = Int where 1 <= it <= 10_000_000_000
+type Purpose = oil | advance | debt
+
+// A receipt, whose number is its place in the season's list.
+data Chit { grower: Grower, purpose: Purpose, cents: ChitCents }
+
 // The first sale is what covers the costs and leaves `margin` over.
 data Season {
   margin: EntryCents,
@@ -217,6 +226,8 @@ data Season {
   slips: Slips,
   voided: List<Doubt>,
   has_semicolons: Bool,
+  fees: Fees,
+  chits: List<Chit>?,  // none if there's no file of receipts
 }
 
 fn Season.sales(self) -> List<Int> {
@@ -224,17 +235,64 @@ fn Season.sales(self) -> List<Int> {
   first + @other_sales.map(cents => Int(cents))
 }
 
-fn Season.pot(self) -> Int { @margin + @other_sales.sum() }
+// Few generated seasons have neither fees nor receipts, so each is also tried without them.
+fn Season.plain(self) -> Season { Season { ..self, fees: [], chits: none } }
 
-fn Season.payout(self, seed: u32) -> Payout {
+fn Season.is_itemized(self) -> Bool { @fees.size > 0 or @chits is not none }
+
+fn Season.kilos(self, grower: Grower) -> Int {
+  @slips.filter(slip => slip.grower == grower).sum(slip => slip.hundredths().0)
+}
+
+fn Season.fee(self, grower: Grower, rate: Int) -> Int { @kilos(grower) * rate / 100 / 100 }
+fn Season.fees_of(self, grower: Grower) -> Int { @fees.sum(rate => @fee(grower, rate)) }
+
+fn Season.had(self, grower: Grower, purpose: Purpose) -> Int {
+  chits = @chits else return 0
+  chits
+    .filter(chit => chit.grower == grower and chit.purpose == purpose)
+    .sum(chit => Int(chit.cents))
+}
+
+fn Season.all_had(self, purpose: Purpose) -> Int { Grower.all.sum(grower => @had(grower, purpose)) }
+fn Season.all_fees(self) -> Int { Grower.all.sum(grower => @fees_of(grower)) }
+fn Season.pot(self) -> Int { @margin + @other_sales.sum() + @all_fees() + @all_had(:oil) }
+
+// What's left of a grower's share, which is negative if they owe.
+fn Season.left(self, shares: [Int], grower: Grower) -> Int {
+  shares[Int(grower)] - @fees_of(grower) - Purpose.all.sum(purpose => @had(grower, purpose))
+}
+
+fn Season.terms_lines(self) -> List<Text> {
   var lines = small_terms.lines()
     .filter(line => not line.starts_with("sale") and not line.starts_with("cost"))
     .map(line => "{line}")
   for at, cents in @sales() { lines.push("sale,Lot {at},{two_places(cents)}") }
   for at, cents in @costs { lines.push("cost,Bill {at},{two_places(cents)}") }
+  for at, cents in @fees { lines.push("fee,Service {at},{two_places(cents)}") }
+  lines
+}
+
+fn Season.payout(self, seed: u32) -> Payout { @payout_from(@terms_lines(), seed) }
+
+fn Season.payout_from(self, lines: [Text], seed: u32) -> Payout {
   stack = shuffled_stack(@slips, all_void(@voided), seed)
   terms_text = lines.join("\n").replace(",", if @has_semicolons { ";" } else { "," })
-  Payout.of(Tickets.read(stack, Terms.read(terms_text)))
+  agreed = Terms.read(terms_text, has_receipts: @chits is not none)
+  vetted = Tickets.read(stack, agreed)
+  chits = @chits else return Payout.of(vetted)
+  Payout.of(vetted, receipts.read(shuffled_receipts(chits, seed), agreed))
+}
+
+fn shuffled_receipts(chits: [Chit], seed: u32) -> Text {
+  var lines = List.filled_by(chits.size, at => {
+    chit = chits[at]
+    "{at},{chit.grower.number},{chit.purpose.name},{two_places(chit.cents)},chit;{at}"
+  })
+
+  var rng = random.new(seed)
+  rng.shuffle(edit lines)
+  "receipt,member,kind,amount,note\n{lines.join("\n")}"
 }
 
 fn fixed(units: i128, places: Int) -> Text {
@@ -292,12 +350,20 @@ fn expected_voided(season: Season, grower: Grower) -> Text {
   "The treasurer marked these entries void, so they earn nothing:\n{lines.join("\n")}"
 }
 
+fn negated(cents: Int) -> Text { "{if cents > 0 { "-" } else { "" }}{two_places(cents)}" }
+
 fn expected_pot(season: Season) -> Text {
   var text = ""
   for at, cents in season.sales() { text.add("Sale: Lot {at} {two_places(cents)}\n") }
-  for at, cents in season.costs {
-    text.add("Cost: Bill {at} {if cents > 0 { "-" } else { "" }}{two_places(cents)}\n")
+  for at, rate in season.fees {
+    text.add("Fee: Service {at} {two_places(Grower.all.sum(grower => season.fee(grower, rate)))}\n")
   }
+
+  if season.is_itemized() {
+    text.add("Oil taken home {two_places(season.all_had(:oil))}\n")
+  }
+
+  for at, cents in season.costs { text.add("Cost: Bill {at} {negated(cents)}\n") }
 
   "{text}Left to divide {two_places(season.pot())}"
 }
@@ -314,7 +380,7 @@ fn expected_working(season: Season, paid: [Int], own: Int) -> Text {
     = {fixed(claims[own] * pot * 10_000 / total, 6)}{dots}
     Rounded down to the cent {two_places(floors[own])}
     Spare cent {two_places(paid[own] - floors[own])}
-    You are paid {two_places(paid[own])}
+    {if season.is_itemized() { "Your share" } else { "You are paid" }} {two_places(paid[own])}
     SPARE CENTS
     """
 
@@ -340,18 +406,48 @@ fn expected_working(season: Season, paid: [Int], own: Int) -> Text {
     """
 }
 
-test "every statement, in any order, says what the model works out" (season: Season, seed: u32) {
-  paid = model(season.pot(), season.slips) else return
+fn expected_outcome(left: Int) -> Text {
+  if left < 0 { "You owe {two_places(-left)}" } else { "You are paid {two_places(left)}" }
+}
+
+fn expected_bill(season: Season, shares: [Int], grower: Grower) -> Text {
+  var text = ""
+  if season.fees.size > 0 {
+    text.add("Each fee is on the total weight of your loads, and is rounded down to the cent.\n")
+  }
+
+  text.add("Your share {two_places(shares[Int(grower)])}\n")
+  for at, rate in season.fees {
+    working = "{two_places(season.kilos(grower))} kg × {two_places(rate)} per 100 kg"
+    text.add("Fee: Service {at} {negated(season.fee(grower, rate))} {working}\n")
+  }
+
+  for at, chit in (season.chits else []) {
+    if chit.grower != grower { continue }
+    text.add("Receipt {at}: {chit.purpose.name} {negated(chit.cents)} chit;{at}\n")
+  }
+
+  "{text}{expected_outcome(season.left(shares, grower))}"
+}
+
+fn check_statements(season: Season, seed: u32) {
+  shares = model(season.pot(), season.slips) else return
   var texts = Map<Int, Text>()
   statement.for_each(season.payout(seed), (member, text) => { texts[member] = text })
   expect texts.keys() == [1, 2, 10]
   for own, grower in Grower.all {
-    (working, rule) = texts[grower.number].cut_text("The rule: ")
+    (start, bill) = texts[grower.number].cut_text("YOUR FEES AND RECEIPTS")
+    expect (bill is not none) == season.is_itemized()
+    if bill is some(section) {
+      expect plain_lines(section) == plain_lines(expected_bill(season, shares, grower))
+    }
+
+    (working, rule) = start.cut_text("The rule: ")
     expect rule is some(text) and text.contains("the lower member number goes first")
     expect plain_lines(working) == plain_lines("""
       Hill Mill 2026
       Statement for {grower.full_name}, member {grower.number}
-      You are paid {two_places(paid[own])}
+      {expected_outcome(season.left(shares, grower))}
       YOUR DELIVERIES
       {expected_deliveries(season, grower)}
       {expected_voided(season, grower)}
@@ -359,16 +455,39 @@ test "every statement, in any order, says what the model works out" (season: Sea
       {expected_pot(season)}
       YOUR SHARE
       The pot × your points ÷ all members' points
-      {expected_working(season, paid, own)}
+      {expected_working(season, shares, own)}
       """)
   }
 }
 
-test "the sheet and the summary, in any order, say what the model works out" (
-  season: Season,
-  seed: u32,
-) {
-  paid = model(season.pot(), season.slips) else return
+test "every statement, in any order, says what the model works out" (season: Season, seed: u32) {
+  check_statements(season, seed)
+  check_statements(season.plain(), seed)
+}
+
+fn expected_totals(season: Season, shares: [Int]) -> Text {
+  sales = "Sales {two_places(season.sales().sum())}"
+  costs = "Costs {two_places(season.costs.sum())}"
+  if not season.is_itemized() {
+    return "{sales}\n{costs}\nPayouts {two_places(season.pot())}"
+  }
+
+  left = Grower.all.map(grower => season.left(shares, grower))
+  """
+    {sales}
+    Fees {two_places(season.all_fees())}
+    Oil {two_places(season.all_had(:oil))}
+    {costs}
+    Shares {two_places(season.pot())}
+    Advances {two_places(season.all_had(:advance))}
+    Debts {two_places(season.all_had(:debt))}
+    Payouts {two_places(left.sum(cents => max(cents, 0)))}
+    Owed {two_places(left.sum(cents => max(-cents, 0)))}
+    """
+}
+
+fn check_sheet_and_summary(season: Season, seed: u32) {
+  shares = model(season.pot(), season.slips) else return
   result = season.payout(seed)
   written = sheet.as_csv(result)
   unquoted = if season.has_semicolons { written.replace(`"`, "") } else { written }
@@ -376,8 +495,15 @@ test "the sheet and the summary, in any order, say what the model works out" (
     own = season.slips.filter(slip => slip.grower == grower)
     kilos = two_places(own.sum(slip => slip.hundredths().0))
     points = fixed(claims_of(own).sum(), 8).without_trailing_zeros()
-    payout = two_places(paid[Int(grower)])
-    line = "{grower.number},{grower.full_name},{own.size},{kilos},{points},{payout}"
+    left = season.left(shares, grower)
+    var amounts: List<Int> = [max(left, 0)]
+    if season.is_itemized() {
+      amounts.extend([max(-left, 0), shares[Int(grower)], season.fees_of(grower)])
+      amounts += Purpose.all.map(purpose => season.had(grower, purpose))
+    }
+
+    figures = amounts.map(cents => two_places(cents)).join(",")
+    line = "{grower.number},{grower.full_name},{own.size},{kilos},{points},{figures}"
     if season.has_semicolons { line.replace(",", ";").replace(".", ",") } else { line }
   })
 
@@ -385,8 +511,27 @@ test "the sheet and the summary, in any order, say what the model works out" (
   voided = season.voided.size.with_noun("void ticket", "void tickets")
   expect plain_lines(sheet.summary(result)) == plain_lines("""
     Hill Mill 2026: 3 members, {loads}, {voided}
-    Sales {two_places(season.sales().sum())}
-    Costs {two_places(season.costs.sum())}
-    Payouts {two_places(season.pot())}
+    {expected_totals(season, shares)}
     """)
+}
+
+test "the sheet and the summary, in any order, say what the model works out" (
+  season: Season,
+  seed: u32,
+) {
+  check_sheet_and_summary(season, seed)
+  check_sheet_and_summary(season.plain(), seed)
+}
+
+test "the order of the terms changes nothing in the sheet or the summary" (
+  season: Season,
+  seed: u32,
+) {
+  if model(season.pot(), season.slips) is none { return }
+  var lines = season.terms_lines()
+  var rng = random.new(seed)
+  rng.shuffle(edit lines[1..])
+  (first, second) = (season.payout(seed), season.payout_from(lines, seed))
+  expect sheet.as_csv(first) == sheet.as_csv(second)
+  expect sheet.summary(first) == sheet.summary(second)
 }

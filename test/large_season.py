@@ -1,7 +1,8 @@
 #!/usr/bin/env python3
 """Runs the built program, $PROGRAM, on a large season, and checks it with exact fractions.
 
-To try another size, pass the numbers of members and tickets.
+To try another size, pass the numbers of members and tickets. There's a receipt for every
+other ticket.
 """
 import csv
 import os
@@ -22,32 +23,36 @@ def figure(low, high):
     return f"{rng.randrange(low, high)}.{rng.randrange(100):02}"
 
 
+def in_cents(text):
+    return int(Fraction(text) * 100)
+
+
 def write(name, rows, separator=","):
     with open(name, "w", newline="") as file:
         csv.writer(file, delimiter=separator).writerows(rows)
 
 
-def run(tickets, out):
+def run(tickets, out, *options):
     write("tickets.csv", [("ticket", "member", "kg", "yield", "grade"), *tickets])
-    command = [os.environ["PROGRAM"], "terms.csv", "tickets.csv", out]
+    command = [os.environ["PROGRAM"], "terms.csv", "tickets.csv", out, *options]
     return subprocess.run(command, stderr=subprocess.PIPE, text=True)
 
 
-def pay(tickets, out):
+def pay(tickets, out, *options):
     """Returns the text of every file in the payout, by name."""
-    result = run(tickets, out)
+    result = run(tickets, out, *options)
     assert result.returncode == 0, result
     files = (path for path in Path(out).rglob("*") if path.is_file())
     return {path.name: path.read_text(encoding="utf-8-sig") for path in files}
 
 
-def expected_cents(tickets):
+def expected_cents(tickets, pot):
     """Returns each member's cents, the queue for the spare ones, and how many of those there are."""
     points = dict.fromkeys(members, Fraction(0))
     for _, member, weight, oil_yield, grade in tickets:
         points[member] += Fraction(weight) * Fraction(oil_yield) * (100 + Fraction(premiums[grade]))
 
-    pot, total = int((Fraction(sales) - Fraction(costs)) * 100), sum(points.values())
+    total = sum(points.values())
     exact = {member: pot * own / total for member, own in points.items()}
     cents = {member: int(share) for member, share in exact.items()}
     with_remainder = (member for member in members if cents[member] != exact[member])
@@ -77,7 +82,7 @@ tickets = [
 
 files = pay(tickets, "first")
 sheet = {int(row["member"]): row["payout"] for row in csv.DictReader(files["payouts.csv"].splitlines())}
-cents, queue, spare = expected_cents(tickets)
+cents, queue, spare = expected_cents(tickets, in_cents(sales) - in_cents(costs))
 assert {member: Fraction(paid) * 100 for member, paid in sheet.items()} == cents
 
 statements = {member: files[f"member-{member}.txt"].replace(",", "") for member in members}
@@ -112,3 +117,41 @@ assert list(csv.reader(others.pop("payouts.csv").splitlines(), delimiter=";")) =
     [cell.replace(".", ",") for cell in row] for row in csv.reader(files.pop("payouts.csv").splitlines())
 ]
 assert others == files
+
+# Fees and receipts, with sales that bring them to exactly a trillion.
+rates = {"Milling": "9.00", "Laboratory": "0.35"}
+weights = dict.fromkeys(members, 0)
+for _, member, weight, *_ in tickets:
+    weights[member] += Fraction(weight)
+
+columns = {"oil": "oil", "advance": "advances", "debt": "debts"}
+bills = {member: dict.fromkeys(columns.values(), 0) for member in members}
+for member, bill in bills.items():
+    bill["fees"] = sum(int(weights[member] / 100 * in_cents(rate)) for rate in rates.values())
+
+receipts = []
+for number in range(ticket_count // 2):
+    member, kind = rng.choice(members), rng.choice(list(columns))
+    amount = figure(1, 2 * 10**12 // ticket_count)
+    receipts.append((number, member, kind, amount))
+    bills[member][columns[kind]] += in_cents(amount)
+
+sold = 10**14 - sum(sum(bill.values()) for bill in bills.values())
+terms[terms.index(("sale", "Oil", sales))] = ("sale", "Oil", f"{sold // 100}.{sold % 100:02}")
+write("terms.csv", terms + [("fee", name, rate) for name, rate in rates.items()])
+rng.shuffle(receipts)
+write("receipts.csv", [("receipt", "member", "kind", "amount"), *receipts])
+files = pay(tickets, "itemized", "--receipts", "receipts.csv")
+
+pot = sold + sum(bill["fees"] + bill["oil"] for bill in bills.values()) - in_cents(costs)
+shares, *_ = expected_cents(tickets, pot)
+rows = {int(row["member"]): row for row in csv.DictReader(files["payouts.csv"].splitlines())}
+statements = {member: files[f"member-{member}.txt"].replace(",", "") for member in members}
+for member, bill in bills.items():
+    left, row = shares[member] - sum(bill.values()), rows[member]
+    expected = {"payout": max(left, 0), "owes": max(-left, 0), "share": shares[member], **bill}
+    assert {column: in_cents(row[column]) for column in expected} == expected, member
+    opening = f"You owe {row['owes']}" if left < 0 else f"You are paid {row['payout']}"
+    assert statements[member].splitlines()[3] == opening, member
+for number, member, kind, _ in receipts:
+    assert f"\nReceipt {number}: {kind} " in statements[member], number
