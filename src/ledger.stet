@@ -2,7 +2,7 @@
 import ./amounts { Amount, Kilos, Money }
 import ./receipts { Kind, Receipt }
 import ./terms { Entry }
-import ./tickets { Tickets }
+import ./tickets { Load, Tickets }
 
 // What's set against one member's share.
 pub data Bill {
@@ -14,7 +14,60 @@ pub data Bill {
 pub fn Bill.total(self) -> Money { @fees.sum() + @receipts.sum(receipt => receipt.amount) }
 
 pub fn total_for(receipts: [Receipt], kind: Kind) -> Money {
+  claim result.units == received_as(receipts, kind)
+
   receipts.sum(receipt => if receipt.kind == kind { receipt.amount } else { Money(0) })
+}
+
+// These say in cents what a ledger has to come to, and share no code with it.
+pub spec fn weight_delivered(loads: [Load], member: Int) -> Int {
+  loads.sum(load => if load.member == member { load.weight.units } else { 0 })
+}
+
+pub spec fn fee_due(loads: [Load], member: Int, fee: Entry) -> Int {
+  weight_delivered(loads, member) * fee.amount.units / 10_000
+}
+
+pub spec fn fees_due(tickets: Tickets, member: Int) -> Int {
+  tickets.terms.fees.sum(fee => fee_due(tickets.loads, member, fee))
+}
+
+pub spec fn all_fees_due(tickets: Tickets) -> Int {
+  tickets.terms.members.sum(member => fees_due(tickets, member.number))
+}
+
+pub spec fn received_by(receipts: [Receipt], member: Int) -> Int {
+  receipts.sum(receipt => if receipt.member == member { receipt.amount.units } else { 0 })
+}
+
+pub spec fn received_as(receipts: [Receipt], kind: Kind) -> Int {
+  receipts.sum(receipt => if receipt.kind == kind { receipt.amount.units } else { 0 })
+}
+
+pub spec fn pot_due(tickets: Tickets, receipts: [Receipt]) -> Int {
+  tickets.terms.sales.sum(sale => sale.amount.units)
+    + all_fees_due(tickets)
+    + received_as(receipts, :oil)
+    - tickets.terms.costs.sum(cost => cost.amount.units)
+}
+
+// The pot isn't below zero, and the sales, fees and receipts are within a trillion.
+pub spec fn is_payable(tickets: Tickets, receipts: [Receipt]) -> Bool {
+  pot_due(tickets, receipts) >= 0
+    and tickets.terms.sales.sum(sale => sale.amount.units)
+        + all_fees_due(tickets)
+        + receipts.sum(receipt => receipt.amount.units)
+      <= 1_000_000_000_000 * 100
+}
+
+// The bill has each fee on the member's own loads, and all of their own receipts, once each.
+pub spec fn is_bill_of(bill: Bill, member: Int, tickets: Tickets, receipts: [Receipt]) -> Bool {
+  bill.weight.units == weight_delivered(tickets.loads, member)
+    and bill.fees.size == tickets.terms.fees.size
+    and (every at, fee in tickets.terms.fees {
+      bill.fees[at].units == fee_due(tickets.loads, member, fee)
+    })
+    and is_permutation(bill.receipts, receipts.filter(receipt => receipt.member == member))
 }
 
 pub data Ledger {
@@ -26,10 +79,23 @@ pub data Ledger {
 pub data NoPot { reason: Text }
 
 pub fn Ledger.of(tickets: Tickets, receipts: [Receipt]) -> Ledger {
+  claim succeeds == is_payable(tickets, receipts)
+  claim if succeeds { result.pot.units == pot_due(tickets, receipts) }
+  claim if succeeds {
+    result.bills.size == tickets.terms.members.size and every at, member in tickets.terms.members {
+      is_bill_of(result.bills[at], member.number, tickets, receipts)
+    }
+  }
+
   terms = tickets.terms
   weights = weights_by_member(tickets)
   sales = terms.sales.sum(sale => sale.amount)
   fees = weights.sum(weight => terms.fees.sum(fee => cents_charged(weight, fee)))
+  prove every at, member in terms.members {
+    terms.fees.sum(fee => cents_charged(weights[at], fee)) == fees_due(tickets, member.number)
+  }
+
+  prove fees == all_fees_due(tickets)
   if fees + sales.units + receipts.sum(receipt => i128(receipt.amount.units)) > max_cents {
     fail NoPot { reason: "the sales, fees and receipts come to more than a trillion" }
   }
@@ -61,8 +127,16 @@ fn cents_charged(weight: Kilos, fee: Entry) -> i128 {
 }
 
 fn weights_by_member(tickets: Tickets) -> List<Kilos> {
+  claim result.size == tickets.terms.members.size and every at, member in tickets.terms.members {
+    result[at].units == weight_delivered(tickets.loads, member.number)
+  }
+
   var weighed = Map<Int, Kilos>()
-  for load in tickets.loads {
+  for at, load in tickets.loads {
+    invariant every member: Int {
+      (weighed.get(member) else 0).units == weight_delivered(tickets.loads[..at], member)
+    }
+
     weighed[load.member] = load.weight + (weighed.get(load.member) else 0)
   }
 

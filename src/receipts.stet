@@ -2,7 +2,7 @@
 import ./amounts { Money, ReceiptAmount, read_figure, read_number }
 import ./rows { Held, Problem, Row }
 import ./terms { Terms }
-import ./tickets { read_member }
+import ./tickets { member_on, read_member }
 
 pub type Kind =
   | oil      // the price of oil taken home
@@ -11,15 +11,72 @@ pub type Kind =
 
 pub data Receipt { number: Int, member: Int, kind: Kind, amount: ReceiptAmount, note: Text }
 
+pub spec fn belong_to_members(receipts: [Receipt], terms: Terms) -> Bool {
+  every receipt in receipts { terms.members.any(member => member.number == receipt.member) }
+}
+
 // Fails with the first problem of every receipt that has one.
 pub fn read(text: Str, terms: Terms) -> List<Receipt> {
+  claim if succeeds { belong_to_members(result, terms) }
+
   vet(rows.read(text, ["receipt", "member", "kind", "amount"], optional: ["note"]), terms)
 }
 
+// The receipt that a row stands for, or none if anything on it is in doubt. This says what `vet`
+// has to do. It shares nothing with it but the reading of a cell, a figure and a number, so that
+// one slip can't change both.
+pub spec fn receipt_on(row: Row, terms: Terms) -> Receipt? {
+  number = try read_number(row.cell("receipt"))
+  member = try member_on(row, terms)
+  kind = try kind_on(row)
+  amount = try read_figure<Money>(row.cell("amount"))
+  if 0 < amount <= 1_000_000_000_000 {
+    Receipt { number, member, kind, amount, note: row.cell("note") }
+  } else {
+    none
+  }
+}
+
+spec fn kind_on(row: Row) -> Kind? {
+  match row.cell("kind").lower_ascii() {
+    "oil" => Kind.oil
+    "advance" => Kind.advance
+    "debt" => Kind.debt
+    else => none
+  }
+}
+
+// Every row is a good receipt, and no two have the same number.
+pub spec fn is_settled(stack: [Row], terms: Terms) -> Bool {
+  stack.all(row => receipt_on(row, terms) is not none)
+    and stack.filter_map(row => receipt_on(row, terms)).all_distinct(receipt => receipt.number)
+}
+
 pub fn vet(stack: [Row], terms: Terms) -> List<Receipt> {
+  // The payout is held up if any receipt is in doubt, and not otherwise.
+  claim succeeds == is_settled(stack, terms)
+
+  // Each row becomes one receipt, with just what that row says.
+  claim if succeeds { result == stack.filter_map(row => receipt_on(row, terms)) }
+  claim if succeeds {
+    result.size == stack.size and belong_to_members(result, terms)
+  }
+
   members = Set.of(terms.members.map(member => member.number))
   var receipts = List<Receipt>(), problems = List<Problem>(), first_lines = Map<Int, Int>()
-  for row in stack {
+  for at, row in stack {
+    invariant problems.is_empty() == is_settled(stack[..at], terms)
+    invariant if problems.is_empty() {
+      receipts.size == at and receipts == stack[..at].filter_map(each => receipt_on(each, terms))
+    }
+
+    invariant if problems.is_empty() {
+      every number, _ in first_lines { receipts.any(receipt => receipt.number == number) }
+    }
+
+    invariant every receipt in receipts { first_lines.has(receipt.number) }
+    invariant belong_to_members(receipts, terms)
+
     {
       number = read_receipt_number(row)
       if first_lines.get(number) is some(line) {

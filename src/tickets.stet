@@ -95,7 +95,7 @@ pub spec fn voided_on(row: Row, terms: Terms) -> Voided? {
   }
 }
 
-spec fn member_on(row: Row, terms: Terms) -> Int? {
+pub spec fn member_on(row: Row, terms: Terms) -> Int? {
   number = try read_number(row.cell("member"))
   if terms.members.any(member => member.number == number) { number } else { none }
 }
