@@ -1,9 +1,11 @@
 // What follows from the rules of a payout, as a member would ask it. Nothing calls this code.
 import ./division { Award, Division, extra_cents }
+import ./ledger { fees_due, received_as, received_by, weight_delivered, is_payable }
+import ./receipts { Receipt, receipt_on }
 import ./payout { Payout, points_earned, total_earned }
 import ./rows { Row }
 import ./terms { Terms }
-import ./tickets { agree_with, is_settled, load_on, vet, voided_on }
+import ./tickets { Tickets, agree_with, is_settled, load_on, vet, voided_on }
 
 spec fn has_same_rows(first: [Row], second: [Row]) -> Bool {
   is_permutation(first.map(row => row.without_line()), second.map(row => row.without_line()))
@@ -100,10 +102,111 @@ proof fn filter_map_count<T: Exact, U: Exact>(items: [T], f: fn(T) -> U?, y: U) 
   claim items.filter_map(f).count_of(y) == items.map(f).count_of(some(y))
 }
 
-// Neither shuffling the tickets nor stating totals moves a cent, whatever Python answers each time.
+// Shuffling the receipts can't decide whether they're accepted, or change what they are.
+pub proof fn order_of_receipts_is_ignored(first: [Row], second: [Row], terms: Terms) {
+  require has_same_rows(first, second)
+  claim if receipts.vet(first, terms) returns _ { receipts.vet(second, terms) succeeds }
+  claim if receipts.vet(first, terms) returns one and receipts.vet(second, terms) returns other {
+    is_permutation(one, other)
+  }
+
+  a = first.map(row => row.without_line())
+  b = second.map(row => row.without_line())
+  lines_of_receipts_are_ignored(first, terms)
+  lines_of_receipts_are_ignored(second, terms)
+  permutation_filter_map(a, b, row => receipt_on(row, terms))
+  permutation_distinct(
+    a.filter_map(row => receipt_on(row, terms)),
+    b.filter_map(row => receipt_on(row, terms)),
+    receipt => receipt.number,
+  )
+  permutation_all(a, b, row => receipt_on(row, terms) is not none)
+}
+
+proof fn lines_of_receipts_are_ignored(stack: [Row], terms: Terms) {
+  spec bare = stack.map(row => row.without_line())
+  claim bare.filter_map(row => receipt_on(row, terms))
+    == stack.filter_map(row => receipt_on(row, terms))
+  claim receipts.is_settled(bare, terms) == receipts.is_settled(stack, terms)
+}
+
+// The same loads, in any order, under terms that differ at most in their totals.
+spec fn has_same_loads(first: Tickets, second: Tickets) -> Bool {
+  first.terms.without_totals() == second.terms.without_totals()
+    and is_permutation(first.loads, second.loads)
+}
+
+// Nor can shuffling or totals decide whether the pot or the limit of a trillion holds up the
+// payout.
+pub proof fn pot_ignores_order(first: Tickets, second: Tickets, one: [Receipt], other: [Receipt]) {
+  require has_same_loads(first, second), is_permutation(one, other)
+  claim is_payable(first, one) == is_payable(second, other)
+
+  fees_ignore_order(first, second)
+}
+
+proof fn fees_ignore_order(first: Tickets, second: Tickets) {
+  require has_same_loads(first, second)
+  claim every member: Int { fees_due(first, member) == fees_due(second, member) }
+  claim ledger.all_fees_due(first) == ledger.all_fees_due(second)
+
+  prove every member: Int {
+    weight_delivered(first.loads, member) == weight_delivered(second.loads, member)
+  }
+}
+
+// Neither shuffling the tickets and receipts nor stating totals moves a cent, whatever Python
+// answers each time.
 pub proof fn order_of_tickets_is_ignored(first: Payout, second: Payout) {
-  require first.tickets.terms.without_totals() == second.tickets.terms.without_totals()
-  require is_permutation(first.tickets.loads, second.tickets.loads)
+  require has_same_loads(first.tickets, second.tickets)
+  require is_permutation(first.receipts, second.receipts)
+  claim every at, award in first.division.awards {
+    award.amount == second.division.awards[at].amount
+  }
+
+  claim every at, balance in first.balances { balance == second.balances[at] }
+
+  prove every member: Int {
+    received_by(first.receipts, member) == received_by(second.receipts, member)
+  }
+
+  fees_ignore_order(first.tickets, second.tickets)
+  shares_are_the_same(first, second)
+}
+
+spec fn is_oil_or_own(receipt: Receipt, member: Int) -> Bool {
+  receipt.kind == :oil or receipt.member == member
+}
+
+// Adding, dropping or changing other members' advances and debts never changes what I'm paid or
+// owe.
+pub proof fn advances_and_debts_of_others_are_ignored(first: Payout, second: Payout, at: Int) {
+  require has_same_loads(first.tickets, second.tickets), 0 <= at < first.tickets.terms.members.size
+
+  spec me = first.tickets.terms.members[at].number
+
+  require is_permutation(
+    first.receipts.filter(receipt => is_oil_or_own(receipt, me)),
+    second.receipts.filter(receipt => is_oil_or_own(receipt, me)),
+  )
+
+  claim first.balances[at] == second.balances[at]
+
+  only_oil_and_own_count(first.receipts, me)
+  only_oil_and_own_count(second.receipts, me)
+  fees_ignore_order(first.tickets, second.tickets)
+  shares_are_the_same(first, second)
+}
+
+proof fn only_oil_and_own_count(all: [Receipt], member: Int) {
+  spec kept = all.filter(receipt => is_oil_or_own(receipt, member))
+  claim received_as(kept, :oil) == received_as(all, :oil)
+  claim received_by(kept, member) == received_by(all, member)
+}
+
+proof fn shares_are_the_same(first: Payout, second: Payout) {
+  require has_same_loads(first.tickets, second.tickets)
+  require received_as(first.receipts, :oil) == received_as(second.receipts, :oil)
   claim every at, award in first.division.awards {
     award.amount == second.division.awards[at].amount
   }
@@ -113,7 +216,22 @@ pub proof fn order_of_tickets_is_ignored(first: Payout, second: Payout) {
     points_earned(first.tickets.loads, member) == points_earned(second.tickets.loads, member)
   }
 
+  fees_ignore_order(first.tickets, second.tickets)
   has_one_outcome(first.division, second.division)
+}
+
+// Nobody is paid more than their share, or made to owe more than their own fees and receipts.
+pub proof fn nobody_is_overpaid_or_overcharged(payout: Payout, at: Int) {
+  require 0 <= at < payout.tickets.terms.members.size
+
+  spec me = payout.tickets.terms.members[at].number
+  claim payout.balances[at].paid <= payout.division.awards[at].amount
+  claim payout.balances[at].owed.units
+    <= fees_due(payout.tickets, me) + received_by(payout.receipts, me)
+
+  prove weight_delivered(payout.tickets.loads, me) >= 0
+  prove fees_due(payout.tickets, me) >= 0
+  prove received_by(payout.receipts, me) >= 0
 }
 
 // How far an award is above the exact share, in cents, times the units of the total points.

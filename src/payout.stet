@@ -4,11 +4,13 @@
 import ./amounts { Money }
 import ./calculator { Delivery }
 import ./division { Award, Division }
-import ./ledger { Bill, Ledger }
-import ./receipts { Receipt }
+import ./ledger {
+  Bill, Ledger, NoPot, fees_due, is_bill_of, is_payable, pot_due, received_as, received_by,
+}
+import ./receipts { Receipt, belong_to_members }
 import ./rows { Held, Problem }
 import ./shares { Points }
-import ./terms { Member }
+import ./terms { Member, Terms }
 import ./tickets { Load, Tickets, Voided }
 
 // What's left of a member's share after their bill, or what it falls short by.
@@ -24,7 +26,8 @@ pub type Payout {
 }
   // Costs, advances, debts and payouts, less what's owed, add up to exactly the sales.
   claim @tickets.terms.costs.sum(cost => cost.amount.units)
-      + @receipts.sum(receipt => if receipt.kind == :oil { 0 } else { receipt.amount.units })
+      + received_as(@receipts, :advance)
+      + received_as(@receipts, :debt)
       + @balances.sum(balance => balance.paid.units)
       - @balances.sum(balance => balance.owed.units)
     == @tickets.terms.sales.sum(sale => sale.amount.units)
@@ -34,6 +37,32 @@ pub type Payout {
     and every at, member in @tickets.terms.members {
       @division.awards[at].points.units == points_earned(@tickets.loads, member.number)
     }
+
+  // The pot is the sales, plus everyone's fees and oil, less the costs.
+  claim @division.pot.units == pot_due(@tickets, @receipts)
+
+  // Each member's bill has their own fees and receipts, and nobody else's.
+  claim @bills.size == @tickets.terms.members.size and every at, member in @tickets.terms.members {
+    is_bill_of(@bills[at], member.number, @tickets, @receipts)
+  }
+
+  // A member's share, less their own fees and receipts, is exactly what they're paid or owe.
+  claim @balances.size == @tickets.terms.members.size
+    and @division.awards.size == @balances.size
+    and every at, member in @tickets.terms.members {
+      @balances[at].paid.units - @balances[at].owed.units
+        == @division.awards[at].amount.units
+          - fees_due(@tickets, member.number)
+          - received_by(@receipts, member.number)
+    }
+
+  // It's never both, and neither is negative.
+  claim every balance in @balances {
+    (balance.paid >= 0 and balance.owed == 0) or (balance.paid == 0 and balance.owed > 0)
+  }
+
+  // The shorter sheet and statements have no fee or receipt to leave out.
+  claim @is_itemized or (@tickets.terms.fees.is_empty() and @receipts.is_empty())
 
 // The sum of weight × yield × (100% + premium) over a member's loads, in the units of Points.
 pub spec fn points_earned(loads: [Load], member: Int) -> Int {
@@ -57,10 +86,18 @@ pub fn points_of(load: Load) -> Points {
 
 // `given` is none if there's no file of receipts.
 pub fn Payout.of(take tickets: Tickets, take given: List<Receipt>? = none) -> Payout {
-  claim if succeeds { result.tickets == old tickets }
+  proved require belong_to_members(given else [], tickets.terms)
+  claim if succeeds {
+    result.tickets == old tickets and result.receipts == (old given else [])
+  }
 
   // Vetted tickets are held up only if they earn no points, or more than fit.
   claim (fails Held) == not (0 < total_earned(old tickets) <= Int.max_value())
+
+  // After that, only the pot and the limit of a trillion can hold it up. What a member owes can't.
+  claim (fails NoPot)
+    == (0 < total_earned(old tickets) <= Int.max_value()
+      and not is_payable(old tickets, old given else []))
 
   members = tickets.terms.members
   points = points_by_member(tickets.loads, members) else fail too_many_points()
@@ -75,12 +112,100 @@ pub fn Payout.of(take tickets: Tickets, take given: List<Receipt>? = none) -> Pa
   proposed = calculator.ask_for_shares(pot, deliveries_by_member(tickets))
   division = Division.of(pot, points, total, proposed)
   balances = List.filled_by(bills.size, at => balance_of(division.awards[at].amount, bills[at]))
+  prove every at, member in members {
+    balances[at].paid.units - balances[at].owed.units
+      == division.awards[at].amount.units
+        - fees_due(tickets, member.number)
+        - received_by(receipts, member.number)
+  } by {
+    bill_adds_up(bills[at], member.number, tickets, receipts)
+  }
+
+  proof balances_add_up(balances, division.awards, tickets, receipts)
   Payout { tickets, receipts, division, bills, balances, is_itemized }
 }
 
 fn balance_of(share: Money, bill: Bill) -> Balance {
   left = share - bill.total()
   if left >= 0 { Balance { paid: left, owed: 0 } } else { Balance { paid: 0, owed: -left } }
+}
+
+proof fn bill_adds_up(bill: Bill, member: Int, tickets: Tickets, receipts: [Receipt]) {
+  require is_bill_of(bill, member, tickets, receipts)
+  claim bill.fees.sum(fee => fee.units) == fees_due(tickets, member)
+  claim bill.receipts.sum(receipt => receipt.amount.units) == received_by(receipts, member)
+
+  own = receipts.filter(receipt => receipt.member == member)
+  permutation_sum(bill.receipts, own, receipt => receipt.amount.units)
+  filter_sum(receipts, receipt => receipt.member == member, receipt => receipt.amount.units)
+}
+
+proof fn balances_add_up(
+  balances: [Balance],
+  awards: [Award],
+  tickets: Tickets,
+  receipts: [Receipt],
+) {
+  spec members = tickets.terms.members
+
+  require belong_to_members(receipts, tickets.terms)
+  require balances.size == members.size, awards.size == members.size
+  require every at, member in members {
+    balances[at].paid.units - balances[at].owed.units
+      == awards[at].amount.units
+        - fees_due(tickets, member.number)
+        - received_by(receipts, member.number)
+  }
+
+  claim balances.sum(balance => balance.paid.units) - balances.sum(balance => balance.owed.units)
+    == awards.sum(award => award.amount.units)
+      - members.sum(member => fees_due(tickets, member.number))
+      - received_as(receipts, :oil)
+      - received_as(receipts, :advance)
+      - received_as(receipts, :debt)
+
+  every_receipt_is_on_one_bill(receipts, tickets.terms)
+  prove receipts.sum(receipt => receipt.amount.units)
+    == received_as(receipts, :oil) + received_as(receipts, :advance) + received_as(receipts, :debt)
+  prove balances.sum(balance => balance.paid.units) - balances.sum(balance => balance.owed.units)
+    == awards.sum(award => award.amount.units)
+      - members.sum(member => fees_due(tickets, member.number))
+      - members.sum(member => received_by(receipts, member.number))
+}
+
+proof fn every_receipt_is_on_one_bill(receipts: [Receipt], terms: Terms) {
+  require belong_to_members(receipts, terms)
+  claim terms.members.sum(member => received_by(receipts, member.number))
+    == receipts.sum(receipt => receipt.amount.units)
+
+  members = terms.members
+  prove every receipt in receipts {
+    receipt.amount.units == members.sum(member => if receipt.member == member.number {
+      receipt.amount.units
+    } else {
+      0
+    })
+  } by {
+    is_counted_once(receipt, members)
+  }
+
+  sum_by_rows_or_columns(
+    members,
+    receipts,
+    (member, receipt) => if receipt.member == member.number { receipt.amount.units } else { 0 },
+    member => received_by(receipts, member.number),
+    receipt => receipt.amount.units,
+  )
+}
+
+proof fn is_counted_once(receipt: Receipt, members: [Member]) {
+  require members.all_distinct(member => member.number)
+  claim members.sum(member => if receipt.member == member.number {
+    receipt.amount.units
+  } else {
+    0
+  })
+    == if members.any(member => member.number == receipt.member) { receipt.amount.units } else { 0 }
 }
 
 // One member's part of a payout. The sheet and the statements are both written from these.
@@ -96,6 +221,8 @@ pub data Account {
 pub fn Payout.accounts(self) -> List<Account> {
   claim result.map(account => account.member) == @tickets.terms.members
   claim result.map(account => account.award) == @division.awards
+  claim result.map(account => account.bill) == @bills
+  claim result.map(account => account.balance) == @balances
 
   // An account has all of its member's loads and void tickets, once each, and nobody else's.
   claim every account in result {
@@ -112,7 +239,7 @@ pub fn Payout.accounts(self) -> List<Account> {
     )
   }
 
-  // The loads that it lists earn exactly the points that it's paid for.
+  // The loads that it lists earn exactly the points that its share is for.
   claim every account in result {
     account.award.points.units == points_earned(account.loads, account.member.number)
   }

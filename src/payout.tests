@@ -4,7 +4,6 @@ import ./amounts { Money }
 import ./calculator { Calculator }
 import ./helpers { itemized_payout, small_payout, small_terms }
 import ./shares { Share }
-import ./terms { Terms }
 
 fn pay(lines: Str, terms_text: Str = small_terms) -> List<Money> {
   small_payout(lines, terms_text).division.awards.map(award => award.amount)
