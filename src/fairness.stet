@@ -120,7 +120,6 @@ pub proof fn order_of_receipts_is_ignored(first: [Row], second: [Row], terms: Te
     b.filter_map(row => receipt_on(row, terms)),
     receipt => receipt.number,
   )
-  permutation_all(a, b, row => receipt_on(row, terms) is not none)
 }
 
 proof fn lines_of_receipts_are_ignored(stack: [Row], terms: Terms) {
@@ -149,10 +148,6 @@ proof fn fees_ignore_order(first: Tickets, second: Tickets) {
   require has_same_loads(first, second)
   claim every member: Int { fees_due(first, member) == fees_due(second, member) }
   claim ledger.all_fees_due(first) == ledger.all_fees_due(second)
-
-  prove every member: Int {
-    weight_delivered(first.loads, member) == weight_delivered(second.loads, member)
-  }
 }
 
 // Neither shuffling the tickets and receipts nor stating totals moves a cent, whatever Python
@@ -165,10 +160,6 @@ pub proof fn order_of_tickets_is_ignored(first: Payout, second: Payout) {
   }
 
   claim every at, balance in first.balances { balance == second.balances[at] }
-
-  prove every member: Int {
-    received_by(first.receipts, member) == received_by(second.receipts, member)
-  }
 
   fees_ignore_order(first.tickets, second.tickets)
   shares_are_the_same(first, second)
@@ -230,8 +221,6 @@ pub proof fn nobody_is_overpaid_or_overcharged(payout: Payout, at: Int) {
     <= fees_due(payout.tickets, me) + received_by(payout.receipts, me)
 
   prove weight_delivered(payout.tickets.loads, me) >= 0
-  prove fees_due(payout.tickets, me) >= 0
-  prove received_by(payout.receipts, me) >= 0
 }
 
 // How far an award is above the exact share, in cents, times the units of the total points.

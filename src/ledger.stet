@@ -4,6 +4,8 @@ import ./receipts { Kind, Receipt }
 import ./terms { Entry }
 import ./tickets { Load, Tickets }
 
+const max_cents = 100_000_000_000_000  // a trillion
+
 // What's set against one member's share.
 pub data Bill {
   weight: Kilos,            // of all their loads, which is what the fees are worked out on
@@ -117,8 +119,6 @@ pub fn Ledger.of(tickets: Tickets, receipts: [Receipt]) -> Ledger {
 
   Ledger { bills, pot: income - spent }
 }
-
-const max_cents = 100_000_000_000_000
 
 // A fee is per 100 kg, and a weight is in hundredths of a kilo. It's an i128 because it's worked
 // out before it's known to be within the limit.

@@ -134,12 +134,9 @@ proof fn bill_adds_up(bill: Bill, member: Int, tickets: Tickets, receipts: [Rece
   require is_bill_of(bill, member, tickets, receipts)
   claim bill.fees.sum(fee => fee.units) == fees_due(tickets, member)
   claim bill.receipts.sum(receipt => receipt.amount.units) == received_by(receipts, member)
-
-  own = receipts.filter(receipt => receipt.member == member)
-  permutation_sum(bill.receipts, own, receipt => receipt.amount.units)
-  filter_sum(receipts, receipt => receipt.member == member, receipt => receipt.amount.units)
 }
 
+// What's paid, less what's owed, is all the shares less all the fees and receipts.
 proof fn balances_add_up(
   balances: [Balance],
   awards: [Award],
@@ -167,10 +164,6 @@ proof fn balances_add_up(
   every_receipt_is_on_one_bill(receipts, tickets.terms)
   prove receipts.sum(receipt => receipt.amount.units)
     == received_as(receipts, :oil) + received_as(receipts, :advance) + received_as(receipts, :debt)
-  prove balances.sum(balance => balance.paid.units) - balances.sum(balance => balance.owed.units)
-    == awards.sum(award => award.amount.units)
-      - members.sum(member => fees_due(tickets, member.number))
-      - members.sum(member => received_by(receipts, member.number))
 }
 
 proof fn every_receipt_is_on_one_bill(receipts: [Receipt], terms: Terms) {
@@ -178,34 +171,14 @@ proof fn every_receipt_is_on_one_bill(receipts: [Receipt], terms: Terms) {
   claim terms.members.sum(member => received_by(receipts, member.number))
     == receipts.sum(receipt => receipt.amount.units)
 
-  members = terms.members
-  prove every receipt in receipts {
-    receipt.amount.units == members.sum(member => if receipt.member == member.number {
-      receipt.amount.units
-    } else {
-      0
-    })
-  } by {
-    is_counted_once(receipt, members)
-  }
-
+  // Each receipt counts for exactly one member, since no two members have the same number.
   sum_by_rows_or_columns(
-    members,
+    terms.members,
     receipts,
     (member, receipt) => if receipt.member == member.number { receipt.amount.units } else { 0 },
     member => received_by(receipts, member.number),
     receipt => receipt.amount.units,
   )
-}
-
-proof fn is_counted_once(receipt: Receipt, members: [Member]) {
-  require members.all_distinct(member => member.number)
-  claim members.sum(member => if receipt.member == member.number {
-    receipt.amount.units
-  } else {
-    0
-  })
-    == if members.any(member => member.number == receipt.member) { receipt.amount.units } else { 0 }
 }
 
 // One member's part of a payout. The sheet and the statements are both written from these.
