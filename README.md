@@ -9,13 +9,21 @@ Building needs Python 3.11 or later and a C compiler. Keep all of out/ together,
 
 That prints the totals, and makes the folder payout, with payouts.csv and a file in statements/ for each member. The folder must be new, inside one that exists.
 
+Here's the same season with a milling fee and receipts, in which one member ends up owing:
+
+    out/olive-payouts example/terms-with-fee.csv example/tickets.csv payout-with-fee --receipts example/receipts.csv
+
 ## How the money is divided
-The pot is the sales less the costs. Each load earns **kilos × yield × (100% + its grade's premium)** in points, and the pot is divided in proportion to points.
+The pot is the sales, plus everyone's fees and oil taken home, less the costs. Each load earns **kilos × yield × (100% + its grade's premium)** in points, and the pot is divided in proportion to points.
 
 Python's decimal module works out the shares, in a sandbox. The program checks each one against whole-number bounds, and rounds it down to the cent. The cents left over go, one each, to the largest remainders. **A tie goes to the lower member number.**
 
-## The two files
-Both are CSV in UTF-8, with commas or semicolons. Figures have at most two places, after a point or a comma, and no thousands separator or % sign.
+From each share come that member's own fees and receipts, and what's left is their payout. If the share falls short, their payout is 0.00 and they owe the difference, which holds up nobody.
+
+**The cooperative's cash covers what's owed until it's collected.** The others are paid in full, so the payouts can come to more than the sales have left in the bank.
+
+## The files
+All are CSV in UTF-8, with commas or semicolons. Figures have at most two places, after a point or a comma, and no thousands separator or % sign.
 
 **The terms** ([example](example/terms.csv)) have the columns `kind`, `name` and `value`.
 
@@ -24,17 +32,32 @@ Both are CSV in UTF-8, with commas or semicolons. Figures have at most two place
 | season | the heading of the statements | blank | one |
 | sale | what was sold | the amount | one or more |
 | cost | what was spent | the amount | any number |
+| fee | what it's for | the amount per 100 kg | any number |
 | grade | its name | its premium in percent, negative for a discount | one or more |
 | yield | `lowest` or `highest` | the limit of what's possible, in percent | one of each |
 | member | their name | their member number | one or more |
 | total | `loads` or `kg` | the season's number of loads, or their weight | at most one of each |
 
+Each fee is worked out once on the total weight of a member's loads, and rounded down to the cent. Void tickets bear no fee, and loads that earn no points do.
+
 **Give both totals,** from the weighbridge's own record and not from the tickets' file. Without them, a lost row, a load entered under two numbers or an extra zero on a weight is paid as it stands. Void tickets count toward neither total, and a load whose grade earns no points counts toward both. The totals can't catch slips that cancel out, or a wrong member, grade or yield.
 
 **The tickets** ([example](example/tickets.csv)) have the columns `ticket` (a whole number), `member` (their number), `kg`, `yield` (oil, as a percentage of the weight) and `grade`. They may also have `status` and `note`.
 
+**The receipts** ([example](example/receipts.csv)) are optional, and are named by `--receipts FILE`, once. They have the columns `receipt` (a whole number, unrelated to ticket numbers), `member`, `kind` and `amount` (above 0), and may also have `note`. A header alone is fine.
+
+| kind | amount | Goes into the pot |
+|-|-|-|
+| oil | the price of oil taken home | yes |
+| advance | money already paid for this season, including an earlier payout | no |
+| debt | what's still owed from an earlier season | no |
+
+**Oil on a receipt mustn't also be entered as a sale.** The receipt already puts it in the pot, so it would be shared out twice, and the program can't tell.
+
 ## The sheet
-When the terms' header is separated by semicolons, payouts.csv has semicolons between its cells, and a decimal comma in `kg`, `points` and `payout`. With any other separator, it has commas and decimal points. The tickets' separator, and how any figure was typed, have no say. Cells may be in quotes. The statements and the printed totals are the same either way.
+The `payout` column is the amount to transfer. With a fee in the terms or `--receipts`, it's followed by `owes`, `share`, `fees`, `oil`, `advances` and `debts`, none of them negative. The printed totals then have those too, and each statement ends with the steps from its member's share to what they're paid or owe.
+
+When the terms' header is separated by semicolons, payouts.csv has semicolons between its cells, and a decimal comma in `kg`, `points` and every amount. With any other separator, it has commas and decimal points. The tickets' separator, and how any figure was typed, have no say. Cells may be in quotes. The statements and the printed totals are the same either way.
 
 ## When the payout is held up
 A repeated ticket number, an impossible yield or weight, an unknown member or grade, or a cell that can't be read stops the whole payout. Nothing is written, and each problem is listed with its line.
@@ -42,6 +65,10 @@ A repeated ticket number, an impossible yield or weight, an unknown member or gr
 Once no ticket has a problem of its own, the loads are compared exactly with the totals in the terms. Each total that differs stops the payout too, as in `the terms expect 3 loads, but the tickets have 2`.
 
 To settle a ticket, correct it, or set its `status` to `void` and say why in its `note`. A void ticket earns nothing, and its member's statement shows the note, so it still needs a ticket number and a known member. Then run the command again.
+
+Receipts are vetted once the tickets pass. A repeated receipt number, an unknown member or kind, or a cell that can't be read stops the payout in the same way. To settle a receipt, correct it or remove its row.
+
+The costs may exceed the sales, but a pot below zero stops the payout. So do sales, fees and receipts that together exceed a trillion.
 
 | Exit code | Meaning |
 |-|-|
@@ -52,26 +79,35 @@ To settle a ticket, correct it, or set its `status` to `void` and say why in its
 | 4 | Python's shares were wrong, or didn't come. |
 
 ## What's proved, and what's tested
-The proofs start from the rows of the two files, and end at the figures that the sheet and the statements are written from. They rely on the code that reads a cell as a number, which is only tested.
+The proofs start from the rows of the files, and end at the figures that the sheet and the statements are written from. They rely on the code that reads a cell as a number, which is only tested.
 
 **The terms and the tickets**
-- Terms that are accepted have every sale, cost and grade in their rows, once each and with its own figure. Their limits on yield come from their rows too.
+- Terms that are accepted have every sale, cost, fee and grade in their rows, once each and with its own figure. Their limits on yield come from their rows too.
 - They have every member number in their rows and no other, each with a name that's given for that number.
 - They have every total in their rows, with its own figure, and no other. That relies on each row having its own line number, which is only tested.
-- The tickets are accepted exactly when every row is a good load or is properly void, no two loads have the same ticket number, and the loads come to each total that's stated. A good load has a ticket number, a known member and grade, and a weight and yield within the limits. After that, they hold up the payout only if they earn no points, or too many.
+- The tickets are accepted exactly when every row is a good load or is properly void, no two loads have the same ticket number, and the loads come to each total that's stated. A good load has a ticket number, a known member and grade, and a weight and yield within the limits.
 - Each row becomes one load, with that row's number, member, weight, yield and grade, or one void ticket, with its number, member and note.
-- The order of the tickets can't decide whether the payout is held up, or change what anyone is paid.
+- The order of the tickets can't decide whether the payout is held up, or change what anyone is paid or owes.
 - Nobody is paid while the number or the weight of the loads differs from a total in the terms.
 - Once the terms are accepted, totals that agree never hold up a payout or change what anyone is paid, whatever the order of the tickets. That terms with good totals are accepted is only tested.
 
+**The receipts**
+- They're accepted exactly when every row has a receipt number, a known member and kind, and an amount above 0 and up to a trillion, and no two have the same number.
+- Each row becomes one receipt, with that row's number, member, kind, amount and note.
+- Their order can't decide whether the payout is held up, or change what anyone is paid or owes.
+
 **The money**
-- The payouts and the costs add up to exactly the sales.
-- Each member is paid less than a cent from the exact share that their own loads earn.
+- Once the files are accepted, the payout is held up exactly when the tickets earn no points or too many, the pot is below zero, or the sales, fees and receipts exceed a trillion.
+- The pot is the sales, plus everyone's fees and oil, less the costs. Each fee is worked out on the total weight of a member's own loads, and rounded down.
+- A member's share, less their own fees and receipts, is exactly what they're paid or what they owe, never both. Nobody is paid more than their share, or owes more than their own fees and receipts.
+- If the payout goes ahead, another member's advance or debt never changes what someone is paid or owes.
+- Costs, advances, debts and payouts, less what's owed, add up to exactly the sales.
+- Each member's share is less than a cent from the exact share that their own loads earn.
 - Nobody gets more than one spare cent, or is passed over for a smaller remainder, or for an equal one and a higher member number.
 
 **The figures behind a statement**
-- A member's account has all of their own loads and void tickets, once each, and nobody else's. Those loads earn exactly the points that they're paid for.
-- The share, the amount rounded down, the remainder, the place in the queue and the number of spare cents are all right. A member is paid the amount rounded down, and a cent more exactly when the spare cents reach their place.
+- A member's account has all of their own loads, void tickets and receipts, once each, and nobody else's. It has each fee on the weight of those loads, which earn exactly the points that their share is for.
+- The share, the amount rounded down, the remainder, the place in the queue and the number of spare cents are all right. A member's share is the amount rounded down, and a cent more exactly when the spare cents reach their place.
 
 **Saving**
 - A run writes at most one folder, and only after a payout has been worked out. It always asks for the folder to be synced to disk, and never for it to replace another, even an empty one.
@@ -82,9 +118,10 @@ The proofs start from the rows of the two files, and end at the figures that the
 **Only tested**
 - Splitting a file into rows and cells, with no row lost and whatever their order, and reading a figure or a number.
 - That good terms are accepted, and the refusal of a name, a member number or a total that's given twice.
+- That the order of the rows in the terms changes no amount, and that the receipts named by `--receipts` are the ones that are used.
 - That Python gives the right shares, so that a good season is paid, and that the run exits with 4 if Python fails or dies.
-- The text of the sheet, the statements, the totals and the messages. That includes printing the proved figures, the note about a tie, and putting each statement in the right file.
+- The text of the sheet, the statements, the totals and the messages. That includes printing the proved figures, adding them up for the sheet, the totals and a statement's pot, the order of a member's receipts, the note about a tie, and putting each statement in the right file.
 - Which form the sheet takes, and that both forms have the same names and amounts.
 - That the folder appears whole or not at all and never replaces another, which is tried with kills, power cuts, a failing disk and two runs at once.
 
-The tests shuffle generated seasons, with void tickets, duplicates, impossible yields and totals, and compare every figure that's written with a plain model. They also check a season of 100,000 tickets against exact fractions. A million tickets for 50,000 members took about 9 seconds and 830 MB.
+The tests shuffle generated seasons, with void tickets, duplicates, impossible yields, totals, fees and receipts, and compare every figure that's written with a plain model. They also check a season of 100,000 tickets and 50,000 receipts against exact fractions. A million tickets for 50,000 members took about 12 seconds and 810 MB, and with two fees and a million receipts, about 17 seconds and 890 MB.
