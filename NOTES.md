@@ -1,14 +1,14 @@
 # Notes
 
 ## Open questions about the spec
-None.
+- Do ticket numbers always rise in the order that a member's loads arrive? The treasurer writes `same` "as she goes down the tickets", which could mean the row above. But the order of the rows may never change a payout, or hold one up (rule 4), so a member's previous load is their load with the next lower ticket number, wherever its row is. The two readings agree when each member's rows are in order of number. If the mill uses several books of tickets at once, they may not, and the tickets would need a date or a way to name the sampled load.
 
 ## Rules that must always hold
 1. Costs, advances, debts and payouts, less what's owed, add up to exactly the sales.
 2. My share is less than a cent from my exact share of the pot, whatever Python answers.
 3. Spare cents go to the largest remainders, one each, and a tie goes to the lower member number.
 4. The order of the tickets and the receipts never changes what anyone is paid or owes, or whether the payout is held up.
-5. Nobody is paid while a ticket is duplicated, has an impossible yield or can't be read, or while a receipt is duplicated or can't be read.
+5. Nobody is paid while a ticket is duplicated, has an impossible yield, says `same` with no previous load or can't be read, or while a receipt is duplicated or can't be read.
 6. My statement shows all my tickets and receipts and nobody else's, working that leads to what I'm paid or owe, and the same amount as the payout sheet.
 7. A payout is written whole or not at all, and never over an earlier one.
 8. Nobody is paid while the loads differ from a total that the terms state.
@@ -16,22 +16,26 @@ None.
 10. The sheet has the same names and amounts in either form, with commas or with semicolons.
 11. My share, less my own fees and receipts, is exactly what I'm paid or what I owe, never both, whatever the order of the rows.
 12. Another member's advance or debt never changes what I'm paid or owe.
+13. A load marked `same` earns exactly what it would with that yield typed in.
+14. Another member's ticket never decides the yield of my load.
 
 ## Other rules
 - The terms state the lowest and highest possible yield, with no default.
 - Only a repeated ticket number is a duplicate, since two loads can really be alike. The totals are the guard against one load under two numbers.
 - A cost is a fixed amount that comes out of the pot before it's divided.
 - A fee is an amount per 100 kg, and may be 0. Each is worked out once on the total weight of a member's loads, and rounded down to the cent. Void tickets bear no fee, and loads that earn no points do.
-- A receipt is for oil, an advance or a debt, and its amount is above 0. Only a repeated receipt number is a duplicate. A receipt can't be marked void.
+- A receipt is for oil, an advance or a debt, and its amount is above 0. Only a repeated receipt number is a duplicate. A receipt can't be marked void. Money that a member pays back has no receipt: their advance or debt is lowered instead.
 - The pot is the sales, plus everyone's fees and oil, less the costs. A member whose share doesn't cover their own fees and receipts is paid 0.00 and owes the difference, which holds up nobody.
 - Any fee in the terms, even of 0, or any `--receipts`, even a header alone, brings the longer totals, sheet and statements. Such a statement never calls the share paid. A member who comes out exactly even is told "You are paid 0.00".
 - A premium is a percentage on a load's oil, and not a price per kilo.
+- A yield of `same` is that of the member's previous load, which may itself say `same` and may have any grade. Void tickets don't count. The statement names the load that was really sampled, in a line for each such load, by ticket number, between the deliveries and the void tickets.
+- Only a member's first load can lack a previous one, and that's a problem with its yield, listed with the other tickets' problems. A `same` isn't listed just because the load before it has a problem, so long as that load's ticket number and member can be read and its status is blank.
 - A void ticket needs a known member, so that its note reaches whoever lost the load.
 - The terms may state a total of `loads` and a total of `kg`, once each. `loads` is digits alone, and `kg` is a figure that may be above the limit for one load. Either may be 0, and neither may be negative.
 - The totals are compared exactly with the loads, once no ticket has a problem of its own, and before points are counted. Each that differs is one problem with the tickets' file as a whole, loads first. Void tickets count toward neither, and a load that earns no points counts toward both.
 - The sheet has semicolons and decimal commas when the terms' header is separated by semicolons, and otherwise commas and points. Nothing else has a say, and the statements and the printed totals always have points.
 - Every member in the terms gets a row and a statement, even with no loads.
-- Leading zeros don't count in ticket, receipt and member numbers, so 007 duplicates 7. Case doesn't count in grades, kinds, the names of totals or column names.
+- Leading zeros don't count in ticket, receipt and member numbers, so 007 duplicates 7. Case doesn't count in grades, kinds, the word `same`, the names of totals or column names.
 - A figure with three places, such as 1.250, is refused, since it may mean 1250.
 - An unknown column is refused, since it may be a misspelled `status`. So is a cell with a line break, since stray quotes may be hiding rows in it.
 - A file's separator is taken from its header alone, and may also be a tab or a bar. Spaces and tabs around a cell don't count, and a control character or a direction mark in one is shown as �.
