@@ -1,8 +1,9 @@
 // Works out what's set against each member's share, and the pot that the shares come from.
 import ./amounts { Amount, Kilos, Money }
+import ./loads { Load }
 import ./receipts { Kind, Receipt }
 import ./terms { Entry }
-import ./tickets { Load, Tickets }
+import ./tickets { Tickets }
 
 const max_cents = 100_000_000_000_000  // a trillion
 

@@ -1,10 +1,9 @@
 // Vets the stack of delivery tickets. A payout can only be made from a Tickets, and there's no way
 // to get one while any ticket is in doubt.
 import ./amounts { Kilos, Percent, Weight, Yield, read_figure, read_number }
+import ./loads { Load }
 import ./rows { Held, Problem, Row }
 import ./terms { Grade, Terms, Totals }
-
-pub data Load { ticket: Int, member: Int, weight: Weight, oil_yield: Yield, grade: Grade }
 
 // A ticket that the treasurer has set aside. It earns nothing, but its member is told why.
 pub data Voided { ticket: Int, member: Int, reason: Text }
@@ -78,7 +77,7 @@ pub spec fn load_on(row: Row, terms: Terms) -> Load? {
   oil_yield = try read_figure<Percent>(row.cell("yield"))
   grade = try terms.grade_named(row.cell("grade"))
   if 0 < weight <= 1_000_000 and terms.lowest_yield <= oil_yield <= terms.highest_yield {
-    Load { ticket, member, weight, oil_yield, grade }
+    Load { ticket, member, weight, oil_yield, grade, yield_from: ticket }
   } else {
     none
   }
@@ -179,6 +178,7 @@ pub fn vet(stack: [Row], terms: Terms) -> Tickets {
         weight: read_weight(row),
         oil_yield: read_yield(row, terms),
         grade: read_grade(row, terms),
+        yield_from: ticket,
       })
     } catch problem {
       problems.push(problem)

@@ -11,7 +11,7 @@ fn problems(lines: Str) -> List<Text> {
 test "a ticket becomes a load" {
   grade = Grade { name: "Extra virgin", premium: 20 }
   expect vetted("007,10,1250.5,18.25,extra virgin").loads
-    == [Load { ticket: 7, member: 10, weight: 1250.5, oil_yield: 18.25, grade }]
+    == [Load { ticket: 7, member: 10, weight: 1250.5, oil_yield: 18.25, grade, yield_from: 7 }]
 }
 
 test "a repeated number is a duplicate, however it's written and whoever it's for" {
