@@ -5,7 +5,7 @@ import ./receipts { Receipt, receipt_on }
 import ./payout { Payout, points_earned, total_earned }
 import ./rows { Row }
 import ./terms { Terms }
-import ./tickets { Tickets, agree_with, is_settled, load_on, vet, voided_on }
+import ./tickets { Tickets, agree_with, is_settled, weighing_on, vet, voided_on }
 
 spec fn has_same_rows(first: [Row], second: [Row]) -> Bool {
   is_permutation(first.map(row => row.without_line()), second.map(row => row.without_line()))
@@ -29,8 +29,8 @@ proof fn rows_are_read_in_any_order(first: [Row], second: [Row], terms: Terms) {
   require has_same_rows(first, second)
   claim is_settled(first, terms) == is_settled(second, terms)
   claim is_permutation(
-    first.filter_map(row => load_on(row, terms)),
-    second.filter_map(row => load_on(row, terms)),
+    first.filter_map(row => weighing_on(row, terms)),
+    second.filter_map(row => weighing_on(row, terms)),
   )
   claim is_permutation(
     first.filter_map(row => voided_on(row, terms)),
@@ -41,14 +41,18 @@ proof fn rows_are_read_in_any_order(first: [Row], second: [Row], terms: Terms) {
   b = second.map(row => row.without_line())
   lines_are_ignored(first, terms)
   lines_are_ignored(second, terms)
-  permutation_filter_map(a, b, row => load_on(row, terms))
+  permutation_filter_map(a, b, row => weighing_on(row, terms))
   permutation_filter_map(a, b, row => voided_on(row, terms))
   permutation_distinct(
-    a.filter_map(row => load_on(row, terms)),
-    b.filter_map(row => load_on(row, terms)),
-    load => load.ticket,
+    a.filter_map(row => weighing_on(row, terms)),
+    b.filter_map(row => weighing_on(row, terms)),
+    weighing => weighing.ticket,
   )
-  permutation_all(a, b, row => load_on(row, terms) is not none or voided_on(row, terms) is not none)
+  permutation_all(
+    a,
+    b,
+    row => weighing_on(row, terms) is not none or voided_on(row, terms) is not none,
+  )
 }
 
 // Tickets that are accepted without totals are still accepted, in any order, with totals that
@@ -71,7 +75,8 @@ pub proof fn totals_that_agree_are_ignored(first: [Row], second: [Row], terms: T
 
 proof fn rows_are_read_without_totals(stack: [Row], terms: Terms) {
   spec bare = terms.without_totals()
-  claim stack.filter_map(row => load_on(row, bare)) == stack.filter_map(row => load_on(row, terms))
+  claim stack.filter_map(row => weighing_on(row, bare))
+    == stack.filter_map(row => weighing_on(row, terms))
   claim stack.filter_map(row => voided_on(row, bare))
     == stack.filter_map(row => voided_on(row, terms))
   claim is_settled(stack, bare) == is_settled(stack, terms)
@@ -79,7 +84,8 @@ proof fn rows_are_read_without_totals(stack: [Row], terms: Terms) {
 
 proof fn lines_are_ignored(stack: [Row], terms: Terms) {
   spec bare = stack.map(row => row.without_line())
-  claim bare.filter_map(row => load_on(row, terms)) == stack.filter_map(row => load_on(row, terms))
+  claim bare.filter_map(row => weighing_on(row, terms))
+    == stack.filter_map(row => weighing_on(row, terms))
   claim bare.filter_map(row => voided_on(row, terms))
     == stack.filter_map(row => voided_on(row, terms))
   claim is_settled(bare, terms) == is_settled(stack, terms)

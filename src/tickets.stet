@@ -1,7 +1,7 @@
 // Vets the stack of delivery tickets. A payout can only be made from a Tickets, and there's no way
 // to get one while any ticket is in doubt.
 import ./amounts { Kilos, Percent, Weight, Yield, read_figure, read_number }
-import ./loads { Load }
+import ./loads { Load, Weighing, can_have_yields, loads_for, with_yields }
 import ./rows { Held, Problem, Row }
 import ./terms { Grade, Terms, Totals }
 
@@ -66,21 +66,32 @@ pub fn Tickets.voided_by_member(self) -> List<List<Voided>> {
 // The treasurer sets a row aside by giving it a status.
 spec fn is_set_aside(row: Row) -> Bool { not row.cell("status").is_empty() }
 
-// The load that a row stands for, or none if it's set aside or anything on it is in doubt. This and
+// What a row says of a load, or none if it's set aside or anything on it is in doubt. This and
 // `voided_on` say what `vet` has to do. They share nothing with it but the reading of a cell, a
 // figure and a grade's name, so that one slip can't change both.
-pub spec fn load_on(row: Row, terms: Terms) -> Load? {
+pub spec fn weighing_on(row: Row, terms: Terms) -> Weighing? {
   if is_set_aside(row) { return none }
   ticket = try read_number(row.cell("ticket"))
   member = try member_on(row, terms)
   weight = try read_figure<Kilos>(row.cell("kg"))
-  oil_yield = try read_figure<Percent>(row.cell("yield"))
   grade = try terms.grade_named(row.cell("grade"))
-  if 0 < weight <= 1_000_000 and terms.lowest_yield <= oil_yield <= terms.highest_yield {
-    Load { ticket, member, weight, oil_yield, grade, yield_from: ticket }
+  if not (0 < weight <= 1_000_000) { return none }
+  if says_same(row) {
+    return Weighing { ticket, member, weight, oil_yield: none, grade }
+  }
+
+  oil_yield = try read_figure<Percent>(row.cell("yield"))
+  if terms.lowest_yield <= oil_yield <= terms.highest_yield {
+    Weighing { ticket, member, weight, oil_yield, grade }
   } else {
     none
   }
+}
+
+pub spec fn says_same(row: Row) -> Bool { row.cell("yield").equals_no_case_ascii("same") }
+
+pub spec fn weighings_on(stack: [Row], terms: Terms) -> [Weighing] {
+  stack.filter_map(row => weighing_on(row, terms))
 }
 
 // The void ticket that a row stands for, or none if it isn't properly marked void.
@@ -99,10 +110,11 @@ pub spec fn member_on(row: Row, terms: Terms) -> Int? {
   if terms.members.any(member => member.number == number) { number } else { none }
 }
 
-// Every row is a good load or is properly void, and no two loads have the same ticket number.
+// Every row is a good load or is properly void, no two loads have the same ticket number, and each
+// that says "same" has a previous one.
 pub spec fn is_settled(stack: [Row], terms: Terms) -> Bool {
-  stack.all(row => load_on(row, terms) is not none or voided_on(row, terms) is not none)
-    and stack.filter_map(row => load_on(row, terms)).all_distinct(load => load.ticket)
+  stack.all(row => weighing_on(row, terms) is not none or voided_on(row, terms) is not none)
+    and can_have_yields(weighings_on(stack, terms))
 }
 
 // The loads come to each total that's stated.
@@ -116,7 +128,7 @@ pub fn vet(stack: [Row], terms: Terms) -> Tickets {
   // The payout is held up if any ticket is in doubt or a total differs, and not otherwise.
   claim succeeds
     == (is_settled(stack, terms)
-      and agree_with(stack.filter_map(row => load_on(row, terms)), terms.totals))
+      and agree_with(loads_for(weighings_on(stack, terms)), terms.totals))
 
   // A doubtful ticket can't be left out to let the rest through. Only the treasurer can do that.
   claim if succeeds {
@@ -125,24 +137,27 @@ pub fn vet(stack: [Row], terms: Terms) -> Tickets {
       and result.loads.size == stack.count(row => row.cell("status").is_empty())
   }
 
-  // Each load and void ticket has just what its own row says.
-  claim if succeeds { result.loads == stack.filter_map(row => load_on(row, terms)) }
+  // Each load and void ticket has just what its own row says, apart from the yield that "same"
+  // stands for.
+  claim if succeeds {
+    is_permutation(result.loads, loads_for(weighings_on(stack, terms)))
+  }
+
   claim if succeeds {
     result.voided == stack.filter_map(row => voided_on(row, terms))
   }
 
   members = Set.of(terms.members.map(member => member.number))
-  var loads = List<Load>(), voided = List<Voided>()
+  first_tickets = first_tickets_by_member(stack)
+  var weighings = List<Weighing>(), voided = List<Voided>()
   var problems = List<Problem>(), first_lines = Map<Int, Int>()
   for at, row in stack {
     invariant problems.is_empty() == is_settled(stack[..at], terms)
     invariant if problems.is_empty() {
-      every ticket, _ in first_lines { loads.any(load => load.ticket == ticket) }
+      every ticket, _ in first_lines { weighings.any(each => each.ticket == ticket) }
     }
 
-    invariant if problems.is_empty() {
-      loads == stack[..at].filter_map(each => load_on(each, terms))
-    }
+    invariant if problems.is_empty() { weighings == weighings_on(stack[..at], terms) }
 
     invariant if problems.is_empty() {
       voided == stack[..at].filter_map(each => voided_on(each, terms))
@@ -150,14 +165,14 @@ pub fn vet(stack: [Row], terms: Terms) -> Tickets {
 
     // This keeps the proof that no row is left out quick.
     invariant if problems.is_empty() {
-      loads.size + voided.size == at
-        and loads.size == stack[..at].count(each => each.cell("status").is_empty())
+      weighings.size + voided.size == at
+        and weighings.size == stack[..at].count(each => each.cell("status").is_empty())
     }
 
     // These keep the proof that no ticket is counted twice quick.
-    invariant every load in loads { first_lines.has(load.ticket) }
-    invariant every b, later in loads {
-      every a in 0..b { loads[a].ticket != later.ticket }
+    invariant every each in weighings { first_lines.has(each.ticket) }
+    invariant every b, later in weighings {
+      every a in 0..b { weighings[a].ticket != later.ticket }
     }
 
     {
@@ -172,13 +187,13 @@ pub fn vet(stack: [Row], terms: Terms) -> Tickets {
       }
 
       first_lines[ticket] = row.line
-      loads.push(Load {
+      member = read_member(row, members)
+      weighings.push(Weighing {
         ticket,
-        member: read_member(row, members),
+        member,
         weight: read_weight(row),
-        oil_yield: read_yield(row, terms),
+        oil_yield: read_yield(row, terms, is_first: first_tickets.get(member) == ticket),
         grade: read_grade(row, terms),
-        yield_from: ticket,
       })
     } catch problem {
       problems.push(problem)
@@ -187,9 +202,24 @@ pub fn vet(stack: [Row], terms: Terms) -> Tickets {
 
   if not problems.is_empty() { fail Held.by(problems) }
 
+  loads = with_yields(weighings)
   differences = differences_from(terms.totals, loads)
   if not differences.is_empty() { fail Held.by(differences) }
   Tickets { terms, loads, voided }
+}
+
+// Returns the number of each member's first load. One that has a problem of its own counts too, so
+// that the "same" after it isn't listed as another.
+fn first_tickets_by_member(stack: [Row]) -> Map<Int, Int> {
+  var firsts = Map<Int, Int>()
+  for row in stack {
+    if not row.cell("status").is_empty() { continue }
+    ticket = read_number(row.cell("ticket")) else continue
+    member = read_number(row.cell("member")) else continue
+    firsts[member] = min(ticket, firsts.get(member) else ticket)
+  }
+
+  firsts
 }
 
 fn differences_from(totals: Totals, loads: [Load]) -> List<Problem> {
@@ -238,8 +268,16 @@ fn read_weight(row: Row) -> Weight {
   Weight.of(weight) else fail row.problem("a weight of {cell} kg is impossible")
 }
 
-fn read_yield(row: Row, terms: Terms) -> Yield {
+// Returns none for "same", which a member's first load can't say.
+fn read_yield(row: Row, terms: Terms, is_first: Bool) -> Yield? {
   cell = row.cell("yield")
+  if cell.equals_no_case_ascii("same") {
+    if not is_first { return none }
+    fail row.problem(
+      "the yield is \"{cell}\", but this member has no previous load, by ticket number"
+    )
+  }
+
   percent =
     read_figure<Percent>(cell) else fail row.problem("\"{cell}\" isn't a yield, such as 18.5")
   if terms.lowest_yield <= percent <= terms.highest_yield { return percent }

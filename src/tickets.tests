@@ -79,6 +79,56 @@ test "voiding takes the word, a note and a member to tell" {
   ]
 }
 
+// Returns each load's yield, in order of ticket number, and the ticket that it's from.
+fn yields_in(stack: Tickets) -> List<(Yield, Int)> {
+  stack.loads.map(load => (load.oil_yield, load.yield_from))
+}
+
+fn no_previous(line: Int) -> Text {
+  "{line}: the yield is \"same\", but this member has no previous load, by ticket number"
+}
+
+test "same, in any case, takes the yield of the member's previous load" {
+  word = each("same", "SAME", "Same", " sAmE ")
+  expect yields_in(vetted("1,1,100,16,spoiled\n2,2,100,25,virgin\n3,01,50,{word},virgin"))
+    == [(16, 1), (25, 2), (16, 1)]
+}
+
+test "no other word stands for a yield" {
+  word = each("", "sam", "same 20", "ditto")
+  expect problems("1,1,100,20,virgin\n2,1,100,{word},virgin")
+    == ["3: \"{word}\" isn't a yield, such as 18.5"]
+}
+
+test "the previous load has the next lower number, and needn't be the row above" {
+  rows_in_order = ["9,1,100,12,virgin", "010,1,100,same,virgin", "11,1,100,30,virgin"]
+  order = each([0, 1, 2], [0, 2, 1], [1, 0, 2], [1, 2, 0], [2, 0, 1], [2, 1, 0])
+  expect yields_in(vetted(order.map(at => rows_in_order[at]).join("\n")))
+    == [(12, 9), (12, 9), (30, 11)]
+}
+
+test "a void ticket gives no yield, and needs none" {
+  lines = "1,2,9,same,virgin,void,Sent back\n2,1,9,20,virgin,,\n3,1,9,30,virgin,void,Bruno's\n4,1,9,same,virgin,,"
+  expect yields_in(with_status(lines)) == [(20, 2), (20, 2)]
+}
+
+test "another member's load, a void ticket or a later load isn't a previous load" {
+  above = each("1,2,100,20,virgin,,", "1,1,100,20,virgin,void,Sent back", "6,1,100,20,virgin,,")
+  expect problems_of(() => { _ = with_status("{above}\n5,1,100,same,virgin,,") })
+    == [no_previous(3)]
+}
+
+test "only the first of a run has no previous load, and it's listed with the other problems" {
+  expect problems("3,1,9,same,virgin\n2,1,9,same,lampante\n4,2,0,20,virgin\n1,10,9,same,virgin")
+    == [no_previous(3), "4: a weight of 0 kg is impossible", no_previous(5)]
+}
+
+test "a problem with the previous load is listed once, on its own line" {
+  previous = each("1,1,100,85,virgin", "1,1,100,,virgin", "1,1,0,20,virgin", "1,1,100,20,lampante")
+  expect problems("{previous}\n2,1,100,same,virgin") == problems(previous)
+  expect problems(previous).size == 1
+}
+
 test "tickets that are lined up with tabs are accepted, whichever comes first" {
   lined_up = List.filled_by(25, ticket => "{ticket},\t1,\t100,\t\t20,\tvirgin\n").join("")
   typed = "99,1,100,20,virgin\n"
