@@ -24,10 +24,11 @@ pub fn for_each<E>(payout: Payout, handle: fn(Int, Str) fails E) {
   share_label = if payout.is_itemized { "Your share" } else { "You are paid" }
   for account in payout.accounts() {
     (outcome, amount) = outcome_of(account.balance)
+    notes = unsampled_section(account.loads) + voided_section(account.voided)
     var sections: List<Text> = [
       "{terms.season}\nStatement for {account.member.name}, member {account.member.number}\n",
       "{outcome} {money(amount)}\n",
-      "YOUR DELIVERIES\n{deliveries_section(account)}{voided_section(account.voided)}",
+      "YOUR DELIVERIES\n{deliveries_section(account)}{notes}",
       "THE POT\n{pot}",
       "YOUR SHARE\n{share_section(payout.division, account.award, share_label)}",
       "SPARE CENTS\n{spare_cents_section(payout.division, account.award, tied)}",
@@ -74,6 +75,14 @@ fn deliveries_section(account: Account) -> Text {
 
 // A load's oil is what its points would be with no premium.
 fn oil_units(load: Load) -> i128 { load.weight.units * load.oil_yield.units * 10_000 }
+
+fn unsampled_section(loads: [Load]) -> Text {
+  lines = loads.filter(load => not load.is_sampled()).map(load => {
+    "Ticket {load.ticket} wasn't sampled, and has the yield of ticket {load.yield_from}.\n"
+  })
+
+  if lines.is_empty() { "" } else { "\n{lines.join("")}" }
+}
 
 fn voided_section(voided: [Voided]) -> Text {
   if voided.is_empty() { return "" }

@@ -146,6 +146,36 @@ test "a statement lists all of its member's void tickets, and nobody else's" {
   expect not texts[10].contains("void")
 }
 
+test "a statement shows the yield that was used, and names the load that was sampled" {
+  tickets_text = """
+    ticket,member,kg,yield,grade,status,note
+    5,1,1000,Same,virgin,,
+    1,1,1000,10,virgin,,
+    2,1,500,20,virgin,,
+    3,1,250,SAME,extra virgin,,
+    4,1,800,30,virgin,void,Wrong member
+    4,2,800,30,virgin,,
+    """
+  texts = statements_of(Payout.of(Tickets.read(tickets_text, Terms.read(small_terms))))
+  expect texts[1].contains("""
+    Ticket  Olives kg   Yield  Oil kg  Grade         Premium  Points
+    1        1,000.00  10.00%  100.00  Virgin          0.00%  100.00
+    2          500.00  20.00%  100.00  Virgin          0.00%  100.00
+    3          250.00  20.00%   50.00  Extra virgin  +20.00%   60.00
+    5        1,000.00  20.00%  200.00  Virgin          0.00%  200.00
+    Total    2,750.00          450.00                         460.00
+
+    Ticket 3 wasn't sampled, and has the yield of ticket 2.
+    Ticket 5 wasn't sampled, and has the yield of ticket 2.
+
+    The treasurer marked these entries void, so they earn nothing:
+    Ticket 4: Wrong member
+
+    THE POT
+    """)
+  expect not texts[2].contains("sampled")
+}
+
 test "every statement lists every sale and cost, so that its pot adds up" {
   expect statements_of(busy_payout())[each(1, 2, 10)].contains("""
     THE POT
