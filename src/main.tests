@@ -388,6 +388,96 @@ test "a second file of receipts is refused, and doesn't hide the first" with sce
   })
 }
 
+// Ana has had an advance, so what's left owing shows her share.
+fn run_with_same(tickets_text: Str, advance: Int, more_terms: Str = "") -> CommandResult {
+  write_file("terms", "{mill_terms}{third_member}grade,Extra,25\n{more_terms}")
+  write_file("tickets", tickets_text)
+  write_file("receipts.csv", "{receipts_header}1,1,advance,{advance}\n")
+  run_command("terms tickets out --receipts receipts.csv")
+}
+
+const header_with_status = "ticket,member,kg,yield,grade,status,note\n"
+
+test "same passes over another member's ticket" with scenarios {
+  with_tool(() => {
+    lines = "1,1,1000,20,virgin\n2,2,1500,10,virgin\n3,1,500,same,virgin\n"
+    expect run_with_same("{header}{lines}", advance: 700) == itemized_summary(
+      "1,000.00 0.00 0.00 100.00 900.00 700.00 0.00 300.00 100.00",
+      "3 loads, 0 void tickets",
+    )
+  })
+}
+
+test "same may follow same, and the statement names the load that was sampled" with scenarios {
+  with_tool(() => {
+    lines = """
+      1,1,1000,10,virgin
+      2,1,500,20,virgin
+      3,1,250,SAME,virgin
+      4,2,1000,15,virgin
+      5,1,1000,Same,virgin
+      """
+    expect run_with_same("{header}{lines}", advance: 700) == itemized_summary(
+      "1,000.00 0.00 0.00 100.00 900.00 700.00 0.00 225.00 25.00",
+      "5 loads, 0 void tickets",
+    )
+    expect read_file("out/statements/member-1.txt") is some(text) and text.contains("""
+
+      Ticket 3 wasn't sampled, and has the yield of ticket 2.
+      Ticket 5 wasn't sampled, and has the yield of ticket 2.
+
+      THE POT
+      """)
+  })
+}
+
+test "same passes over a void ticket" with scenarios {
+  with_tool(() => {
+    lines = """
+      1,3,300,same,virgin,void,Turned away
+      2,1,1000,20,virgin,,
+      3,1,800,30,virgin,void,Wrong member
+      4,2,1000,10,virgin,,
+      5,1,1000,same,virgin,,
+      """
+    expect run_with_same("{header_with_status}{lines}", advance: 800) == itemized_summary(
+      "1,000.00 0.00 0.00 100.00 900.00 800.00 0.00 180.00 80.00",
+      "3 loads, 2 void tickets",
+    )
+  })
+}
+
+test "a load that says same keeps its grade, and counts toward fees and totals" with scenarios {
+  with_tool(() => {
+    lines = "1,1,200,16,rejected\n2,2,500,20,virgin\n3,1,1000,same,extra\n4,2,500,same,virgin\n"
+    more_terms = "{milling}total,loads,4\ntotal,kg,2200\n"
+    expect run_with_same("{header}{lines}", advance: 500, more_terms) == itemized_summary(
+      "1,000.00 198.00 0.00 100.00 1,098.00 500.00 0.00 459.00 59.00",
+      "4 loads, 0 void tickets",
+    )
+  })
+}
+
+test "a yield that can't be worked out holds up the payout" with scenarios {
+  with_tool(() => {
+    no_previous = `the yield is "same", but this member has no previous load, by ticket number`
+    (lines, problem) = each(
+      ("1,1,1000,20,virgin,,\n2,2,500,same,virgin,,\n", "line 3: {no_previous}"),
+      (
+        "1,1,1000,20,virgin,void,Wrong member\n2,2,1000,20,virgin,,\n3,1,500,same,virgin,,\n",
+        "line 4: {no_previous}",
+      ),
+      (
+        "1,1,1000,20,virgin,,\n2,1,1000,85,virgin,,\n3,1,500,same,virgin,,\n",
+        "line 3: a yield of 85% is impossible, as the terms allow 8.00% to 30.00%",
+      ),
+      ("1,1,1000,20,virgin,,\n2,1,500,,virgin,,\n", `line 3: "" isn't a yield, such as 18.5`),
+    )
+    expect run_mill(third_member, lines) == held_for("tickets, {problem}")
+    expect read_file("out/payouts.csv") is none
+  })
+}
+
 test "a file that can't be read exits with 2" with scenarios {
   with_tool(() => {
     write_file("latin", concat(["Jos", [0xe9]]))
