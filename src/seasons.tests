@@ -69,9 +69,10 @@ fn model(pot: Int, slips: [Slip]) -> List<Int>? {
   cents
 }
 
-fn Slip.line(self, ticket: Int) -> Text {
+fn Slip.line(self, ticket: Int, says_same: Bool = false) -> Text {
   (weight, oil_yield) = @hundredths()
-  "{ticket},{@grower.number},{two_places(weight)},{two_places(oil_yield)},{@quality.grade}"
+  cell: Text = if says_same { "same" } else { two_places(oil_yield) }
+  "{ticket},{@grower.number},{two_places(weight)},{cell},{@quality.grade}"
 }
 
 fn terms_with_pot(pot: Cents) -> Text {
@@ -113,10 +114,13 @@ fn Doubt.line(self, unused_ticket: Int, good_tickets: Int) -> Text {
 
 type Slips = List<Slip> where it.size > 0
 
-// The good slips are numbered from 0. The notes have the other separator in them, since the reader
-// guesses it from the first rows.
-fn shuffled_stack(slips: Slips, doubts: [Doubt], seed: u32) -> Text {
-  var lines = List.filled_by(slips.size, ticket => "{slips[ticket].line(ticket)},,a;b")
+// The good slips are numbered from 0, and those in `unsampled` say same. The notes have the other
+// separator in them, since the reader guesses it from the first rows.
+fn shuffled_stack(slips: Slips, doubts: [Doubt], seed: u32, unsampled: [Int] = []) -> Text {
+  var lines = List.filled_by(slips.size, ticket => {
+    "{slips[ticket].line(ticket, says_same: unsampled.has(ticket))},,a;b"
+  })
+
   for at, doubt in doubts {
     status = if doubt.is_void { "void" } else { "" }
     lines.push("{doubt.line(slips.size + at, slips.size)},{status},doubt;{at}")
@@ -206,6 +210,33 @@ test "in any order, the totals show a lost load, one under two numbers, or a wro
   expect problems_of(() => { _ = Tickets.read(stack, terms_with_totals(100, weighed)) }) == expected
 }
 
+fn previous_ticket(slips: [Slip], ticket: Int) -> Int? {
+  slips[..ticket].find_last_where(slip => slip.grower == slips[ticket].grower)
+}
+
+// Returns the tickets that the marks fall on.
+fn marked(slips: [Slip], marks: [Bool]) -> List<Int> {
+  List.filled_by(slips.size, ticket => ticket).filter(ticket => marks.get(ticket) == true)
+}
+
+test "in any order, same holds up the payout just where its member has no previous load" (
+  slips: Slips,
+  marks: List<Bool>,
+  doubts: List<Doubt>,
+  seed: u32,
+) {
+  unsampled = marked(slips, marks)
+  stack = shuffled_stack(slips, all_void(doubts), seed, unsampled)
+  lines = unsampled.filter(ticket => previous_ticket(slips, ticket) is none).map(ticket => {
+    row = "{slips[ticket].line(ticket, says_same: true)},,a;b"
+    1 + (stack.lines().find(row) else panic("every slip has a row"))
+  })
+
+  message = `the yield is "same", but this member has no previous load, by ticket number`
+  expect problems_of(() => { _ = Tickets.read(stack, Terms.read(small_terms)) })
+    == lines.sorted().map(line => "{line}: {message}")
+}
+
 // The rest checks every line that's written, as a member would with a pencil.
 type EntryCents = Int where 0 <= it <= 1_000_000_000_000
 type Entries = List<EntryCents> where it.size <= 5
@@ -224,6 +255,7 @@ data Season {
   other_sales: Entries,
   costs: Entries,
   slips: Slips,
+  marks: List<Bool>,  // for the slips that say same, if they have a previous load
   voided: List<Doubt>,
   has_semicolons: Bool,
   fees: Fees,
@@ -235,8 +267,27 @@ fn Season.sales(self) -> List<Int> {
   first + @other_sales.map(cents => Int(cents))
 }
 
-// Few generated seasons have neither fees nor receipts, so each is also tried without them.
-fn Season.plain(self) -> Season { Season { ..self, fees: [], chits: none } }
+// Few generated seasons have no fees, receipts or marks, so each is also tried without them.
+fn Season.plain(self) -> Season { Season { ..self, marks: [], fees: [], chits: none } }
+
+fn Season.unsampled(self) -> List<Int> {
+  marked(@slips, @marks).filter(ticket => previous_ticket(@slips, ticket) is not none)
+}
+
+// Follows "same" back, a load at a time, to the one that was sampled.
+fn Season.sampled_for(self, ticket: Int) -> Int {
+  previous = previous_ticket(@slips, ticket) else return ticket
+  if @marks.get(ticket) == true { @sampled_for(previous) } else { ticket }
+}
+
+// The slips, with the yield typed in wherever one says same.
+fn Season.loads(self) -> Slips {
+  List.filled_by(@slips.size, ticket => {
+    (weight, _) = @slips[ticket].hundredths()
+    (_, oil_yield) = @slips[@sampled_for(ticket)].hundredths()
+    Slip { ..@slips[ticket], figures: :exact(weight, oil_yield) }
+  })
+}
 
 fn Season.is_itemized(self) -> Bool { @fees.size > 0 or @chits is not none }
 
@@ -276,7 +327,7 @@ fn Season.terms_lines(self) -> List<Text> {
 fn Season.payout(self, seed: u32) -> Payout { @payout_from(@terms_lines(), seed) }
 
 fn Season.payout_from(self, lines: [Text], seed: u32) -> Payout {
-  stack = shuffled_stack(@slips, all_void(@voided), seed)
+  stack = shuffled_stack(@slips, all_void(@voided), seed, @unsampled())
   terms_text = lines.join("\n").replace(",", if @has_semicolons { ";" } else { "," })
   agreed = Terms.read(terms_text, has_receipts: @chits is not none)
   vetted = Tickets.read(stack, agreed)
@@ -311,7 +362,7 @@ fn plain_lines(text: Str) -> List<Text> {
 
 fn expected_deliveries(season: Season, grower: Grower) -> Text {
   var rows = "", kilos = 0, oil = 0
-  for ticket, slip in season.slips {
+  for ticket, slip in season.loads() {
     if slip.grower != grower { continue }
     (weight, oil_yield) = slip.hundredths()
     (grade, premium) = match slip.quality {
@@ -333,8 +384,17 @@ fn expected_deliveries(season: Season, grower: Grower) -> Text {
     A load's points are its kilos of oil, adjusted by the premium for its grade.
     Ticket Olives kg Yield Oil kg Grade Premium Points
     {rows}
-    Total {two_places(kilos)} {fixed(oil, 6)} {fixed(claims_of(season.slips)[Int(grower)], 8)}
+    Total {two_places(kilos)} {fixed(oil, 6)} {fixed(claims_of(season.loads())[Int(grower)], 8)}
     """
+}
+
+fn expected_unsampled(season: Season, grower: Grower) -> Text {
+  own = season.unsampled().filter(ticket => season.slips[ticket].grower == grower)
+  own
+    .map(ticket => {
+      "Ticket {ticket} wasn't sampled, and has the yield of ticket {season.sampled_for(ticket)}."
+    })
+    .join("\n")
 }
 
 fn expected_voided(season: Season, grower: Grower) -> Text {
@@ -370,7 +430,7 @@ fn expected_pot(season: Season) -> Text {
 
 fn expected_working(season: Season, paid: [Int], own: Int) -> Text {
   pot = season.pot()
-  claims = claims_of(season.slips)
+  claims = claims_of(season.loads())
   total = claims.sum()
   floors = claims.map(each => Int(each * pot / total))
   remainders = claims.map(each => each * pot % total)
@@ -431,7 +491,7 @@ fn expected_bill(season: Season, shares: [Int], grower: Grower) -> Text {
 }
 
 fn check_statements(season: Season, seed: u32) {
-  shares = model(season.pot(), season.slips) else return
+  shares = model(season.pot(), season.loads()) else return
   var texts = Map<Int, Text>()
   statement.for_each(season.payout(seed), (member, text) => { texts[member] = text })
   expect texts.keys() == [1, 2, 10]
@@ -450,6 +510,7 @@ fn check_statements(season: Season, seed: u32) {
       {expected_outcome(season.left(shares, grower))}
       YOUR DELIVERIES
       {expected_deliveries(season, grower)}
+      {expected_unsampled(season, grower)}
       {expected_voided(season, grower)}
       THE POT
       {expected_pot(season)}
@@ -487,12 +548,12 @@ fn expected_totals(season: Season, shares: [Int]) -> Text {
 }
 
 fn check_sheet_and_summary(season: Season, seed: u32) {
-  shares = model(season.pot(), season.slips) else return
+  shares = model(season.pot(), season.loads()) else return
   result = season.payout(seed)
   written = sheet.as_csv(result)
   unquoted = if season.has_semicolons { written.replace(`"`, "") } else { written }
   expect unquoted.lines()[1..].map(line => "{line}") == Grower.all.map(grower => {
-    own = season.slips.filter(slip => slip.grower == grower)
+    own = season.loads().filter(slip => slip.grower == grower)
     kilos = two_places(own.sum(slip => slip.hundredths().0))
     points = fixed(claims_of(own).sum(), 8).without_trailing_zeros()
     left = season.left(shares, grower)
@@ -527,7 +588,7 @@ test "the order of the terms changes nothing in the sheet or the summary" (
   season: Season,
   seed: u32,
 ) {
-  if model(season.pot(), season.slips) is none { return }
+  if model(season.pot(), season.loads()) is none { return }
   var lines = season.terms_lines()
   var rng = random.new(seed)
   rng.shuffle(edit lines[1..])

@@ -98,6 +98,25 @@ for place, member in enumerate(queue, 1):
 rng.shuffle(tickets)
 assert pay(tickets, "shuffled") == files
 
+# Half of the loads say same, wherever their rows are, and earn what they would with it typed in.
+marked, typed, samples, notes = [], [], {}, {member: [] for member in members}
+for ticket, member, weight, oil_yield, grade in sorted(tickets):
+    if member in samples and rng.random() < 0.5:
+        oil_yield = "same"
+        notes[member].append(f"Ticket {ticket} wasn't sampled, and has the yield of ticket {samples[member][0]}.\n")
+    else:
+        samples[member] = (ticket, oil_yield)
+    marked.append((ticket, member, weight, oil_yield, grade))
+    typed.append((ticket, member, weight, samples[member][1], grade))
+
+rng.shuffle(marked)
+expected = pay(typed, "typed")
+for member, lines in notes.items():
+    if lines:
+        name = f"member-{member}.txt"
+        expected[name] = expected[name].replace("THE POT\n", f"{''.join(lines)}\nTHE POT\n")
+assert pay(marked, "marked") == expected
+
 # Totals that agree change nothing, and they show a single lost row.
 hundredths = sum(int(weight.replace(".", "")) for _, _, weight, *_ in tickets)
 kilos = f"{hundredths // 100}.{hundredths % 100:02}"
