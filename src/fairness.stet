@@ -1,11 +1,13 @@
 // What follows from the rules of a payout, as a member would ask it. Nothing calls this code.
 import ./division { Award, Division, extra_cents }
 import ./ledger { fees_due, received_as, received_by, weight_delivered, is_payable }
+import ./lists { permutation_filter_map }
+import ./loads { Load, can_have_yields, loads_for, yields_ignore_order }
 import ./receipts { Receipt, receipt_on }
 import ./payout { Payout, points_earned, total_earned }
 import ./rows { Row }
-import ./terms { Terms }
-import ./tickets { Tickets, agree_with, is_settled, weighing_on, vet, voided_on }
+import ./terms { Terms, Totals }
+import ./tickets { Tickets, agree_with, is_settled, vet, voided_on, weighing_on, weighings_on }
 
 spec fn has_same_rows(first: [Row], second: [Row]) -> Bool {
   is_permutation(first.map(row => row.without_line()), second.map(row => row.without_line()))
@@ -15,7 +17,7 @@ spec fn has_same_rows(first: [Row], second: [Row]) -> Bool {
 // paid and the same tickets are void.
 pub proof fn order_of_rows_is_ignored(first: [Row], second: [Row], terms: Terms) {
   require has_same_rows(first, second)
-  claim if vet(first, terms) returns _ { vet(second, terms) succeeds }
+  claim if vet(first, terms) returns _ { not (vet(second, terms) fails _) }
   claim if vet(first, terms) returns one and vet(second, terms) returns other {
     is_permutation(one.loads, other.loads)
       and is_permutation(one.voided, other.voided)
@@ -23,15 +25,56 @@ pub proof fn order_of_rows_is_ignored(first: [Row], second: [Row], terms: Terms)
   }
 
   rows_are_read_in_any_order(first, second, terms)
+  same_loads_are_paid(first, second, terms, terms)
+}
+
+proof fn same_loads_are_paid(first: [Row], second: [Row], terms: Terms, others: Terms) {
+  require terms.without_totals() == others.without_totals()
+  require if is_settled(first, terms) {
+    is_permutation(loads_for(weighings_on(first, terms)), loads_for(weighings_on(second, others)))
+  }
+
+  claim if vet(first, terms) returns one {
+    agree_with(one.loads, others.totals)
+      == agree_with(loads_for(weighings_on(second, others)), others.totals)
+  }
+
+  claim if vet(first, terms) returns one and vet(second, others) returns other {
+    is_permutation(one.loads, other.loads) and total_earned(one) == total_earned(other)
+  }
+
+  if vet(first, terms) returns one {
+    totals_ignore_order(one.loads, loads_for(weighings_on(second, others)), others.totals)
+    if vet(second, others) returns other { points_ignore_order(one, other) }
+  }
+}
+
+proof fn totals_ignore_order(a: [Load], b: [Load], totals: Totals) {
+  require is_permutation(a, b)
+  claim agree_with(a, totals) == agree_with(b, totals)
+}
+
+proof fn points_ignore_order(first: Tickets, second: Tickets) {
+  require has_same_loads(first, second)
+  claim every member: Int {
+    points_earned(first.loads, member) == points_earned(second.loads, member)
+  }
+
+  claim total_earned(first) == total_earned(second)
 }
 
 proof fn rows_are_read_in_any_order(first: [Row], second: [Row], terms: Terms) {
   require has_same_rows(first, second)
   claim is_settled(first, terms) == is_settled(second, terms)
-  claim is_permutation(
-    first.filter_map(row => weighing_on(row, terms)),
-    second.filter_map(row => weighing_on(row, terms)),
-  )
+  claim if is_settled(first, terms) {
+    is_permutation(loads_for(weighings_on(first, terms)), loads_for(weighings_on(second, terms)))
+  }
+
+  claim if is_settled(first, terms) {
+    agree_with(loads_for(weighings_on(first, terms)), terms.totals)
+      == agree_with(loads_for(weighings_on(second, terms)), terms.totals)
+  }
+
   claim is_permutation(
     first.filter_map(row => voided_on(row, terms)),
     second.filter_map(row => voided_on(row, terms)),
@@ -43,16 +86,20 @@ proof fn rows_are_read_in_any_order(first: [Row], second: [Row], terms: Terms) {
   lines_are_ignored(second, terms)
   permutation_filter_map(a, b, row => weighing_on(row, terms))
   permutation_filter_map(a, b, row => voided_on(row, terms))
-  permutation_distinct(
-    a.filter_map(row => weighing_on(row, terms)),
-    b.filter_map(row => weighing_on(row, terms)),
-    weighing => weighing.ticket,
-  )
   permutation_all(
     a,
     b,
     row => weighing_on(row, terms) is not none or voided_on(row, terms) is not none,
   )
+  permutation_all(
+    b,
+    a,
+    row => weighing_on(row, terms) is not none or voided_on(row, terms) is not none,
+  )
+  one = weighings_on(first, terms)
+  other = weighings_on(second, terms)
+  if can_have_yields(one) { yields_ignore_order(one, other) }
+  if can_have_yields(other) { yields_ignore_order(other, one) }
 }
 
 // Tickets that are accepted without totals are still accepted, in any order, with totals that
@@ -60,7 +107,7 @@ proof fn rows_are_read_in_any_order(first: [Row], second: [Row], terms: Terms) {
 pub proof fn totals_that_agree_are_ignored(first: [Row], second: [Row], terms: Terms) {
   require has_same_rows(first, second)
   claim if vet(first, terms.without_totals()) returns one and agree_with(one.loads, terms.totals) {
-    vet(second, terms) succeeds
+    not (vet(second, terms) fails _)
   }
 
   claim if vet(first, terms.without_totals()) returns one and vet(second, terms) returns other {
@@ -71,12 +118,12 @@ pub proof fn totals_that_agree_are_ignored(first: [Row], second: [Row], terms: T
 
   rows_are_read_without_totals(first, terms)
   rows_are_read_in_any_order(first, second, terms)
+  same_loads_are_paid(first, second, terms.without_totals(), terms)
 }
 
 proof fn rows_are_read_without_totals(stack: [Row], terms: Terms) {
   spec bare = terms.without_totals()
-  claim stack.filter_map(row => weighing_on(row, bare))
-    == stack.filter_map(row => weighing_on(row, terms))
+  claim weighings_on(stack, bare) == weighings_on(stack, terms)
   claim stack.filter_map(row => voided_on(row, bare))
     == stack.filter_map(row => voided_on(row, terms))
   claim is_settled(stack, bare) == is_settled(stack, terms)
@@ -84,28 +131,10 @@ proof fn rows_are_read_without_totals(stack: [Row], terms: Terms) {
 
 proof fn lines_are_ignored(stack: [Row], terms: Terms) {
   spec bare = stack.map(row => row.without_line())
-  claim bare.filter_map(row => weighing_on(row, terms))
-    == stack.filter_map(row => weighing_on(row, terms))
+  claim weighings_on(bare, terms) == weighings_on(stack, terms)
   claim bare.filter_map(row => voided_on(row, terms))
     == stack.filter_map(row => voided_on(row, terms))
   claim is_settled(bare, terms) == is_settled(stack, terms)
-}
-
-proof fn permutation_filter_map<T: Exact, U: Exact>(a: [T], b: [T], f: fn(T) -> U?) {
-  require is_permutation(a, b)
-  claim is_permutation(a.filter_map(f), b.filter_map(f))
-
-  prove every y in a.filter_map(f) + b.filter_map(f) {
-    a.filter_map(f).count_of(y) == b.filter_map(f).count_of(y)
-  } by {
-    // Each count is a count in a mapped list, and those don't depend on the order.
-    filter_map_count(a, f, y)
-    filter_map_count(b, f, y)
-  }
-}
-
-proof fn filter_map_count<T: Exact, U: Exact>(items: [T], f: fn(T) -> U?, y: U) {
-  claim items.filter_map(f).count_of(y) == items.map(f).count_of(some(y))
 }
 
 // Shuffling the receipts can't decide whether they're accepted, or change what they are.

@@ -2,6 +2,7 @@
 // it didn't takes the yield of its member's previous load. That goes by ticket number, since the
 // order of the rows must never move a cent.
 import ./amounts { Weight, Yield }
+import ./lists { filter_map_is, permutation_filter_map }
 import ./terms { Grade }
 
 // A load as its ticket gives it. It has no yield if the ticket says "same".
@@ -31,10 +32,20 @@ pub spec fn can_have_yields(all: [Weighing]) -> Bool {
 
 // The member's last sampled load, up to and including this one.
 spec fn sample_for(weighing: Weighing, all: [Weighing]) -> Weighing? {
-  all
-    .filter(other => other.member == weighing.member and other.ticket <= weighing.ticket)
-    .filter(other => other.oil_yield is not none)
-    .max_by(other => other.ticket)
+  opaque
+
+  claim if result is some(sample) { all.has(sample) and is_sample_up_to(sample, weighing) }
+  claim every other in all {
+    if is_sample_up_to(other, weighing) { result is some(sample) and other.ticket <= sample.ticket }
+  }
+
+  all.filter(other => is_sample_up_to(other, weighing)).max_by(other => other.ticket)
+}
+
+spec fn is_sample_up_to(other: Weighing, weighing: Weighing) -> Bool {
+  other.member == weighing.member
+    and other.ticket <= weighing.ticket
+    and other.oil_yield is not none
 }
 
 spec fn load_for(weighing: Weighing, all: [Weighing]) -> Load? {
@@ -50,6 +61,7 @@ spec fn load_for(weighing: Weighing, all: [Weighing]) -> Load? {
 }
 
 pub spec fn loads_for(all: [Weighing]) -> [Load] {
+  opaque
   all.filter_map(weighing => load_for(weighing, all))
 }
 
@@ -59,13 +71,52 @@ data Sample { ticket: Int, oil_yield: Yield }
 pub fn with_yields(take weighings: List<Weighing>) -> List<Load> {
   proved require can_have_yields(weighings)
   claim is_permutation(result, loads_for(old weighings))
+  claim result.size == (old weighings).size
+  claim every b, later in result {
+    every a in 0..b { result[a].ticket < later.ticket }
+  }
+
+  // A yield is never made up, or taken from another member.
+  claim every load in result {
+    any sample in old weighings {
+      sample.ticket == load.yield_from
+        and sample.member == load.member
+        and sample.oil_yield == load.oil_yield
+    }
+  }
 
   weighings.sort_by_int(weighing => weighing.ticket)
+  spec sorted = weighings
+  proof yields_ignore_order(old weighings, sorted)
+  prove every b, later in sorted {
+    every a in 0..b { sorted[a].ticket < later.ticket }
+  }
+
   var loads = List<Load>(), latest = Map<Int, Sample>()
-  for weighing in take weighings {
+  for at, weighing in take weighings {
+    invariant loads.size == at and every i in 0..at { load_for(sorted[i], sorted) == loads[i] }
+    invariant every member, sample in latest {
+      any each in sorted[..at] {
+        each.member == member
+          and each.ticket == sample.ticket
+          and each.oil_yield == sample.oil_yield
+      }
+    }
+
+    invariant every each in sorted[..at] {
+      latest.get(each.member) is some(sample)
+        and (each.oil_yield is none or each.ticket <= sample.ticket)
+    }
+
     Weighing { ticket, member, weight, oil_yield, grade } = take weighing
     if oil_yield is some(measured) { latest[member] = Sample { ticket, oil_yield: measured } }
+
+    // So the next line never panics.
+    prove latest.has(member)
     sample = latest.get(member) else never
+    prove sample_for(sorted[at], sorted) is some(found)
+      and found.ticket == sample.ticket
+      and found.oil_yield == sample.oil_yield
     loads.push(Load {
       ticket,
       member,
@@ -76,5 +127,27 @@ pub fn with_yields(take weighings: List<Weighing>) -> List<Load> {
     })
   }
 
+  proof filter_map_is(sorted, each => load_for(each, sorted), loads)
   loads
+}
+
+pub proof fn yields_ignore_order(a: [Weighing], b: [Weighing]) {
+  require is_permutation(a, b), can_have_yields(a)
+  claim can_have_yields(b)
+  claim is_permutation(loads_for(a), loads_for(b))
+
+  permutation_distinct(a, b, weighing => weighing.ticket)
+  prove every weighing in a { load_for(weighing, a) == load_for(weighing, b) } by {
+    only_own_loads_count(weighing, a, b)
+  }
+
+  prove loads_for(a) == a.filter_map(weighing => load_for(weighing, b))
+  permutation_filter_map(a, b, weighing => load_for(weighing, b))
+}
+
+proof fn only_own_loads_count(weighing: Weighing, a: [Weighing], b: [Weighing]) {
+  require a.all_distinct(each => each.ticket)
+  require every each in a { each.member != weighing.member or b.has(each) }
+  require every each in b { each.member != weighing.member or a.has(each) }
+  claim sample_for(weighing, a) == sample_for(weighing, b)
 }

@@ -1,7 +1,7 @@
 // Vets the stack of delivery tickets. A payout can only be made from a Tickets, and there's no way
 // to get one while any ticket is in doubt.
 import ./amounts { Kilos, Percent, Weight, Yield, read_figure, read_number }
-import ./loads { Load, Weighing, can_have_yields, loads_for, with_yields }
+import ./loads { Load, Weighing, can_have_yields, has_previous, loads_for, with_yields }
 import ./rows { Held, Problem, Row }
 import ./terms { Grade, Terms, Totals }
 
@@ -91,6 +91,7 @@ pub spec fn weighing_on(row: Row, terms: Terms) -> Weighing? {
 pub spec fn says_same(row: Row) -> Bool { row.cell("yield").equals_no_case_ascii("same") }
 
 pub spec fn weighings_on(stack: [Row], terms: Terms) -> [Weighing] {
+  opaque
   stack.filter_map(row => weighing_on(row, terms))
 }
 
@@ -113,6 +114,7 @@ pub spec fn member_on(row: Row, terms: Terms) -> Int? {
 // Every row is a good load or is properly void, no two loads have the same ticket number, and each
 // that says "same" has a previous one.
 pub spec fn is_settled(stack: [Row], terms: Terms) -> Bool {
+  opaque
   stack.all(row => weighing_on(row, terms) is not none or voided_on(row, terms) is not none)
     and can_have_yields(weighings_on(stack, terms))
 }
@@ -152,7 +154,7 @@ pub fn vet(stack: [Row], terms: Terms) -> Tickets {
   var weighings = List<Weighing>(), voided = List<Voided>()
   var problems = List<Problem>(), first_lines = Map<Int, Int>()
   for at, row in stack {
-    invariant problems.is_empty() == is_settled(stack[..at], terms)
+    invariant problems.is_empty() == is_clear(stack[..at], terms, first_tickets)
     invariant if problems.is_empty() {
       every ticket, _ in first_lines { weighings.any(each => each.ticket == ticket) }
     }
@@ -200,6 +202,7 @@ pub fn vet(stack: [Row], terms: Terms) -> Tickets {
     }
   }
 
+  proof clear_is_settled(stack, terms, first_tickets)
   if not problems.is_empty() { fail Held.by(problems) }
 
   loads = with_yields(weighings)
@@ -211,8 +214,12 @@ pub fn vet(stack: [Row], terms: Terms) -> Tickets {
 // Returns the number of each member's first load. One that has a problem of its own counts too, so
 // that the "same" after it isn't listed as another.
 fn first_tickets_by_member(stack: [Row]) -> Map<Int, Int> {
+  claim are_first_tickets(result, stack)
+
   var firsts = Map<Int, Int>()
-  for row in stack {
+  for at, row in stack {
+    invariant are_first_tickets(firsts, stack[..at])
+
     if not row.cell("status").is_empty() { continue }
     ticket = read_number(row.cell("ticket")) else continue
     member = read_number(row.cell("member")) else continue
@@ -220,6 +227,57 @@ fn first_tickets_by_member(stack: [Row]) -> Map<Int, Int> {
   }
 
   firsts
+}
+
+spec fn are_first_tickets(firsts: Map<Int, Int>, stack: [Row]) -> Bool {
+  (every member, first in firsts { stack.any(row => numbers_on(row) == (member, first)) })
+    and (every row in stack {
+      if numbers_on(row) is some((member, ticket)) {
+        firsts.get(member) is some(first) and first <= ticket
+      }
+    })
+}
+
+// The member and the ticket, unless the row is set aside.
+spec fn numbers_on(row: Row) -> (Int, Int)? {
+  if is_set_aside(row) { return none }
+  (try read_number(row.cell("member")), try read_number(row.cell("ticket")))
+}
+
+// None of these rows has a problem. Unlike `is_settled`, this can be said of the rows so far, since
+// a previous load may be further down.
+spec fn is_clear(stack: [Row], terms: Terms, firsts: Map<Int, Int>) -> Bool {
+  stack.all(row => is_good_load(row, terms, firsts) or voided_on(row, terms) is not none)
+    and weighings_on(stack, terms).all_distinct(weighing => weighing.ticket)
+}
+
+spec fn is_good_load(row: Row, terms: Terms, firsts: Map<Int, Int>) -> Bool {
+  weighing_on(row, terms) is some(weighing)
+    and (weighing.oil_yield is not none or firsts.get(weighing.member) != weighing.ticket)
+}
+
+proof fn clear_is_settled(stack: [Row], terms: Terms, firsts: Map<Int, Int>) {
+  require are_first_tickets(firsts, stack)
+  claim is_clear(stack, terms, firsts) == is_settled(stack, terms)
+
+  spec all = weighings_on(stack, terms)
+  if stack.all(row => weighing_on(row, terms) is not none or voided_on(row, terms) is not none) {
+    prove every row in stack {
+      if numbers_on(row) is some(numbers) {
+        weighing_on(row, terms) is some(each)
+          and all.has(each)
+          and numbers == (each.member, each.ticket)
+      }
+    }
+
+    prove every each in all {
+      stack.any(row => numbers_on(row) == (each.member, each.ticket))
+    }
+
+    prove every each in all {
+      has_previous(each, all) == (firsts.get(each.member) != each.ticket)
+    }
+  }
 }
 
 fn differences_from(totals: Totals, loads: [Load]) -> List<Problem> {
