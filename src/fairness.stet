@@ -2,7 +2,10 @@
 import ./division { Award, Division, extra_cents }
 import ./ledger { fees_due, received_as, received_by, weight_delivered, is_payable }
 import ./lists { permutation_filter_map }
-import ./loads { Load, can_have_yields, loads_for, yields_ignore_order }
+import ./loads {
+  Load, Weighing, can_have_yields, is_just_before, loads_for, others_are_ignored,
+  previous_yield_is_taken, typed_in, typed_yields_are_kept, yields_ignore_order,
+}
 import ./receipts { Receipt, receipt_on }
 import ./payout { Payout, points_earned, total_earned }
 import ./rows { Row }
@@ -58,6 +61,8 @@ proof fn points_ignore_order(first: Tickets, second: Tickets) {
   require has_same_loads(first, second)
   claim every member: Int {
     points_earned(first.loads, member) == points_earned(second.loads, member)
+  } by {
+    sums_ignore_order(first.loads, second.loads, member)
   }
 
   claim total_earned(first) == total_earned(second)
@@ -164,10 +169,98 @@ proof fn lines_of_receipts_are_ignored(stack: [Row], terms: Terms) {
   claim receipts.is_settled(bare, terms) == receipts.is_settled(stack, terms)
 }
 
-// The same loads, in any order, under terms that differ at most in their totals.
+// A load that says "same" has the yield of its member's previous load, from the same sample.
+pub proof fn same_takes_the_previous_yield(stack: [Row], terms: Terms, previous: Load, load: Load) {
+  claim if vet(stack, terms) returns vetted
+      and vetted.loads.has(previous)
+      and vetted.loads.has(load)
+      and is_just_before(previous, load, vetted.loads)
+      and not load.is_sampled() {
+    load.oil_yield == previous.oil_yield and load.yield_from == previous.yield_from
+  }
+
+  if vet(stack, terms) returns vetted
+      and vetted.loads.has(previous)
+      and vetted.loads.has(load)
+      and is_just_before(previous, load, vetted.loads)
+      and not load.is_sampled() {
+    previous_yield_is_taken(weighings_on(stack, terms), previous, load)
+  }
+}
+
+// Adding, dropping or changing other members' tickets never changes one of my loads.
+pub proof fn tickets_of_others_are_ignored(first: [Row], second: [Row], terms: Terms, me: Int) {
+  require is_permutation(
+    weighings_on(first, terms).filter(each => each.member == me),
+    weighings_on(second, terms).filter(each => each.member == me),
+  )
+
+  claim if vet(first, terms) returns one and vet(second, terms) returns other {
+    every load in one.loads {
+      if load.member == me { other.loads.has(load) }
+    }
+  }
+
+  if is_settled(first, terms) {
+    others_are_ignored(weighings_on(first, terms), weighings_on(second, terms), me)
+  }
+}
+
+// Typing in the yields that "same" stands for gives the same loads, so it moves no cent, as
+// `order_of_tickets_is_ignored` goes on to show.
+pub proof fn same_is_as_if_typed_in(first: [Row], second: [Row], terms: Terms) {
+  claim if vet(first, terms) returns one
+      and vet(second, terms) returns other
+      and is_permutation(weighings_on(second, terms), one.loads.map(load => typed_in(load))) {
+    has_same_loads(one, other)
+  }
+
+  spec typed = weighings_on(second, terms)
+  if vet(first, terms) returns one
+      and vet(second, terms) returns other
+      and is_permutation(typed, one.loads.map(load => typed_in(load))) {
+    permutation_all(
+      typed,
+      one.loads.map(load => typed_in(load)),
+      each => each.oil_yield is not none,
+    )
+    typed_yields_are_kept(typed)
+    permutation_map(other.loads, loads_for(typed), load => typed_in(load))
+  }
+}
+
+// The same loads, in any order, whether their yields are typed in or say "same", under terms that
+// differ at most in their totals.
 spec fn has_same_loads(first: Tickets, second: Tickets) -> Bool {
   first.terms.without_totals() == second.terms.without_totals()
-    and is_permutation(first.loads, second.loads)
+    and is_permutation(
+      first.loads.map(load => typed_in(load)),
+      second.loads.map(load => typed_in(load)),
+    )
+}
+
+proof fn sums_ignore_order(a: [Load], b: [Load], member: Int) {
+  require is_permutation(a.map(load => typed_in(load)), b.map(load => typed_in(load)))
+  claim points_earned(a, member) == points_earned(b, member)
+  claim weight_delivered(a, member) == weight_delivered(b, member)
+
+  sums_as_typed_in(a, member)
+  sums_as_typed_in(b, member)
+}
+
+proof fn sums_as_typed_in(loads: [Load], member: Int) {
+  spec typed = loads.map(load => typed_in(load))
+  claim weight_delivered(loads, member)
+    == typed.sum(each => if each.member == member { each.weight.units } else { 0 })
+  claim points_earned(loads, member) == typed.sum(each => typed_points(each, member))
+}
+
+spec fn typed_points(each: Weighing, member: Int) -> Int {
+  if each.member == member and each.oil_yield is some(oil_yield) {
+    each.weight.units * oil_yield.units * (10_000 + each.grade.premium.units)
+  } else {
+    0
+  }
 }
 
 // Nor can shuffling or totals decide whether the pot or the limit of a trillion holds up the
@@ -183,10 +276,16 @@ proof fn fees_ignore_order(first: Tickets, second: Tickets) {
   require has_same_loads(first, second)
   claim every member: Int { fees_due(first, member) == fees_due(second, member) }
   claim ledger.all_fees_due(first) == ledger.all_fees_due(second)
+
+  prove every member: Int {
+    weight_delivered(first.loads, member) == weight_delivered(second.loads, member)
+  } by {
+    sums_ignore_order(first.loads, second.loads, member)
+  }
 }
 
-// Neither shuffling the tickets and receipts nor stating totals moves a cent, whatever Python
-// answers each time.
+// Shuffling the tickets and receipts, stating totals or typing in a yield for "same" never moves a
+// cent, whatever Python answers each time.
 pub proof fn order_of_tickets_is_ignored(first: Payout, second: Payout) {
   require has_same_loads(first.tickets, second.tickets)
   require is_permutation(first.receipts, second.receipts)
@@ -238,10 +337,7 @@ proof fn shares_are_the_same(first: Payout, second: Payout) {
   }
 
   // A member's points are a sum over the loads, so they're the same in any order.
-  prove every member: Int {
-    points_earned(first.tickets.loads, member) == points_earned(second.tickets.loads, member)
-  }
-
+  points_ignore_order(first.tickets, second.tickets)
   fees_ignore_order(first.tickets, second.tickets)
   has_one_outcome(first.division, second.division)
 }

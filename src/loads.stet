@@ -2,7 +2,7 @@
 // it didn't takes the yield of its member's previous load. That goes by ticket number, since the
 // order of the rows must never move a cent.
 import ./amounts { Weight, Yield }
-import ./lists { filter_map_is, permutation_filter_map }
+import ./lists { filter_map_is, filter_map_undone, permutation_filter_map }
 import ./terms { Grade }
 
 // A load as its ticket gives it. It has no yield if the ticket says "same".
@@ -63,6 +63,17 @@ spec fn load_for(weighing: Weighing, all: [Weighing]) -> Load? {
 pub spec fn loads_for(all: [Weighing]) -> [Load] {
   opaque
   all.filter_map(weighing => load_for(weighing, all))
+}
+
+// What a load's ticket would say with its yield typed in.
+pub spec fn typed_in(load: Load) -> Weighing {
+  Weighing {
+    ticket: load.ticket,
+    member: load.member,
+    weight: load.weight,
+    oil_yield: load.oil_yield,
+    grade: load.grade,
+  }
 }
 
 data Sample { ticket: Int, oil_yield: Yield }
@@ -150,4 +161,65 @@ proof fn only_own_loads_count(weighing: Weighing, a: [Weighing], b: [Weighing]) 
   require every each in a { each.member != weighing.member or b.has(each) }
   require every each in b { each.member != weighing.member or a.has(each) }
   claim sample_for(weighing, a) == sample_for(weighing, b)
+}
+
+pub proof fn others_are_ignored(a: [Weighing], b: [Weighing], member: Int) {
+  require can_have_yields(a)
+  require is_permutation(
+    a.filter(each => each.member == member),
+    b.filter(each => each.member == member),
+  )
+  claim every load in loads_for(a) {
+    if load.member == member { loads_for(b).has(load) }
+  }
+
+  prove every each in a {
+    if each.member == member { b.has(each) }
+  }
+
+  prove every each in b {
+    if each.member == member { a.has(each) }
+  }
+
+  prove every each in a {
+    if each.member == member { load_for(each, a) == load_for(each, b) }
+  } by {
+    only_own_loads_count(each, a, b)
+  }
+}
+
+pub proof fn typed_yields_are_kept(all: [Weighing]) {
+  require can_have_yields(all), all.all(each => each.oil_yield is not none)
+  claim loads_for(all).map(load => typed_in(load)) == all
+
+  prove every each in all { sample_for(each, all) == each }
+  prove every each in all { load_for(each, all) is some(load) and typed_in(load) == each }
+
+  filter_map_undone(all, each => load_for(each, all), load => typed_in(load))
+}
+
+// Whether `previous` is the load just before `load`, of those that its member brought.
+pub spec fn is_just_before(previous: Load, load: Load, loads: [Load]) -> Bool {
+  previous.member == load.member
+    and previous.ticket < load.ticket
+    and not loads.any(
+      other => other.member == load.member and previous.ticket < other.ticket < load.ticket
+    )
+}
+
+pub proof fn previous_yield_is_taken(all: [Weighing], previous: Load, load: Load) {
+  require can_have_yields(all), loads_for(all).has(previous), loads_for(all).has(load)
+  require is_just_before(previous, load, loads_for(all)), load.yield_from != load.ticket
+  claim load.oil_yield == previous.oil_yield and load.yield_from == previous.yield_from
+
+  if all.first_where(each => load_for(each, all) == load) is some(own)
+      and all.first_where(each => load_for(each, all) == previous) is some(before)
+      and sample_for(own, all) is some(sample) {
+    prove load_for(sample, all) is some(sampled)
+      and loads_for(all).has(sampled)
+      and sampled.ticket == sample.ticket
+      and sampled.member == load.member
+    prove sample.ticket <= before.ticket
+    prove sample_for(before, all) == sample
+  }
 }
