@@ -44,6 +44,10 @@ Each fee is worked out once on the total weight of a member's loads, and rounded
 
 **The tickets** ([example](example/tickets.csv)) have the columns `ticket` (a whole number), `member` (their number), `kg`, `yield` (oil, as a percentage of the weight) and `grade`. They may also have `status` and `note`.
 
+**For a load that wasn't sampled, write `same` as its yield,** in any case. It takes the yield of that member's previous load, which may itself say `same` and may have any grade. Other members' tickets and void tickets don't count. The load keeps its own weight and grade, and counts toward fees and totals like any other. Its member's statement shows the yield that was used, and a line such as `Ticket 107 wasn't sampled, and has the yield of ticket 102.`
+
+**"Previous" goes by ticket number, and not by the order of the rows.** It's the member's load with the next lower number, so sorting the file changes nothing. If the load that was sampled has a higher number, or another of theirs is numbered in between, type the yield in. Voiding a sampled load moves the `same` after it on to the load before, so check that one too.
+
 **The receipts** ([example](example/receipts.csv)) are optional, and are named by `--receipts FILE`, once. They have the columns `receipt` (a whole number, unrelated to ticket numbers), `member`, `kind` and `amount` (above 0), and may also have `note`. A header alone is fine.
 
 | kind | amount | Goes into the pot |
@@ -54,13 +58,15 @@ Each fee is worked out once on the total weight of a member's loads, and rounded
 
 **Oil on a receipt mustn't also be entered as a sale.** The receipt already puts it in the pot, so it would be shared out twice, and the program can't tell.
 
+**Money that a member pays back has no receipt.** Lower their advance or debt instead, or remove its row if it's all paid. Never lower their oil, since that's in the pot, and everyone's share would change.
+
 ## The sheet
 The `payout` column is the amount to transfer. With a fee in the terms or `--receipts`, it's followed by `owes`, `share`, `fees`, `oil`, `advances` and `debts`, none of them negative. The printed totals then have those too, and each statement ends with the steps from its member's share to what they're paid or owe.
 
 When the terms' header is separated by semicolons, payouts.csv has semicolons between its cells, and a decimal comma in `kg`, `points` and every amount. With any other separator, it has commas and decimal points. The tickets' separator, and how any figure was typed, have no say. Cells may be in quotes. The statements and the printed totals are the same either way.
 
 ## When the payout is held up
-A repeated ticket number, an impossible yield or weight, an unknown member or grade, or a cell that can't be read stops the whole payout. Nothing is written, and each problem is listed with its line.
+A repeated ticket number, an impossible yield or weight, a `same` with no previous load, an unknown member or grade, or a cell that can't be read stops the whole payout. Nothing is written, and each problem is listed with its line.
 
 Once no ticket has a problem of its own, the loads are compared exactly with the totals in the terms. Each total that differs stops the payout too, as in `the terms expect 3 loads, but the tickets have 2`.
 
@@ -85,8 +91,11 @@ The proofs start from the rows of the files, and end at the figures that the she
 - Terms that are accepted have every sale, cost, fee and grade in their rows, once each and with its own figure. Their limits on yield come from their rows too.
 - They have every member number in their rows and no other, each with a name that's given for that number.
 - They have every total in their rows, with its own figure, and no other. That relies on each row having its own line number, which is only tested.
-- The tickets are accepted exactly when every row is a good load or is properly void, no two loads have the same ticket number, and the loads come to each total that's stated. A good load has a ticket number, a known member and grade, and a weight and yield within the limits.
-- Each row becomes one load, with that row's number, member, weight, yield and grade, or one void ticket, with its number, member and note.
+- The tickets are accepted exactly when every row is a good load or is properly void, no two loads have the same ticket number, each load that says `same` has a previous one, and the loads come to each total that's stated. A good load has a ticket number, a known member and grade, a weight within the limits, and a yield that's within them or says `same`.
+- Each row becomes one load, with that row's number, member, weight, grade and any typed yield, or one void ticket, with its number, member and note.
+- A load that says `same` has the yield of its member's previous load, and records the ticket that was really sampled.
+- If the payout goes ahead both ways, everyone is paid or owes exactly what they would with those yields typed in.
+- If the tickets are accepted, other members' tickets never decide the yield of someone's load.
 - The order of the tickets can't decide whether the payout is held up, or change what anyone is paid or owes.
 - Nobody is paid while the number or the weight of the loads differs from a total in the terms.
 - Once the terms are accepted, totals that agree never hold up a payout or change what anyone is paid, whatever the order of the tickets. That terms with good totals are accepted is only tested.
@@ -117,11 +126,12 @@ The proofs start from the rows of the files, and end at the figures that the she
 
 **Only tested**
 - Splitting a file into rows and cells, with no row lost and whatever their order, and reading a figure or a number.
+- Which problems are listed, and on which lines.
 - That good terms are accepted, and the refusal of a name, a member number or a total that's given twice.
 - That the order of the rows in the terms changes no amount, and that the receipts named by `--receipts` are the ones that are used.
 - That Python gives the right shares, so that a good season is paid, and that the run exits with 4 if Python fails or dies.
-- The text of the sheet, the statements, the totals and the messages. That includes printing the proved figures, adding them up for the sheet, the totals and a statement's pot, the order of a member's receipts, the note about a tie, and putting each statement in the right file.
+- The text of the sheet, the statements, the totals and the messages. That includes printing the proved figures, adding them up for the sheet, the totals and a statement's pot, the order of a member's receipts, the note about a tie, the lines about loads that weren't sampled, and putting each statement in the right file.
 - Which form the sheet takes, and that both forms have the same names and amounts.
 - That the folder appears whole or not at all and never replaces another, which is tried with kills, power cuts, a failing disk and two runs at once.
 
-The tests shuffle generated seasons, with void tickets, duplicates, impossible yields, totals, fees and receipts, and compare every figure that's written with a plain model. They also check a season of 100,000 tickets and 50,000 receipts against exact fractions. A million tickets for 50,000 members took about 12 seconds and 810 MB, and with two fees and a million receipts, about 17 seconds and 890 MB.
+The tests shuffle generated seasons, with void tickets, duplicates, impossible yields, `same`, totals, fees and receipts, and compare every figure that's written with a plain model. They also check a season of 100,000 tickets and 50,000 receipts against exact fractions. A million tickets for 50,000 members took about 12 seconds and 880 MB, with or without `same`, and with two fees and a million receipts too, about 24 seconds and 900 MB.

@@ -6,4 +6,4 @@ ticket,member,kg,yield,grade,status,note
 104,1,1525,22.1,virgin,,
 105,12,3080,19.85,extra virgin,,
 106,5,740,24.3,lampante,,Picked off the ground
-107,2,1190,20.7,virgin,,
+107,2,1190,same,virgin,,
