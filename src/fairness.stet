@@ -96,11 +96,6 @@ proof fn rows_are_read_in_any_order(first: [Row], second: [Row], terms: Terms) {
     b,
     row => weighing_on(row, terms) is not none or voided_on(row, terms) is not none,
   )
-  permutation_all(
-    b,
-    a,
-    row => weighing_on(row, terms) is not none or voided_on(row, terms) is not none,
-  )
   one = weighings_on(first, terms)
   other = weighings_on(second, terms)
   if can_have_yields(one) { yields_ignore_order(one, other) }
@@ -219,11 +214,6 @@ pub proof fn same_is_as_if_typed_in(first: [Row], second: [Row], terms: Terms) {
   if vet(first, terms) returns one
       and vet(second, terms) returns other
       and is_permutation(typed, one.loads.map(load => typed_in(load))) {
-    permutation_all(
-      typed,
-      one.loads.map(load => typed_in(load)),
-      each => each.oil_yield is not none,
-    )
     typed_yields_are_kept(typed)
     permutation_map(other.loads, loads_for(typed), load => typed_in(load))
   }

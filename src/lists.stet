@@ -25,10 +25,3 @@ pub proof fn filter_map_is<T: Exact, U: Exact>(items: [T], f: fn(T) -> U?, resul
     filter_map_is(items[..items.size - 1], f, results[..items.size - 1])
   }
 }
-
-pub proof fn filter_map_undone<T: Exact, U: Exact>(items: [T], f: fn(T) -> U?, undo: fn(U) -> T) {
-  require every item in items { f(item) is some(made) and undo(made) == item }
-  claim items.filter_map(f).map(undo) == items
-
-  if items.size > 0 { filter_map_undone(items[..items.size - 1], f, undo) }
-}

@@ -2,7 +2,7 @@
 // it didn't takes the yield of its member's previous load. That goes by ticket number, since the
 // order of the rows must never move a cent.
 import ./amounts { Weight, Yield }
-import ./lists { filter_map_is, filter_map_undone, permutation_filter_map }
+import ./lists { filter_map_is, permutation_filter_map }
 import ./terms { Grade }
 
 // A load as its ticket gives it. It has no yield if the ticket says "same".
@@ -147,20 +147,9 @@ pub proof fn yields_ignore_order(a: [Weighing], b: [Weighing]) {
   claim can_have_yields(b)
   claim is_permutation(loads_for(a), loads_for(b))
 
-  permutation_distinct(a, b, weighing => weighing.ticket)
-  prove every weighing in a { load_for(weighing, a) == load_for(weighing, b) } by {
-    only_own_loads_count(weighing, a, b)
-  }
+  prove every weighing in a { load_for(weighing, a) == load_for(weighing, b) }
 
-  prove loads_for(a) == a.filter_map(weighing => load_for(weighing, b))
   permutation_filter_map(a, b, weighing => load_for(weighing, b))
-}
-
-proof fn only_own_loads_count(weighing: Weighing, a: [Weighing], b: [Weighing]) {
-  require a.all_distinct(each => each.ticket)
-  require every each in a { each.member != weighing.member or b.has(each) }
-  require every each in b { each.member != weighing.member or a.has(each) }
-  claim sample_for(weighing, a) == sample_for(weighing, b)
 }
 
 pub proof fn others_are_ignored(a: [Weighing], b: [Weighing], member: Int) {
@@ -183,8 +172,6 @@ pub proof fn others_are_ignored(a: [Weighing], b: [Weighing], member: Int) {
 
   prove every each in a {
     if each.member == member { load_for(each, a) == load_for(each, b) }
-  } by {
-    only_own_loads_count(each, a, b)
   }
 }
 
@@ -193,9 +180,6 @@ pub proof fn typed_yields_are_kept(all: [Weighing]) {
   claim loads_for(all).map(load => typed_in(load)) == all
 
   prove every each in all { sample_for(each, all) == each }
-  prove every each in all { load_for(each, all) is some(load) and typed_in(load) == each }
-
-  filter_map_undone(all, each => load_for(each, all), load => typed_in(load))
 }
 
 // Whether `previous` is the load just before `load`, of those that its member brought.
@@ -219,7 +203,6 @@ pub proof fn previous_yield_is_taken(all: [Weighing], previous: Load, load: Load
       and loads_for(all).has(sampled)
       and sampled.ticket == sample.ticket
       and sampled.member == load.member
-    prove sample.ticket <= before.ticket
     prove sample_for(before, all) == sample
   }
 }
