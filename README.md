@@ -85,20 +85,20 @@ The costs may exceed the sales, but a pot below zero stops the payout. So do sal
 | 4 | Python's shares were wrong, or didn't come. |
 
 ## What's proved, and what's tested
-The proofs start from the rows of the files, and end at the figures that the sheet and the statements are written from. They rely on the code that reads a cell as a number, which is only tested.
+The proofs start from the rows of the files, and end at the figures that the sheet and the statements are written from. They cover vetting each file, and working out the money. Reading a cell as a number, and handing the vetted files from one step to the next, are only tested. The proofs don't rule out a crash, such as from a sum that overflows.
 
 **The terms and the tickets**
-- Terms that are accepted have every sale, cost, fee and grade in their rows, once each and with its own figure. Their limits on yield come from their rows too.
-- They have every member number in their rows and no other, each with a name that's given for that number.
-- They have every total in their rows, with its own figure, and no other. That relies on each row having its own line number, which is only tested.
+- Every sale, cost, fee and grade in the terms counts once, with the figure on its row. The limits on yield are the ones that the terms give.
+- No member is left out or made up, and each has the name that's given with their number.
+- No total is left out, made up or given another row's figure.
 - The tickets are accepted exactly when every row is a good load or is properly void, no two loads have the same ticket number, each load that says `same` has a previous one, and the loads come to each total that's stated. A good load has a ticket number, a known member and grade, a weight within the limits, and a yield that's within them or says `same`.
-- Each row becomes one load, with that row's number, member, weight, grade and any typed yield, or one void ticket, with its number, member and note.
+- Each row of the tickets becomes one load or one void ticket. A load keeps its row's number, member, weight, grade and any typed yield. A void ticket keeps its number, member and note.
 - A load that says `same` has the yield of its member's previous load, and records the ticket that was really sampled.
-- If the payout goes ahead both ways, everyone is paid or owes exactly what they would with those yields typed in.
-- If the tickets are accepted, other members' tickets never decide the yield of someone's load.
+- Typing that yield in place of `same` never changes what anyone is paid or owes.
+- Another member's ticket never decides the yield of someone's load.
 - The order of the tickets can't decide whether the payout is held up, or change what anyone is paid or owes.
 - Nobody is paid while the number or the weight of the loads differs from a total in the terms.
-- Once the terms are accepted, totals that agree never hold up a payout or change what anyone is paid, whatever the order of the tickets. That terms with good totals are accepted is only tested.
+- Once the terms are accepted, totals that agree never hold up a payout or change what anyone is paid, whatever the order of the tickets.
 
 **The receipts**
 - They're accepted exactly when every row has a receipt number, a known member and kind, and an amount above 0 and up to a trillion, and no two have the same number.
@@ -115,22 +115,25 @@ The proofs start from the rows of the files, and end at the figures that the she
 - Nobody gets more than one spare cent, or is passed over for a smaller remainder, or for an equal one and a higher member number.
 
 **The figures behind a statement**
-- A member's account has all of their own loads, void tickets and receipts, once each, and nobody else's. It has each fee on the weight of those loads, which earn exactly the points that their share is for.
-- The share, the amount rounded down, the remainder, the place in the queue and the number of spare cents are all right. A member's share is the amount rounded down, and a cent more exactly when the spare cents reach their place.
+- The figures cover all of the member's own loads, void tickets and receipts, once each, and nobody else's. Their fees and their share are worked out from those same loads.
+- The working is correct: the share before and after it's rounded down, the remainder, the number of spare cents, and the member's place in the queue for one. They get a spare cent exactly when there are enough to reach their place.
 
 **Saving**
-- A run writes at most one folder, and only after a payout has been worked out. It always asks for the folder to be synced to disk, and never for it to replace another, even an empty one.
+- A run writes at most one folder, and only after a payout has been worked out. It always asks for a save that survives a power cut and replaces no folder, even an empty one.
 - It prints the totals, or exits with 0, only once the save has succeeded. A run that ends at the command line, as `--help` does, may exit with 0 too.
 
-**Checked on every run.** Nothing is proved about the Python. Its shares are checked, and that check is proved to accept the right shares and no others. A sum that overflowed would stop the program, and the proofs don't rule that out.
+**Checked on every run.** Nothing is proved about the Python. Its shares are checked, and a wrong one stops the run. That check is proved to accept the right shares and no others.
 
 **Only tested**
-- Splitting a file into rows and cells, with no row lost and whatever their order, and reading a figure or a number.
-- Which problems are listed, and on which lines.
+- Splitting a file into rows and cells, so that no row is lost or given another's line number, whatever their order.
+- Reading a figure or a number.
+- Which problems are listed, on which lines, and with which exit code.
 - That good terms are accepted, and the refusal of a name, a member number or a total that's given twice.
-- That the order of the rows in the terms changes no amount, and that the receipts named by `--receipts` are the ones that are used.
+- That the order of the rows in the terms changes no amount.
+- That the receipts named by `--receipts` are the ones that are used, and that the run stops when they're refused.
 - That Python gives the right shares, so that a good season is paid, and that the run exits with 4 if Python fails or dies.
-- The text of the sheet, the statements, the totals and the messages. That includes printing the proved figures, adding them up for the sheet, the totals and a statement's pot, the order of a member's receipts, the note about a tie, the lines about loads that weren't sampled, and putting each statement in the right file.
+- The text of the sheet, the statements, the totals and the messages. That includes printing the proved figures and adding them up. On a statement, it also includes each load's kilos of oil, the order of the receipts, and the lines about a tie or a load that wasn't sampled.
+- That a saved folder has the sheet and every member's statement, each in the right file.
 - Which form the sheet takes, and that both forms have the same names and amounts.
 - That the folder appears whole or not at all and never replaces another, which is tried with kills, power cuts, a failing disk and two runs at once.
 
