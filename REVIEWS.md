@@ -22,3 +22,27 @@ Two other gaps were tried, which the owner has already settled. Oil of 100.00 th
 
 ### Harmless refusals
 These hold up the payout, with the line at fault: a line of only spaces, lines that end in CR alone, and the grade `SIZMA` when the terms say `Sızma`, since case follows Unicode's default rules and not Turkish ones.
+
+## 2027-01-06, at a243e06
+**No bug was found.** This review looked where the one above didn't.
+
+### What was tried
+- The statements' own arithmetic, redone from the printed figures alone: 2,466 statements in 390 random seasons. Each load's oil and points, the totals, the pot, the share and its `...`, the remainder, each fee and the last steps all added up, and matched the sheet.
+- A second payout of each of those seasons, with the first entered as advances. Nobody was paid again, and what was owed stayed the same.
+- Nearly 6,000 names made of quotes, separators and signs, which came out the same in both forms of the sheet.
+- 4,000 random corruptions of the example's three files, and figures and numbers around 2^63 and 2^64. Nothing crashed, and no corruption that was refused left a file.
+- Other exports: UTF-16, a byte order mark before quotes or blank lines, a `sep=` line, trailing NULs, and empty receipts.
+- A release built as README.md says, then moved to a path with spaces and accents. It was run through a link, with no environment, and with a stray decimal.py and wrong Python settings.
+- Odd names for the folder, paths with `..`, a mistyped `--receipts`, closed standard streams, and low limits on open files and on file size. The folder was always whole or absent.
+- Other large shapes: 200,000 bad or void tickets, 5,000 sales with 50 fees and 2,000 members, and a note of a million letters each took under a second. 100,000 tickets in 300 grades took 8 s.
+
+### For the owner to decide
+These go on from the four above, with the same season. The program does what README.md and NOTES.md say, and exits with 0.
+
+5. **Should a note that looks like the rest of a figure hold up the payout?** In a file with commas that's typed by hand, a comma in a figure splits it. If `note` is the next column and the row has no last comma, the row still fits. The receipt `1,1,advance,1,200.00` is read as an advance of 1.00 with the note `200.00`, so Ana is paid 449.00 when she should owe 750.00. `400,50` is read as 400.00, though README.md allows a decimal comma and doesn't say to quote it. With the tickets' columns ending in `yield,note`, a yield of `20,9` pays her 450.00 in place of 459.90. The totals catch none of these. Tickets in the example's order of columns are refused, and a figure in quotes is read correctly.
+6. **Should a void that misses its load be pointed out?** Ana's second load, ticket 3 at 20%, is rejected. The treasurer leaves its row and adds `3,1,,,,void,Load rejected`. Ana is paid 600.00 in place of 450.00, and her statement both pays for ticket 3 and lists it as earning nothing. A settled duplicate looks much the same, so this can't simply be refused. She also gets 600.00 if `void` is typed under `note` and not `status`. Totals that leave the load out catch both slips, but the weighbridge's own still count it, so they pass both and refuse the correct file. Likewise, a receipt whose note says `void` is still deducted.
+
+Two sales whose names differ only by a zero-width space also both count, which seems too unlikely to need a decision.
+
+### Harmless refusals
+An empty column with no heading (`the column "" is unknown`), a row of only commas above the header, and a Greek grade in capitals without its accents.
