@@ -478,6 +478,35 @@ test "a yield that can't be worked out holds up the payout" with scenarios {
   })
 }
 
+// Ana and Luis each earn half of the pot.
+const even_loads = "{header_with_status}1,1,1000,20,virgin,,\n2,2,1000,20,virgin,,\n"
+const header_with_note = "receipt,member,kind,amount,note\n"
+
+fn run_season(
+  tickets_text: Str,
+  receipts_text: Str? = none,
+  more_terms: Str = "",
+  out: Str = "out",
+) -> CommandResult {
+  write_file("terms", "{mill_terms}{third_member}{more_terms}")
+  write_file("tickets", tickets_text)
+  text = receipts_text else return run_command("terms tickets {out}")
+  write_file("receipts.csv", text)
+  run_command("terms tickets {out} --receipts receipts.csv")
+}
+
+test "a figure that a comma has split holds up the payout" with scenarios {
+  with_tool(() => {
+    advice = "so retype the figure, or add a word to the note"
+    expect run_season(even_loads, "{header_with_note}1,1,advance,1,200.00\n")
+      == held_for("receipts.csv, line 2: a comma may have split the amount \"1,200.00\", {advice}")
+    expect run_season(
+      "ticket,member,kg,grade,yield,note\n1,1,1000,virgin,20,9\n2,2,1000,virgin,20,\n"
+    ) == held_for("tickets, line 2: a comma may have split the yield \"20,9\", {advice}")
+    expect read_file("out/payouts.csv") is none
+  })
+}
+
 test "a file that can't be read exits with 2" with scenarios {
   with_tool(() => {
     write_file("latin", concat(["Jos", [0xe9]]))
