@@ -1,0 +1,82 @@
+// Slips that a treasurer could make. Each test knows what she meant, and expects the program either
+// to read just that or to hold up the payout.
+import random
+import ./helpers { small_terms }
+import ./receipts
+import ./terms { Terms }
+import ./tickets { Tickets }
+
+fn shuffled<T: Copy>(items: [T], seed: u32) -> List<T> {
+  var mixed = copy items
+  var rng = random.new(seed)
+  rng.shuffle(edit mixed)
+  mixed
+}
+
+table Separator | text: Str {
+  comma         | ","
+  semicolon     | ";"
+  tab           | "\t"
+  bar           | "|"
+}
+
+type Column = kg | yield | amount
+
+// The other cells of a good row, each with its heading.
+fn cells_beside(column: Column) -> List<(Text, Text)> {
+  match column {
+    :kg => [("ticket", "1"), ("member", "1"), ("yield", "20"), ("grade", "virgin"), ("status", "")]
+    :yield => [("ticket", "1"), ("member", "1"), ("kg", "100"), ("grade", "virgin")]
+    :amount => [("receipt", "1"), ("member", "1"), ("kind", "advance")]
+  }
+}
+
+// Returns the figure that counts for a file's only row, in hundredths.
+fn figure_in(text: Str, column: Column) -> Int {
+  agreed = Terms.read(small_terms)
+  match column {
+    :kg => Tickets.read(text, agreed).loads[0].weight.units
+    :yield => Tickets.read(text, agreed).loads[0].oil_yield.units
+    :amount => receipts.read(text, agreed)[0].amount.units
+  }
+}
+
+type Lead = Int where 8 <= it <= 29  // This would pass in any of the columns, if it stood alone.
+type Digits = Int where 0 <= it <= 99
+type Style = tenths | hundredths | thousands | thousands_and_cents
+
+// Returns a figure with a comma in it, and what it means in hundredths.
+fn Style.figure(self, lead: Lead, rest: Digits) -> (Text, Int) {
+  match self {
+    :tenths => ("{lead},{rest % 10}", lead * 100 + rest % 10 * 10)
+    :hundredths => ("{lead},{rest.zero_pad(2)}", lead * 100 + rest)
+    :thousands => ("{lead},{rest.zero_pad(3)}", lead * 100_000 + rest * 100)
+    :thousands_and_cents => ("{lead},{rest.zero_pad(3)}.25", lead * 100_000 + rest * 100 + 25)
+  }
+}
+
+test "a figure with a comma, before the note, is read whole or held up, and never read in part" (
+  lead: Lead,
+  rest: Digits,
+  style: Style,
+  is_quoted: Bool,
+  seed: u32,
+) {
+  column = each(Column.all)
+  separator = each(Separator.all).text
+  (figure, meant) = style.figure(lead, rest)
+
+  // A row that's split has the right number of cells only if it leaves off the blank note.
+  is_split = separator == "," and not is_quoted
+  quote = if is_quoted { `"` } else { "" }
+  typed = if is_split { figure } else { "{quote}{figure}{quote}{separator}" }
+  cells = shuffled(cells_beside(column) + [("{column.name}{separator}note", typed)], seed)
+  text = "{cells.map(cell => cell.0).join(separator)}\n{cells.map(cell => cell.1).join(separator)}"
+  counted = figure_in(text, column) catch held {
+    expect held.problems.map(problem => problem.line) == [2]
+    expect is_split or style is :thousands | :thousands_and_cents
+    return
+  }
+
+  expect counted == meant
+}
