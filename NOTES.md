@@ -18,6 +18,7 @@
 12. Another member's advance or debt never changes what I'm paid or owe.
 13. A load marked `same` earns exactly what it would with that yield typed in.
 14. Another member's ticket never decides the yield of my load.
+15. Nobody is paid while a load's or a receipt's note looks like the rest of the figure before it, whatever the order of the rows.
 
 ## Other rules
 - The terms state the lowest and highest possible yield, with no default.
@@ -37,6 +38,7 @@
 - Every member in the terms gets a row and a statement, even with no loads.
 - Leading zeros don't count in ticket, receipt and member numbers, so 007 duplicates 7. Case doesn't count in grades, kinds, the word `same`, the names of totals or column names.
 - A figure with three places, such as 1.250, is refused, since it may mean 1250.
+- A note that's just a number needs a digit, on either side of its point, so `200.` and `.5` may be the rest of a figure, and `.` isn't.
 - An unknown column is refused, since it may be a misspelled `status`. So is a cell with a line break, since stray quotes may be hiding rows in it.
 - A file's separator is taken from its header alone, and may also be a tab or a bar. Spaces and tabs around a cell don't count, and a control character or a direction mark in one is shown as �.
 - Two sales, two costs, two fees or two grades can't have the same name. Two members can.

@@ -23,7 +23,7 @@ From each share come that member's own fees and receipts, and what's left is the
 **The cooperative's cash covers what's owed until it's collected.** The others are paid in full, so the payouts can come to more than the sales have left in the bank.
 
 ## The files
-All are CSV in UTF-8, with commas or semicolons. Figures have at most two places, after a point or a comma, and no thousands separator or % sign.
+All are CSV in UTF-8, with commas or semicolons. Figures have at most two places, after a point or a comma, and no thousands separator or % sign. **In a file with commas, a decimal comma needs quotes,** as in `"400,50"`.
 
 **The terms** ([example](example/terms.csv)) have the columns `kind`, `name` and `value`.
 
@@ -73,6 +73,8 @@ Once no ticket has a problem of its own, the loads are compared exactly with the
 To settle a ticket, correct it, or set its `status` to `void` and say why in its `note`. A void ticket earns nothing, and its member's statement shows the note, so it still needs a ticket number and a known member. Then run the command again.
 
 Receipts are vetted once the tickets pass. A repeated receipt number, an unknown member or kind, or a cell that can't be read stops the payout in the same way. To settle a receipt, correct it or remove its row.
+
+**A comma may have split a figure.** The receipt `1,1,advance,1,200.00` reads as an advance of 1 with the note `200.00`. So in a file with commas, a load or a receipt is held up when its note is just a number, and the cell before it is a `kg`, `yield` or `amount` of digits alone, in quotes or not. To settle it, retype the figure, as in `1,1,advance,1200.00,`. If the note really is a number, add a word, as in `Cheque 1235`. Some split figures still pass, such as `400,50 euros`, `+1,200.00`, or one that pushes other cells along into columns where they happen to fit.
 
 The costs may exceed the sales, but a pot below zero stops the payout. So do sales, fees and receipts that together exceed a trillion.
 

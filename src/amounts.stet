@@ -29,6 +29,6 @@ pub fn read_number(text: Str) -> Int? {
   if is_digits(text) { text.to_int() } else { none }
 }
 
-fn is_digits(text: Str) -> Bool {
+pub fn is_digits(text: Str) -> Bool {
   not text.is_empty() and text.bytes.all(byte => byte.is_digit())
 }

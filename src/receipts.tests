@@ -52,3 +52,10 @@ test "an amount is above 0, and up to a trillion" {
   expect problems("{header}1,1,debt,{amount}")
     == ["2: \"{amount}\" isn't an amount above 0 and up to a trillion, such as 1250.50"]
 }
+
+test "a receipt's other problems come before a split figure" {
+  expect problems("receipt,member,kind,amount,note\n1,1,oil,0,50\n1,1,oil,5,50") == [
+    `2: "0" isn't an amount above 0 and up to a trillion, such as 1250.50`,
+    "3: receipt 1 is a duplicate of the one on line 2",
+  ]
+}

@@ -14,13 +14,23 @@ pub fn Held.by(take problems: List<Problem>) -> Held {
   Held { problems }
 }
 
-pub type Row { pub readonly line: Int, cells: Map<Text, Text> }
+pub type Row {
+  pub readonly line: Int,
+  pub readonly has_commas: Bool,  // between its cells
+  cells: Map<Text, Text>,         // in the order of the file's columns
+}
 
 // An optional column that the file leaves out reads as blank.
 pub fn Row.cell(self, column: Str) -> Str { @cells.get(column) else "" }
 
+// Returns none if the column is the first, or the file leaves it out.
+pub fn Row.column_before(self, column: Str) -> Str? {
+  at = try @cells.position(column)
+  if at > 0 { @cells.key_at(at - 1) } else { none }
+}
+
 // A row that's moved keeps its cells and changes its line, so proofs about order compare these.
-pub spec fn Row.without_line(self) -> Row { Row { line: 0, cells: @cells } }
+pub spec fn Row.without_line(self) -> Row { Row { ..self, line: 0 } }
 
 pub fn Row.problem(self, take message: Text) -> Problem { Problem { line: @line, message } }
 
@@ -33,7 +43,8 @@ pub fn read(text: Str, required: [Str], optional: [Str] = []) -> List<Row> {
 }
 
 fn read_cells(text: Str, required: [Str], optional: [Str]) -> List<Row> {
-  var reader = csv.named_reader(text, separator_of(text))
+  separator = separator_of(text)
+  var reader = csv.named_reader(text, separator)
   reader.rename_columns(name => unicode.name_key(name))
   problems = header_problems(reader.names, required, optional)
   if not problems.is_empty() { fail Held.by(problems) }
@@ -48,7 +59,9 @@ fn read_cells(text: Str, required: [Str], optional: [Str]) -> List<Row> {
 
     var cells = Map<Text, Text>()
     for at, name in reader.names { cells[name] = tidy(reader.row[at]) }
-    if cells.any((_, cell) => not cell.is_empty()) { rows.push(Row { line: reader.line, cells }) }
+    if cells.any((_, cell) => not cell.is_empty()) {
+      rows.push(Row { line: reader.line, has_commas: separator == ',', cells })
+    }
   }
 
   rows

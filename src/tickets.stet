@@ -2,6 +2,7 @@
 // to get one while any ticket is in doubt.
 import ./amounts { Kilos, Percent, Weight, Yield, read_figure, read_number }
 import ./loads { Load, Weighing, can_have_yields, has_previous, loads_for, with_yields }
+import ./notes { check_note, column_split_into_note }
 import ./rows { Held, Problem, Row }
 import ./terms { Grade, Terms, Totals }
 
@@ -68,9 +69,9 @@ spec fn is_set_aside(row: Row) -> Bool { not row.cell("status").is_empty() }
 
 // What a row says of a load, or none if it's set aside or anything on it is in doubt. This and
 // `voided_on` say what `vet` has to do. They share nothing with it but the reading of a cell, a
-// figure and a grade's name, so that one slip can't change both.
+// figure and a grade's name, and the test for a split figure, so that one slip can't change both.
 pub spec fn weighing_on(row: Row, terms: Terms) -> Weighing? {
-  if is_set_aside(row) { return none }
+  if is_set_aside(row) or column_split_into_note(row) is not none { return none }
   ticket = try read_number(row.cell("ticket"))
   member = try member_on(row, terms)
   weight = try read_figure<Kilos>(row.cell("kg"))
@@ -197,6 +198,8 @@ pub fn vet(stack: [Row], terms: Terms) -> Tickets {
         oil_yield: read_yield(row, terms, is_first: first_tickets.get(member) == ticket),
         grade: read_grade(row, terms),
       })
+
+      check_note(row)
     } catch problem {
       problems.push(problem)
     }

@@ -179,3 +179,9 @@ test "the totals aren't compared while a ticket has a problem of its own" {
   expect problems_against("total,loads,9\ntotal,kg,9", "{two_loads}3,1,0,20,virgin,,")
     == ["4: a weight of 0 kg is impossible"]
 }
+
+test "a load's other problems come before a split figure, and a void ticket has no figures" {
+  text = "ticket,member,status,grade,kg,yield,note\n1,1,,lampante,9,20,9\n2,1,void,virgin,9,20,9"
+  expect problems_of(() => { _ = Tickets.read(text, Terms.read(small_terms)) })
+    == [`2: "lampante" isn't a grade in the terms`]
+}
