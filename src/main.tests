@@ -507,6 +507,19 @@ test "a figure that a comma has split holds up the payout" with scenarios {
   })
 }
 
+test "a receipt that's cut short or lost holds up the payout" with scenarios {
+  with_tool(() => {
+    (receipts_text, found) = each(
+      (some("{receipts_header}1,1,advance,40"), "40.00"),
+      (some("{receipts_header}"), "0.00"),
+      (none, "0.00"),
+    )
+    expect run_season(even_loads, receipts_text, "total,receipts,400.00\n")
+      == held_for("the terms expect receipts of 400.00, but they come to {found}")
+    expect read_file("out/payouts.csv") is none
+  })
+}
+
 test "a file that can't be read exits with 2" with scenarios {
   with_tool(() => {
     write_file("latin", concat(["Jos", [0xe9]]))
