@@ -11,8 +11,9 @@ pub type Weight = Kilos where 0 < it <= 1_000_000
 pub type Yield = Percent where 0 < it <= 100
 pub type Premium = Percent where -100 <= it <= 1000
 
-// A season's weight is only compared, so it needs no upper limit.
+// A season's totals are only compared, so they need no upper limit.
 pub type TotalWeight = Kilos where it >= 0
+pub type TotalAmount = Money where it >= 0
 
 // Reads a figure with a decimal point or a decimal comma. It may have at most two places, because
 // "1.250" and "1,250" mean a thousand times more in some countries than in others.

@@ -1,7 +1,7 @@
 // The season's terms: what came in, what the members agreed on, and who they are.
 import unicode
 import ./amounts {
-  Amount, Kilos, Money, Percent, Premium, TotalWeight, Yield, read_figure, read_number,
+  Amount, Kilos, Money, Percent, Premium, TotalAmount, TotalWeight, Yield, read_figure, read_number,
 }
 import ./rows { Held, Problem, Row }
 
@@ -9,8 +9,8 @@ pub data Entry { name: Text, amount: Amount }
 pub data Grade { name: Text, premium: Premium }
 pub data Member { number: Int, name: Text }
 
-// What the weighbridge says the season's loads come to. The terms needn't state either.
-pub data Totals { loads: Int? = none, weight: TotalWeight? = none }
+// What the season's loads and receipts should come to. The terms needn't state any of these.
+pub data Totals { loads: Int? = none, weight: TotalWeight? = none, receipts: TotalAmount? = none }
 
 pub type Terms {
   pub readonly season: Text,
@@ -107,6 +107,7 @@ spec fn is_total(row: Row, name: Str) -> Bool {
 spec fn gives_total(row: Row, totals: Totals) -> Bool {
   (totals.loads is some(count) and gives_loads(row, count))
     or (totals.weight is some(weight) and gives_weight(row, weight))
+    or (totals.receipts is some(amount) and gives_receipts(row, amount))
 }
 
 spec fn gives_loads(row: Row, count: Int) -> Bool {
@@ -115,6 +116,10 @@ spec fn gives_loads(row: Row, count: Int) -> Bool {
 
 spec fn gives_weight(row: Row, weight: Kilos) -> Bool {
   is_total(row, "kg") and read_figure<Kilos>(row.cell("value")) == weight
+}
+
+spec fn gives_receipts(row: Row, amount: Money) -> Bool {
+  is_total(row, "receipts") and read_figure<Money>(row.cell("value")) == amount
 }
 
 fn from_rows(stack: [Row], has_semicolons: Bool) -> Terms {
@@ -158,6 +163,10 @@ fn from_rows(stack: [Row], has_semicolons: Bool) -> Terms {
     stack.any(row => gives_weight(row, weight))
   }
 
+  claim if succeeds and result.totals.receipts is some(amount) {
+    stack.any(row => gives_receipts(row, amount))
+  }
+
   claim if succeeds and stack.all_distinct(row => row.line) {
     every row in stack {
       if is_kind(row, "total") { gives_total(row, result.totals) }
@@ -196,6 +205,10 @@ fn from_rows(stack: [Row], has_semicolons: Bool) -> Terms {
       stack.any(each => gives_weight(each, weight))
     }
 
+    invariant if draft.totals.receipts is some(amount) {
+      stack.any(each => gives_receipts(each, amount))
+    }
+
     invariant every _, line in draft.first_lines { stack[..at].any(each => each.line == line) }
     invariant if draft.totals.loads is not none {
       draft.first_lines.has(unicode.name_key("the total of loads"))
@@ -203,6 +216,10 @@ fn from_rows(stack: [Row], has_semicolons: Bool) -> Terms {
 
     invariant if draft.totals.weight is not none {
       draft.first_lines.has(unicode.name_key("the total of kg"))
+    }
+
+    invariant if draft.totals.receipts is not none {
+      draft.first_lines.has(unicode.name_key("the total of receipts"))
     }
 
     invariant if problems.is_empty() and stack.all_distinct(each => each.line) {
@@ -287,7 +304,13 @@ fn Draft.add(edit self, row: Row) {
           else fail row.problem("\"{value}\" isn't a weight of 0 or more, such as 1318400.50")
         @totals.weight = weight
       }
-      else => fail row.problem("a total's name must be loads or kg")
+      "receipts" => {
+        @note_once(row, "the total of receipts")
+        amount = read_total_amount(value)
+          else fail row.problem("\"{value}\" isn't an amount of 0 or more, such as 1250.50")
+        @totals.receipts = amount
+      }
+      else => fail row.problem("a total's name must be loads, kg or receipts")
     }
   }
 }
@@ -296,6 +319,7 @@ fn read_amount(text: Str) -> Amount? { Amount.of(try read_figure<Money>(text)) }
 fn read_premium(text: Str) -> Premium? { Premium.of(try read_figure<Percent>(text)) }
 fn read_yield(text: Str) -> Yield? { Yield.of(try read_figure<Percent>(text)) }
 fn read_total_weight(text: Str) -> TotalWeight? { TotalWeight.of(try read_figure<Kilos>(text)) }
+fn read_total_amount(text: Str) -> TotalAmount? { TotalAmount.of(try read_figure<Money>(text)) }
 
 // Refuses a second row for the same thing, which would count it twice or hide the first.
 fn Draft.note_once(edit self, row: Row, what: Str) {

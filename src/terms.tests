@@ -103,8 +103,8 @@ test "a total can't be given twice, even with the same value" {
 
 test "a total with another name isn't skipped" {
   expect problems_with("total,kilos,5\ntotal,kilos,5\ntotal,,5") == [
-    "13: a total's name must be loads or kg",
-    "14: a total's name must be loads or kg",
+    "13: a total's name must be loads, kg or receipts",
+    "14: a total's name must be loads, kg or receipts",
     "15: the name is blank",
   ]
 }
@@ -119,6 +119,19 @@ test "a total of kg is a figure that isn't negative" {
   value = each("", "-0.01", "1.250", "5 kg", "99999999999999999999")
   expect problems_with("total,kg,{value}")
     == ["13: \"{value}\" isn't a weight of 0 or more, such as 1318400.50"]
+}
+
+test "a total of receipts is an amount of 0 or more, even above a trillion" {
+  (value, cents) = each(("0", 0), (`"750,5"`, 75_050), ("1000000000000.01", 100_000_000_000_001))
+  expect Terms.read("{small_terms}Total,Receipts,{value}").totals.receipts?.units == cents
+}
+
+test "a total of receipts can't be anything else, or be given twice" {
+  value = each("", "-0.01", "1.250", "5 EUR", "99999999999999999999")
+  expect problems_with("total,receipts,{value}\ntotal,RECEIPTS,5") == [
+    "13: \"{value}\" isn't an amount of 0 or more, such as 1250.50",
+    "14: the total of receipts is already on line 13",
+  ]
 }
 
 test "a fee is an amount, and may share its name with a cost" {
