@@ -8,7 +8,7 @@ import ./ledger {
   Bill, Ledger, NoPot, fees_due, is_bill_of, is_payable, pot_due, received_as, received_by,
 }
 import ./loads { Load }
-import ./receipts { Receipt, belong_to_members }
+import ./receipts { Receipt, belong_to_members, come_to_their_total }
 import ./rows { Held, Problem }
 import ./shares { Points }
 import ./terms { Member, Terms }
@@ -61,6 +61,9 @@ pub type Payout {
   claim every balance in @balances {
     (balance.paid >= 0 and balance.owed == 0) or (balance.paid == 0 and balance.owed > 0)
   }
+
+  // Nobody is paid while the receipts differ from their total, even if there's no file of them.
+  claim come_to_their_total(@receipts, @tickets.terms)
 
   // The shorter sheet and statements have no fee or receipt to leave out.
   claim @is_itemized or (@tickets.terms.fees.is_empty() and @receipts.is_empty())

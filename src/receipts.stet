@@ -16,6 +16,12 @@ pub spec fn belong_to_members(receipts: [Receipt], terms: Terms) -> Bool {
   every receipt in receipts { terms.members.any(member => member.number == receipt.member) }
 }
 
+// The amounts come to the total that the terms state, if they state one.
+pub spec fn come_to_their_total(receipts: [Receipt], terms: Terms) -> Bool {
+  total = terms.totals.receipts else return true
+  receipts.sum(receipt => receipt.amount.units) == total.units
+}
+
 // Fails with the first problem of every receipt that has one.
 pub fn read(text: Str, terms: Terms) -> List<Receipt> {
   claim if succeeds { belong_to_members(result, terms) }
