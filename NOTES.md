@@ -11,8 +11,8 @@
 5. Nobody is paid while a ticket is duplicated, has an impossible yield, says `same` with no previous load or can't be read, or while a receipt is duplicated or can't be read.
 6. My statement shows all my tickets and receipts and nobody else's, working that leads to what I'm paid or owe, and the same amount as the payout sheet.
 7. A payout is written whole or not at all, and never over an earlier one.
-8. Nobody is paid while the loads differ from a total that the terms state.
-9. Totals that agree never hold up a payout or change what anyone is paid, whatever the order of the tickets.
+8. Nobody is paid while the loads or the receipts differ from a total that the terms state.
+9. Totals that agree never hold up a payout or change what anyone is paid, whatever the order of the rows.
 10. The sheet has the same names and amounts in either form, with commas or with semicolons.
 11. My share, less my own fees and receipts, is exactly what I'm paid or what I owe, never both, whatever the order of the rows.
 12. Another member's advance or debt never changes what I'm paid or owe.
@@ -33,7 +33,8 @@
 - Only a member's first load can lack a previous one, and that's a problem with its yield, listed with the other tickets' problems. A `same` isn't listed just because the load before it has a problem, so long as that load's ticket number and member can be read and its status is blank.
 - A void ticket needs a known member, so that its note reaches whoever lost the load.
 - The terms may state a total of `loads` and a total of `kg`, once each. `loads` is digits alone, and `kg` is a figure that may be above the limit for one load. Either may be 0, and neither may be negative.
-- The totals are compared exactly with the loads, once no ticket has a problem of its own, and before points are counted. Each that differs is one problem with the tickets' file as a whole, loads first. Void tickets count toward neither, and a load that earns no points counts toward both.
+- Those two totals are compared exactly with the loads, once no ticket has a problem of its own, and before points are counted. Each that differs is one problem with the tickets' file as a whole, loads first. Void tickets count toward neither, and a load that earns no points counts toward both.
+- A total of `receipts` is a figure of 0 or more, which may be above a trillion. A difference names no file, since there may be none. Stating it doesn't bring the longer totals, sheet and statements.
 - The sheet has semicolons and decimal commas when the terms' header is separated by semicolons, and otherwise commas and points. Nothing else has a say, and the statements and the printed totals always have points.
 - Every member in the terms gets a row and a statement, even with no loads.
 - Leading zeros don't count in ticket, receipt and member numbers, so 007 duplicates 7. Case doesn't count in grades, kinds, the word `same`, the names of totals or column names.
@@ -43,7 +44,7 @@
 - A file's separator is taken from its header alone, and may also be a tab or a bar. Spaces and tabs around a cell don't count, and a control character or a direction mark in one is shown as �.
 - Two sales, two costs, two fees or two grades can't have the same name. Two members can.
 - A void ticket's weight, yield and grade aren't read, and it isn't a duplicate of anything.
-- Every file is read before any is vetted, so one that can't be read always exits with 2. Then come the terms, the tickets, the receipts, the points and the pot, and the first of those with a problem ends the run. Only the first problem on each row is listed. A file that isn't well-formed CSV is reported at its first fault.
+- Every file is read before any is vetted, so one that can't be read always exits with 2. Then come the terms, the tickets, the receipts, their total, the points and the pot, and the first of those with a problem ends the run. Only the first problem on each row is listed. A file that isn't well-formed CSV is reported at its first fault.
 - A pot below zero holds up the payout, and so does a season in which nothing earns points. With no fee and no `--receipts`, costs above the sales are a problem with the terms. Otherwise a problem with the pot names no file. Amounts can't be negative, so a refund is entered as a cost.
 - To keep the whole-number check in range, the sales, fees and receipts together may come to a trillion, and so may the costs. A receipt above a trillion is a bad cell. A load may come to 1,000,000 kg, and a season to about 922 million points. A premium is from -100% to 1000%.
 - Python has ten minutes to answer.

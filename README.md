@@ -36,11 +36,11 @@ All are CSV in UTF-8, with commas or semicolons. Figures have at most two places
 | grade | its name | its premium in percent, negative for a discount | one or more |
 | yield | `lowest` or `highest` | the limit of what's possible, in percent | one of each |
 | member | their name | their member number | one or more |
-| total | `loads` or `kg` | the season's number of loads, or their weight | at most one of each |
+| total | `loads`, `kg` or `receipts` | the season's number of loads, their weight, or the amounts of all receipts together | at most one of each |
 
 Each fee is worked out once on the total weight of a member's loads, and rounded down to the cent. Void tickets bear no fee, and loads that earn no points do.
 
-**Give both totals,** from the weighbridge's own record and not from the tickets' file. Without them, a lost row, a load entered under two numbers or an extra zero on a weight is paid as it stands. Void tickets count toward neither total, and a load whose grade earns no points counts toward both. The totals can't catch slips that cancel out, or a wrong member, grade or yield.
+**Give the totals of `loads` and `kg`,** from the weighbridge's own record and not from the tickets' file. Without them, a lost row, a load entered under two numbers or an extra zero on a weight is paid as it stands. Void tickets count toward neither total, and a load whose grade earns no points counts toward both. The totals can't catch slips that cancel out, or a wrong member, grade or yield.
 
 **The tickets** ([example](example/tickets.csv)) have the columns `ticket` (a whole number), `member` (their number), `kg`, `yield` (oil, as a percentage of the weight) and `grade`. They may also have `status` and `note`.
 
@@ -55,6 +55,8 @@ Each fee is worked out once on the total weight of a member's loads, and rounded
 | oil | the price of oil taken home | yes |
 | advance | money already paid for this season, including an earlier payout | no |
 | debt | what's still owed from an earlier season | no |
+
+**Give the total of `receipts`,** from the cooperative's books and not from the receipts' file. It covers all three kinds, and may be 0. Without it, a receipt that's lost or cut short is paid to its member again.
 
 **Oil on a receipt mustn't also be entered as a sale.** The receipt already puts it in the pot, so it would be shared out twice, and the program can't tell.
 
@@ -73,6 +75,8 @@ Once no ticket has a problem of its own, the loads are compared exactly with the
 To settle a ticket, correct it, or set its `status` to `void` and say why in its `note`. A void ticket earns nothing, and its member's statement shows the note, so it still needs a ticket number and a known member. Then run the command again.
 
 Receipts are vetted once the tickets pass. A repeated receipt number, an unknown member or kind, or a cell that can't be read stops the payout in the same way. To settle a receipt, correct it or remove its row.
+
+Once no receipt has a problem of its own, their amounts are compared exactly with their total in the terms, as in `the terms expect receipts of 400.00, but they come to 40.00`. Without `--receipts`, they come to 0.00. To settle a difference, name the file, put back or correct the receipt, or correct the total.
 
 **A comma may have split a figure.** The receipt `1,1,advance,1,200.00` reads as an advance of 1 with the note `200.00`. So in a file with commas, a load or a receipt is held up when its note is just a number, and the cell before it is a `kg`, `yield` or `amount` of digits alone, in quotes or not. To settle it, retype the figure, as in `1,1,advance,1200.00,`. If the note really is a number, add a word, as in `Cheque 1235`. Some split figures still pass, such as `400,50 euros`, `+1,200.00`, or one that pushes other cells along into columns where they happen to fit.
 
@@ -106,9 +110,10 @@ The proofs start from the rows of the files, and end at the figures that the she
 - They're accepted exactly when every row has a receipt number, a known member and kind, and an amount above 0 and up to a trillion, and no two have the same number.
 - Each row becomes one receipt, with that row's number, member, kind, amount and note.
 - Their order can't decide whether the payout is held up, or change what anyone is paid or owes.
+- Nobody is paid while their amounts differ from their total in the terms.
 
 **The money**
-- Once the files are accepted, the payout is held up exactly when the tickets earn no points or too many, the pot is below zero, or the sales, fees and receipts exceed a trillion.
+- Once the files are accepted, the payout is held up exactly when the receipts differ from their total, the tickets earn no points or too many, the pot is below zero, or the sales, fees and receipts exceed a trillion.
 - The pot is the sales, plus everyone's fees and oil, less the costs. Each fee is worked out on the total weight of a member's own loads, and rounded down.
 - A member's share, less their own fees and receipts, is exactly what they're paid or what they owe, never both. Nobody is paid more than their share, or owes more than their own fees and receipts.
 - If the payout goes ahead, another member's advance or debt never changes what someone is paid or owes.

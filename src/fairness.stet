@@ -6,7 +6,7 @@ import ./loads {
   Load, Weighing, can_have_yields, is_just_before, loads_for, others_are_ignored,
   previous_yield_is_taken, typed_in, typed_yields_are_kept, yields_ignore_order,
 }
-import ./receipts { Receipt, receipt_on }
+import ./receipts { Receipt, come_to_their_total, receipt_on }
 import ./payout { Payout, points_earned, total_earned }
 import ./rows { Row }
 import ./terms { Terms, Totals }
@@ -155,6 +155,12 @@ pub proof fn order_of_receipts_is_ignored(first: [Row], second: [Row], terms: Te
     b.filter_map(row => receipt_on(row, terms)),
     receipt => receipt.number,
   )
+}
+
+// Nor can it decide whether they come to their total.
+pub proof fn total_of_receipts_ignores_order(one: [Receipt], other: [Receipt], terms: Terms) {
+  require is_permutation(one, other)
+  claim come_to_their_total(one, terms) == come_to_their_total(other, terms)
 }
 
 proof fn lines_of_receipts_are_ignored(stack: [Row], terms: Terms) {

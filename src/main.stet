@@ -10,7 +10,7 @@ import system
 import ./division { WrongShares }
 import ./ledger { NoPot }
 import ./payout { Payout }
-import ./receipts { Receipt }
+import ./receipts { Receipt, WrongTotal }
 import ./rows { Held }
 import ./sheet
 import ./statement
@@ -103,6 +103,7 @@ fn work_out(options: Options) -> Payout {
 
   Payout.of(vetted, given) catch e {
     fail match e {
+      WrongTotal(problem) => held_up([problem.reason])
       Held(held) => held_by(options.tickets, held)
       NoPot(problem) => held_up([problem.reason])
       WrongShares(_) => no_shares("Python's shares failed the whole-number check")

@@ -520,6 +520,32 @@ test "a receipt that's cut short or lost holds up the payout" with scenarios {
   })
 }
 
+test "the receipts' total comes after their own problems, and before the points" with scenarios {
+  with_tool(() => {
+    no_points = "{header}1,1,1000,20,rejected\n"
+    total = "total,receipts,400\n"
+    expect run_season(no_points, "{receipts_header}1,9,oil,40", total)
+      == held_for(`receipts.csv, line 2: "9" isn't the number of a member in the terms`)
+    expect run_season(no_points, "{receipts_header}1,1,oil,1400.05", total)
+      == held_for("the terms expect receipts of 400.00, but they come to 1400.05")
+  })
+}
+
+test "a total of receipts that agrees changes nothing that's printed or written" with scenarios {
+  with_tool(() => {
+    (receipts_text, total) = each(
+      (some("{receipts_header}1,1,advance,400\n2,2,oil,30\n3,3,debt,0.5"), "430.50"),
+      (none, "0"),
+    )
+    stated = run_season(even_loads, receipts_text, "total,receipts,{total}\n")
+    plain = run_season(even_loads, receipts_text, out: "plain")
+    expect stated == CommandResult { stdout: plain.stdout.replace("in plain", "in out") }
+    for name in ["payouts.csv", "statements/member-1.txt", "statements/member-3.txt"] {
+      expect read_file("out/{name}") is some(text) and read_file("plain/{name}") == text
+    }
+  })
+}
+
 test "a file that can't be read exits with 2" with scenarios {
   with_tool(() => {
     write_file("latin", concat(["Jos", [0xe9]]))

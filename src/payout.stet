@@ -8,7 +8,7 @@ import ./ledger {
   Bill, Ledger, NoPot, fees_due, is_bill_of, is_payable, pot_due, received_as, received_by,
 }
 import ./loads { Load }
-import ./receipts { Receipt, belong_to_members, come_to_their_total }
+import ./receipts { Receipt, WrongTotal, belong_to_members, check_total, come_to_their_total }
 import ./rows { Held, Problem }
 import ./shares { Points }
 import ./terms { Member, Terms }
@@ -95,13 +95,22 @@ pub fn Payout.of(take tickets: Tickets, take given: List<Receipt>? = none) -> Pa
     result.tickets == old tickets and result.receipts == (old given else [])
   }
 
-  // Vetted tickets are held up only if they earn no points, or more than fit.
-  claim (fails Held) == not (0 < total_earned(old tickets) <= Int.max_value())
+  // The receipts hold it up only if they differ from their total.
+  spec agrees = come_to_their_total(old given else [], old tickets.terms)
+  claim (fails WrongTotal) == not agrees
+
+  // Then vetted tickets are held up only if they earn no points, or more than fit.
+  claim (fails Held) == (agrees and not (0 < total_earned(old tickets) <= Int.max_value()))
 
   // After that, only the pot and the limit of a trillion can hold it up. What a member owes can't.
   claim (fails NoPot)
-    == (0 < total_earned(old tickets) <= Int.max_value()
+    == (agrees
+      and 0 < total_earned(old tickets) <= Int.max_value()
       and not is_payable(old tickets, old given else []))
+
+  is_itemized = given is not none or not tickets.terms.fees.is_empty()
+  receipts = given else []
+  check_total(receipts, tickets.terms)
 
   members = tickets.terms.members
   points = points_by_member(tickets.loads, members) else fail too_many_points()
@@ -110,8 +119,6 @@ pub fn Payout.of(take tickets: Tickets, take given: List<Receipt>? = none) -> Pa
     fail held("no ticket earns any points, so there's nobody to pay")
   }
 
-  is_itemized = given is not none or not tickets.terms.fees.is_empty()
-  receipts = given else []
   Ledger { bills, pot } = Ledger.of(tickets, receipts)
   proposed = calculator.ask_for_shares(pot, deliveries_by_member(tickets))
   division = Division.of(pot, points, total, proposed)

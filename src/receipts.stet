@@ -110,6 +110,21 @@ pub fn vet(stack: [Row], terms: Terms) -> List<Receipt> {
   receipts
 }
 
+// The failure that holds up a payout when the receipts differ from their total. It names no file,
+// since there may be none.
+pub data WrongTotal { reason: Text }
+
+pub fn check_total(receipts: [Receipt], terms: Terms) {
+  expected = terms.totals.receipts else return
+
+  // It's an i128 because the receipts aren't yet known to be within a trillion together.
+  cents = receipts.sum(receipt => i128(receipt.amount.units))
+  if cents != expected.units {
+    found = "{cents / 100}.{Int(cents % 100).zero_pad(2)}"
+    fail WrongTotal { reason: "the terms expect receipts of {expected}, but they come to {found}" }
+  }
+}
+
 fn read_receipt_number(row: Row) -> Int {
   cell = row.cell("receipt")
   read_number(cell) else fail row.problem("\"{cell}\" isn't a receipt number")

@@ -59,3 +59,13 @@ test "a receipt's other problems come before a split figure" {
     "3: receipt 1 is a duplicate of the one on line 2",
   ]
 }
+
+test "a total is compared exactly, even with receipts that come to more than money can hold" {
+  stack = List.filled_by(100_000, number => {
+    Receipt { number, member: 1, kind: :debt, amount: 1_000_000_000_000, note: "" }
+  })
+
+  expect check_total(stack, Terms.read("{small_terms}total,receipts,0")) fails WrongTotal {
+    reason: "the terms expect receipts of 0.00, but they come to 100000000000000000.00",
+  }
+}

@@ -2,7 +2,7 @@
 import random
 import ./helpers { problems_of, small_payout, small_terms }
 import ./payout { Payout }
-import ./receipts
+import ./receipts { WrongTotal }
 import ./rows { Held }
 import ./sheet
 import ./statement
@@ -595,4 +595,35 @@ test "the order of the terms changes nothing in the sheet or the summary" (
   (first, second) = (season.payout(seed), season.payout_from(lines, seed))
   expect sheet.as_csv(first) == sheet.as_csv(second)
   expect sheet.summary(first) == sheet.summary(second)
+}
+
+test "in any order, a total of receipts shows one that's lost or mistyped, and else changes nothing" (
+  season: Season,
+  chit: Chit,
+  typed: ChitCents?,
+  seed: u32,
+) {
+  others = season.chits else []
+  whole = Season { ..season, chits: others + [chit] }
+  rest = others.sum(each => Int(each.cents))
+  total = two_places(rest + chit.cents)
+  lines = whole.terms_lines() + ["total,receipts,{total}"]
+  if typed != chit.cents {
+    chits = if typed is some(cents) {
+      some(others + [Chit { ..chit, cents }])
+    } else {
+      season.chits
+    }
+
+    found = two_places(rest + (typed else 0))
+    var reason = ""
+    _ = Season { ..season, chits }.payout_from(lines, seed) catch WrongTotal(e) {
+      reason = e.reason
+    }
+
+    expect reason == "the terms expect receipts of {total}, but they come to {found}"
+  }
+
+  if model(whole.pot(), whole.loads()) is none { return }
+  expect whole.payout_from(lines, seed).accounts() == whole.payout(seed).accounts()
 }
