@@ -546,6 +546,21 @@ test "a total of receipts that agrees changes nothing that's printed or written"
   })
 }
 
+test "a void that misses its load or its receipt holds up the payout" with scenarios {
+  with_tool(() => {
+    load = "3,1,1000,20,virgin,,"
+    in_note = `the note begins with "void", but a note can't void anything`
+    expect run_season("{even_loads}{load}VOID - rejected\n")
+      == held_for("tickets, line 4: {in_note}")
+    expect run_season("{even_loads}3,1,,,,void,Load rejected\n{load}\n") == held_for(
+      "tickets, line 4: ticket 3 still counts on line 5, as this voids only its own row"
+    )
+    expect run_season(even_loads, "{header_with_note}1,1,advance,400,void\n")
+      == held_for("receipts.csv, line 2: {in_note}")
+    expect read_file("out/payouts.csv") is none
+  })
+}
+
 test "a file that can't be read exits with 2" with scenarios {
   with_tool(() => {
     write_file("latin", concat(["Jos", [0xe9]]))
