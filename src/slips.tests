@@ -3,6 +3,7 @@
 import random
 import ./helpers { small_terms }
 import ./receipts
+import ./rows { Problem }
 import ./terms { Terms }
 import ./tickets { Tickets }
 
@@ -79,4 +80,70 @@ test "a figure with a comma, before the note, is read whole or held up, and neve
   }
 
   expect counted == meant
+}
+
+type MemberNumber = Int where 1 <= it <= 2
+
+// The word "void" in any case, and whatever the treasurer goes on to write.
+data Remark { capitals: [Bool; 4], ending: Ending }
+
+table Ending | text: Str {
+  bare       | ""
+  past_tense | "ed"
+  reason     | " - rejected"
+}
+
+fn Remark.word(self) -> Text {
+  List.filled_by(4, at => (if @capitals[at] { "VOID" } else { "void" })[at..at + 1]).join("")
+}
+
+fn Remark.note(self) -> Text { "{@word()}{@ending.text}" }
+
+// Where she writes it. An added row that also has a weight is how a duplicate is settled, so it
+// can't be told from one.
+type Place = own_status | own_note | added_status | added_note
+
+test "wherever a load is marked void, in any order, it's never paid" (
+  members: List<MemberNumber>,
+  on_added_row: MemberNumber,
+  remark: Remark,
+  seed: u32,
+) {
+  place = each(Place.all)
+  rejected = members.size
+  own = "{rejected},1,100,20,virgin"
+  added = "0{rejected},{on_added_row},,{each(",", "20,virgin")}"
+  marked: List<Text> = match place {
+    :own_status => ["{own},{remark.word()},{remark.note()}"]
+    :own_note => ["{own},,{remark.note()}"]
+    :added_status => ["{own},,", "{added},{remark.word()},Rejected"]
+    :added_note => ["{own},,", "{added},,{remark.note()}"]
+  }
+
+  others = List.filled_by(members.size, at => "{at},{members[at]},100,20,virgin,,Not void")
+  text = "ticket,member,kg,yield,grade,status,note\n{shuffled(others + marked, seed).join("\n")}"
+  vetted = Tickets.read(text, Terms.read(small_terms)) catch held {
+    expect place != :own_status
+    expect held.problems is [Problem { line: some(line), .. }]
+      and marked.last() == text.lines()[line - 1]
+    return
+  }
+
+  expect vetted.loads.map(load => load.ticket) == List.filled_by(members.size, at => at)
+}
+
+test "a receipt that's marked void, in any order, is never deducted" (
+  members: List<MemberNumber>,
+  remark: Remark,
+  seed: u32,
+) {
+  marked = "{members.size},1,{each("oil", "advance", "debt")},400,{remark.note()}"
+  others = List.filled_by(members.size, at => "{at},{members[at]},advance,50,Not void")
+  text = "receipt,member,kind,amount,note\n{shuffled(others + [marked], seed).join("\n")}"
+  vetted = receipts.read(text, Terms.read(small_terms)) catch held {
+    expect held.problems is [Problem { line: some(line), .. }] and marked == text.lines()[line - 1]
+    return
+  }
+
+  expect vetted.size == members.size
 }
