@@ -19,6 +19,7 @@
 13. A load marked `same` earns exactly what it would with that yield typed in.
 14. Another member's ticket never decides the yield of my load.
 15. Nobody is paid while a load's or a receipt's note looks like the rest of the figure before it, whatever the order of the rows.
+16. Nobody is paid while a load's or a receipt's note begins with `void`, or a void row with a blank `kg` has a load's ticket number, whatever the order of the rows.
 
 ## Other rules
 - The terms state the lowest and highest possible yield, with no default.
@@ -43,7 +44,7 @@
 - An unknown column is refused, since it may be a misspelled `status`. So is a cell with a line break, since stray quotes may be hiding rows in it.
 - A file's separator is taken from its header alone, and may also be a tab or a bar. Spaces and tabs around a cell don't count, and a control character or a direction mark in one is shown as �.
 - Two sales, two costs, two fees or two grades can't have the same name. Two members can.
-- A void ticket's weight, yield and grade aren't read, and it isn't a duplicate of anything.
+- A void ticket's weight, yield and grade aren't read as figures, and it isn't a duplicate of anything. If its `kg` is blank, it's listed when any load has its number, even another member's or one with a problem of its own.
 - Every file is read before any is vetted, so one that can't be read always exits with 2. Then come the terms, the tickets, the receipts, their total, the points and the pot, and the first of those with a problem ends the run. Only the first problem on each row is listed. A file that isn't well-formed CSV is reported at its first fault.
 - A pot below zero holds up the payout, and so does a season in which nothing earns points. With no fee and no `--receipts`, costs above the sales are a problem with the terms. Otherwise a problem with the pot names no file. Amounts can't be negative, so a refund is entered as a cost.
 - To keep the whole-number check in range, the sales, fees and receipts together may come to a trillion, and so may the costs. A receipt above a trillion is a bad cell. A load may come to 1,000,000 kg, and a season to about 922 million points. A premium is from -100% to 1000%.

@@ -40,7 +40,7 @@ All are CSV in UTF-8, with commas or semicolons. Figures have at most two places
 
 Each fee is worked out once on the total weight of a member's loads, and rounded down to the cent. Void tickets bear no fee, and loads that earn no points do.
 
-**Give the totals of `loads` and `kg`,** from the weighbridge's own record and not from the tickets' file. Without them, a lost row, a load entered under two numbers or an extra zero on a weight is paid as it stands. Void tickets count toward neither total, and a load whose grade earns no points counts toward both. The totals can't catch slips that cancel out, or a wrong member, grade or yield.
+**Give the totals of `loads` and `kg`,** from the weighbridge's own record and not from the tickets' file. Without them, a lost row, a load entered under two numbers or an extra zero on a weight is paid as it stands. Void tickets count toward neither total, so **the totals must leave out rejected loads,** even if the weighbridge counted them. A load whose grade earns no points counts toward both. The totals can't catch slips that cancel out, or a wrong member, grade or yield.
 
 **The tickets** ([example](example/tickets.csv)) have the columns `ticket` (a whole number), `member` (their number), `kg`, `yield` (oil, as a percentage of the weight) and `grade`. They may also have `status` and `note`.
 
@@ -79,6 +79,10 @@ Receipts are vetted once the tickets pass. A repeated receipt number, an unknown
 Once no receipt has a problem of its own, their amounts are compared exactly with their total in the terms, as in `the terms expect receipts of 400.00, but they come to 40.00`. Without `--receipts`, they come to 0.00. To settle a difference, name the file, put back or correct the receipt, or correct the total.
 
 **A comma may have split a figure.** The receipt `1,1,advance,1,200.00` reads as an advance of 1 with the note `200.00`. So in a file with commas, a load or a receipt is held up when its note is just a number, and the cell before it is a `kg`, `yield` or `amount` of digits alone, in quotes or not. To settle it, retype the figure, as in `1,1,advance,1200.00,`. If the note really is a number, add a word, as in `Cheque 1235`. Some split figures still pass, such as `400,50 euros`, `+1,200.00`, or one that pushes other cells along into columns where they happen to fit.
+
+**A note can't void anything.** A load or a receipt is held up when its note begins with `void`, in any case. To settle it, set the load's `status` to `void`, or remove the receipt's row. If it should count, reword the note, as in `Replaces void ticket 2`.
+
+**A void sets aside only its own row.** A void row whose `kg` is blank is held up when any load has its ticket number, since that load still counts. To settle it, void the load's own row. If the load should count, remove the void row, or fill in its `kg`. A void copy with a weight passes as a settled duplicate, so adding one never stops a load from being paid.
 
 The costs may exceed the sales, but a pot below zero stops the payout. So do sales, fees and receipts that together exceed a trillion.
 

@@ -1,6 +1,6 @@
 // Vets the receipts for what members have already had, which is set against their shares.
 import ./amounts { Money, ReceiptAmount, read_figure, read_number }
-import ./notes { check_note, column_split_into_note }
+import ./notes { check_note, has_doubtful_note }
 import ./rows { Held, Problem, Row }
 import ./terms { Terms }
 import ./tickets { member_on, read_member }
@@ -33,7 +33,7 @@ pub fn read(text: Str, terms: Terms) -> List<Receipt> {
 // has to do. It shares nothing with it but the reading of a cell, a figure and a number, and the
 // test for a split figure, so that one slip can't change both.
 pub spec fn receipt_on(row: Row, terms: Terms) -> Receipt? {
-  if column_split_into_note(row) is not none { return none }
+  if has_doubtful_note(row) { return none }
   number = try read_number(row.cell("receipt"))
   member = try member_on(row, terms)
   kind = try kind_on(row)

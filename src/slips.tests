@@ -1,9 +1,9 @@
 // Slips that a treasurer could make. Each test knows what she meant, and expects the program either
 // to read just that or to hold up the payout.
 import random
-import ./helpers { small_terms }
+import ./helpers { problems_of, small_terms }
 import ./receipts
-import ./rows { Problem }
+import ./rows { Held }
 import ./terms { Terms }
 import ./tickets { Tickets }
 
@@ -74,12 +74,20 @@ test "a figure with a comma, before the note, is read whole or held up, and neve
   cells = shuffled(cells_beside(column) + [("{column.name}{separator}note", typed)], seed)
   text = "{cells.map(cell => cell.0).join(separator)}\n{cells.map(cell => cell.1).join(separator)}"
   counted = figure_in(text, column) catch held {
-    expect held.problems.map(problem => problem.line) == [2]
+    expect lines_listed(held) == [2]
     expect is_split or style is :thousands | :thousands_and_cents
     return
   }
 
   expect counted == meant
+}
+
+fn line_of(row: Str, text: Str) -> Int {
+  1 + (text.lines().find(row) else panic("the row is in the file"))
+}
+
+fn lines_listed(held: Held) -> List<Int> {
+  held.problems.map(problem => problem.line else panic("every problem is with a row"))
 }
 
 type MemberNumber = Int where 1 <= it <= 2
@@ -124,8 +132,12 @@ test "wherever a load is marked void, in any order, it's never paid" (
   text = "ticket,member,kg,yield,grade,status,note\n{shuffled(others + marked, seed).join("\n")}"
   vetted = Tickets.read(text, Terms.read(small_terms)) catch held {
     expect place != :own_status
-    expect held.problems is [Problem { line: some(line), .. }]
-      and marked.last() == text.lines()[line - 1]
+
+    // An added row with no status is a second load, so the load's own row may be its duplicate.
+    own_line = line_of(marked[0], text)
+    var expected: List<Int> = [line_of(marked[marked.size - 1], text)]
+    if place == :added_note and own_line > expected[0] { expected.push(own_line) }
+    expect lines_listed(held) == expected
     return
   }
 
@@ -140,10 +152,6 @@ test "a receipt that's marked void, in any order, is never deducted" (
   marked = "{members.size},1,{each("oil", "advance", "debt")},400,{remark.note()}"
   others = List.filled_by(members.size, at => "{at},{members[at]},advance,50,Not void")
   text = "receipt,member,kind,amount,note\n{shuffled(others + [marked], seed).join("\n")}"
-  vetted = receipts.read(text, Terms.read(small_terms)) catch held {
-    expect held.problems is [Problem { line: some(line), .. }] and marked == text.lines()[line - 1]
-    return
-  }
-
-  expect vetted.size == members.size
+  expect problems_of(() => { _ = receipts.read(text, Terms.read(small_terms)) })
+    == ["{line_of(marked, text)}: the note begins with \"void\", but a note can't void anything"]
 }

@@ -2,9 +2,10 @@
 // to get one while any ticket is in doubt.
 import ./amounts { Kilos, Percent, Weight, Yield, read_figure, read_number }
 import ./loads { Load, Weighing, can_have_yields, has_previous, loads_for, with_yields }
-import ./notes { check_note, column_split_into_note }
+import ./notes { check_note, has_doubtful_note }
 import ./rows { Held, Problem, Row }
 import ./terms { Grade, Terms, Totals }
+import ./voids { is_load_numbered }
 
 // A ticket that the treasurer has set aside. It earns nothing, but its member is told why.
 pub data Voided { ticket: Int, member: Int, reason: Text }
@@ -65,13 +66,13 @@ pub fn Tickets.voided_by_member(self) -> List<List<Voided>> {
 }
 
 // The treasurer sets a row aside by giving it a status.
-spec fn is_set_aside(row: Row) -> Bool { not row.cell("status").is_empty() }
+pub spec fn is_set_aside(row: Row) -> Bool { not row.cell("status").is_empty() }
 
 // What a row says of a load, or none if it's set aside or anything on it is in doubt. This and
 // `voided_on` say what `vet` has to do. They share nothing with it but the reading of a cell, a
 // figure and a grade's name, and the test for a split figure, so that one slip can't change both.
 pub spec fn weighing_on(row: Row, terms: Terms) -> Weighing? {
-  if is_set_aside(row) or column_split_into_note(row) is not none { return none }
+  if is_set_aside(row) or has_doubtful_note(row) { return none }
   ticket = try read_number(row.cell("ticket"))
   member = try member_on(row, terms)
   weight = try read_figure<Kilos>(row.cell("kg"))
@@ -112,12 +113,13 @@ pub spec fn member_on(row: Row, terms: Terms) -> Int? {
   if terms.members.any(member => member.number == number) { number } else { none }
 }
 
-// Every row is a good load or is properly void, no two loads have the same ticket number, and each
-// that says "same" has a previous one.
+// Every row is a good load or is properly void, no two loads have the same ticket number, each that
+// says "same" has a previous one, and no void ticket puts a load in doubt.
 pub spec fn is_settled(stack: [Row], terms: Terms) -> Bool {
   opaque
   stack.all(row => weighing_on(row, terms) is not none or voided_on(row, terms) is not none)
     and can_have_yields(weighings_on(stack, terms))
+    and not voids.are_in_doubt(stack)
 }
 
 // The loads come to each total that's stated.
@@ -166,6 +168,10 @@ pub fn vet(stack: [Row], terms: Terms) -> Tickets {
       voided == stack[..at].filter_map(each => voided_on(each, terms))
     }
 
+    invariant every ticket: Int {
+      first_lines.has(ticket) == stack[..at].any(each => is_load_numbered(each, ticket))
+    }
+
     // This keeps the proof that no row is left out quick.
     invariant if problems.is_empty() {
       weighings.size + voided.size == at
@@ -206,7 +212,8 @@ pub fn vet(stack: [Row], terms: Terms) -> Tickets {
   }
 
   proof clear_is_settled(stack, terms, first_tickets)
-  if not problems.is_empty() { fail Held.by(problems) }
+  problems.append(voids.doubts(stack, first_lines))
+  if not problems.is_empty() { fail Held.by(problems).first_on_each_line() }
 
   loads = with_yields(weighings)
   differences = differences_from(terms.totals, loads)
@@ -247,8 +254,8 @@ spec fn numbers_on(row: Row) -> (Int, Int)? {
   (try read_number(row.cell("member")), try read_number(row.cell("ticket")))
 }
 
-// None of these rows has a problem. Unlike `is_settled`, this can be said of the rows so far, since
-// a previous load may be further down.
+// None of these rows has a problem, apart from any that `voids` finds. Unlike `is_settled`, this
+// can be said of the rows so far, since a previous load may be further down.
 spec fn is_clear(stack: [Row], terms: Terms, firsts: Map<Int, Int>) -> Bool {
   stack.all(row => is_good_load(row, terms, firsts) or voided_on(row, terms) is not none)
     and weighings_on(stack, terms).all_distinct(weighing => weighing.ticket)
@@ -261,7 +268,8 @@ spec fn is_good_load(row: Row, terms: Terms, firsts: Map<Int, Int>) -> Bool {
 
 proof fn clear_is_settled(stack: [Row], terms: Terms, firsts: Map<Int, Int>) {
   require are_first_tickets(firsts, stack)
-  claim is_clear(stack, terms, firsts) == is_settled(stack, terms)
+  claim is_settled(stack, terms)
+    == (is_clear(stack, terms, firsts) and not voids.are_in_doubt(stack))
 
   spec all = weighings_on(stack, terms)
   if stack.all(row => weighing_on(row, terms) is not none or voided_on(row, terms) is not none) {

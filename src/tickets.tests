@@ -185,3 +185,30 @@ test "a load's other problems come before a split figure, and a void ticket has 
   expect problems_of(() => { _ = Tickets.read(text, Terms.read(small_terms)) })
     == [`2: "lampante" isn't a grade in the terms`]
 }
+
+fn problems_with_status(lines: Str) -> List<Text> {
+  problems_of(() => { _ = with_status(lines) })
+}
+
+test "a load's other problems come before a note that says void" {
+  expect problems_with_status("1,1,100,20,lampante,,void")
+    == [`2: "lampante" isn't a grade in the terms`]
+}
+
+test "a void row needs no weight if no load has its number" {
+  lines = "1,1,,,,void,Rejected\n1,1,100,20,virgin,void,Rejected\n2,1,100,20,virgin,,"
+  expect problems_with_status(lines).is_empty()
+}
+
+test "a void that misses its load is listed with the other problems, unless it has its own" {
+  expect problems_with_status("3,1,,,,void,Rejected\n3,1,,,,void,\n3,1,0,20,virgin,,") == [
+    "2: ticket 3 still counts on line 4, as this voids only its own row",
+    "3: a void ticket needs a note that says why",
+    "4: a weight of 0 kg is impossible",
+  ]
+}
+
+test "the totals aren't compared while a void misses its load" {
+  expect problems_against("total,loads,1", "{two_loads}2,2,,,,void,Rejected")
+    == ["4: ticket 2 still counts on line 3, as this voids only its own row"]
+}
