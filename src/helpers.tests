@@ -15,6 +15,11 @@ pub fn problems_of(action: fn() fails Held) -> List<Text> {
   []
 }
 
+// The problem of a load that says same after this void ticket.
+pub fn after_void(ticket: Int) -> Text {
+  "void ticket {ticket} is between this \"same\" and its previous load, so type the yield in"
+}
+
 // Three members divide a pot of 1,000.00. The next row would be on line 13.
 pub const small_terms = """
   kind,name,value

@@ -6,7 +6,7 @@ import csv
 import sim
 import ./amounts { Money }
 import ./calculator { Calculator, Delivery }
-import ./helpers { small_terms }
+import ./helpers { after_void, small_terms }
 
 const header = "ticket,member,kg,yield,grade\n"
 
@@ -558,6 +558,24 @@ test "a void that misses its load or its receipt holds up the payout" with scena
     expect run_season(even_loads, "{header_with_note}1,1,advance,400,void\n")
       == held_for("receipts.csv, line 2: {in_note}")
     expect read_file("out/payouts.csv") is none
+  })
+}
+
+test "a sample that's void holds up the same after it, until its yield is typed in" with scenarios {
+  with_tool(() => {
+    tickets_text = """
+      {header_with_status}1,1,1000,10,virgin,,
+      3,1,1000,same,virgin,,
+      4,2,1000,20,virgin,,
+      9,1,1000,25,virgin,,
+      2,1,1000,25,virgin,void,Entered again as 9
+      """
+    expect run_season(tickets_text) == held_for("tickets, line 3: {after_void(2)}")
+    expect read_file("out/payouts.csv") is none
+
+    expect run_season(tickets_text.replace("same", "25")).exit_code == 0
+    expect read_file("out/payouts.csv") is some(text)
+      and text.contains("\n1,Ana,3,3000.00,600,675.00\r")
   })
 }
 
