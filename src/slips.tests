@@ -1,7 +1,7 @@
 // Slips that a treasurer could make. Each test knows what she meant, and expects the program either
 // to read just that or to hold up the payout.
 import random
-import ./helpers { problems_of, small_terms }
+import ./helpers { after_void, problems_of, small_terms }
 import ./receipts
 import ./rows { Held }
 import ./terms { Terms }
@@ -154,4 +154,47 @@ test "a receipt that's marked void, in any order, is never deducted" (
   text = "receipt,member,kind,amount,note\n{shuffled(others + [marked], seed).join("\n")}"
   expect problems_of(() => { _ = receipts.read(text, Terms.read(small_terms)) })
     == ["{line_of(marked, text)}: the note begins with \"void\", but a note can't void anything"]
+}
+
+// What the treasurer later does with a load.
+type Fate = kept | copy_voided | voided | entered_again | moved_to_carla
+data Delivery { member: MemberNumber, sample: Lead?, fate: Fate }
+
+fn Delivery.stays(self) -> Bool { @fate is :kept | :copy_voided }
+
+test "voiding tickets never changes another load's yield, and holds up only a same that follows one" (
+  later: List<Delivery>,
+  seed: u32,
+) {
+  firsts = [1, 2].map(member => Delivery { member, sample: 8, fate: :kept })
+  deliveries = firsts + later
+  var lines = List<Text>(), meant = Map<Int, Int>(), in_doubt = List<(Text, Int)>()
+  for ticket, delivery in deliveries {
+    previous = deliveries[..ticket].find_last_where(other => other.member == delivery.member)
+    meant[ticket] = delivery.sample else meant[previous else panic("a first load is sampled")]
+    cell: Text = if delivery.sample is some(percent) { "{percent}" } else { "same" }
+    row = "{ticket},{delivery.member},100,{cell},virgin"
+    if delivery.stays() { lines.push("{row},,") }
+    if delivery.fate != :kept { lines.push("{row},void,Entered by mistake") }
+    if delivery.fate == :moved_to_carla { lines.push("{ticket},10,100,{meant[ticket]},virgin,,") }
+    if delivery.fate == :entered_again {
+      again = deliveries.size + ticket
+      meant[again] = meant[ticket]
+      lines.push("{again},{delivery.member},100,{meant[again]},virgin,,")
+    }
+
+    if delivery.stays() and cell == "same" and previous is some(at) and not deliveries[at].stays() {
+      in_doubt.push(("{row},,", at))
+    }
+  }
+
+  text = "ticket,member,kg,yield,grade,status,note\n{shuffled(lines, seed).join("\n")}"
+  listed = problems_of(() => {
+    for load in Tickets.read(text, Terms.read(small_terms)).loads {
+      expect load.oil_yield.units == meant[load.ticket] * 100
+    }
+  })
+
+  expected = in_doubt.map(((row, void)) => (line_of(row, text), void)).sorted()
+  expect listed == expected.map(((line, void)) => "{line}: {after_void(void)}")
 }

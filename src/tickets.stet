@@ -29,6 +29,16 @@ pub type Tickets {
   // Every void ticket has a member to tell.
   claim every each in @voided { @terms.members.any(member => member.number == each.member) }
 
+  // A yield is never carried past one of its member's void tickets, which may have been the sample
+  // that was meant, unless that's just a copy of one of their loads.
+  claim every load in @loads {
+    every each in @voided {
+      if each.member == load.member and load.yield_from < each.ticket < load.ticket {
+        @loads.any(other => other.member == each.member and other.ticket == each.ticket)
+      }
+    }
+  }
+
   // The loads never differ from a total that the terms state.
   claim if @terms.totals.loads is some(count) { @loads.size == count }
   claim if @terms.totals.weight is some(weight) {
