@@ -1,7 +1,7 @@
 # Notes
 
 ## Open questions about the spec
-- Do ticket numbers always rise in the order that a member's loads arrive? The treasurer writes `same` "as she goes down the tickets", which could mean the row above. But the order of the rows may never change a payout, or hold one up (rule 4), so a member's previous load is their load with the next lower ticket number, wherever its row is. The two readings agree when each member's rows are in order of number. If the mill uses several books of tickets at once, they may not, and the tickets would need a date or a way to name the sampled load.
+None.
 
 ## Rules that must always hold
 1. Costs, advances, debts and payouts, less what's owed, add up to exactly the sales.
@@ -20,6 +20,7 @@
 14. Another member's ticket never decides the yield of my load.
 15. Nobody is paid while a load's or a receipt's note looks like the rest of the figure before it, whatever the order of the rows.
 16. Nobody is paid while a load's or a receipt's note begins with `void`, or a void row with a blank `kg` has a load's ticket number, whatever the order of the rows.
+17. Nobody is paid while a member's void ticket is numbered strictly between their `same` and its previous load, whatever the order of the rows.
 
 ## Other rules
 - The terms state the lowest and highest possible yield, with no default.
@@ -30,8 +31,10 @@
 - The pot is the sales, plus everyone's fees and oil, less the costs. A member whose share doesn't cover their own fees and receipts is paid 0.00 and owes the difference, which holds up nobody.
 - Any fee in the terms, even of 0, or any `--receipts`, even a header alone, brings the longer totals, sheet and statements. Such a statement never calls the share paid. A member who comes out exactly even is told "You are paid 0.00".
 - A premium is a percentage on a load's oil, and not a price per kilo.
-- A yield of `same` is that of the member's previous load, which may itself say `same` and may have any grade. Void tickets don't count. The statement names the load that was really sampled, in a line for each such load, by ticket number, between the deliveries and the void tickets.
+- A yield of `same` is that of the member's previous load, which may itself say `same` and may have any grade. "Previous" goes by ticket number, even with several books of tickets. The statement names the load that was really sampled, in a line for each such load, by ticket number, between the deliveries and the void tickets.
 - Only a member's first load can lack a previous one, and that's a problem with its yield, listed with the other tickets' problems. A `same` isn't listed just because the load before it has a problem, so long as that load's ticket number and member can be read and its status is blank.
+- Of a run of `same` after a void ticket, only the first is listed, and it names the highest void number below its own. That void ticket counts even while it lacks its note.
+- After a row's other problems come a split figure, then a note that begins with `void`, and then a void that misses its load or a `same` after a void ticket.
 - A void ticket needs a known member, so that its note reaches whoever lost the load.
 - The terms may state a total of `loads` and a total of `kg`, once each. `loads` is digits alone, and `kg` is a figure that may be above the limit for one load. Either may be 0, and neither may be negative.
 - Those two totals are compared exactly with the loads, once no ticket has a problem of its own, and before points are counted. Each that differs is one problem with the tickets' file as a whole, loads first. Void tickets count toward neither, and a load that earns no points counts toward both.

@@ -44,9 +44,9 @@ Each fee is worked out once on the total weight of a member's loads, and rounded
 
 **The tickets** ([example](example/tickets.csv)) have the columns `ticket` (a whole number), `member` (their number), `kg`, `yield` (oil, as a percentage of the weight) and `grade`. They may also have `status` and `note`.
 
-**For a load that wasn't sampled, write `same` as its yield,** in any case. It takes the yield of that member's previous load, which may itself say `same` and may have any grade. Other members' tickets and void tickets don't count. The load keeps its own weight and grade, and counts toward fees and totals like any other. Its member's statement shows the yield that was used, and a line such as `Ticket 107 wasn't sampled, and has the yield of ticket 102.`
+**For a load that wasn't sampled, write `same` as its yield,** in any case. It takes the yield of that member's previous load, which may itself say `same` and may have any grade. Other members' tickets don't count, and a void ticket gives no yield. The load keeps its own weight and grade, and counts toward fees and totals like any other. Its member's statement shows the yield that was used, and a line such as `Ticket 107 wasn't sampled, and has the yield of ticket 102.`
 
-**"Previous" goes by ticket number, and not by the order of the rows.** It's the member's load with the next lower number, so sorting the file changes nothing. If the load that was sampled has a higher number, or another of theirs is numbered in between, type the yield in. Voiding a sampled load moves the `same` after it on to the load before, so check that one too.
+**"Previous" goes by ticket number, and not by the order of the rows.** It's the member's load with the next lower number, even with several books of tickets, so sorting the file changes nothing. If the load that was sampled has a higher number, or another of theirs is numbered in between, type the yield in.
 
 **The receipts** ([example](example/receipts.csv)) are optional, and are named by `--receipts FILE`, once. They have the columns `receipt` (a whole number, unrelated to ticket numbers), `member`, `kind` and `amount` (above 0), and may also have `note`. A header alone is fine.
 
@@ -83,6 +83,8 @@ Once no receipt has a problem of its own, their amounts are compared exactly wit
 **A note can't void anything.** A load or a receipt is held up when its note begins with `void`, in any case. To settle it, set the load's `status` to `void`, or remove the receipt's row. If it should count, reword the note, as in `Replaces void ticket 2`.
 
 **A void sets aside only its own row.** A void row whose `kg` is blank is held up when any load has its ticket number, since that load still counts. To settle it, void the load's own row. If the load should count, remove the void row, or fill in its `kg`. A void copy with a weight passes as a settled duplicate, so adding one never stops a load from being paid.
+
+**A void ticket may have been the sample.** A `same` is held up when a void ticket of that member is numbered strictly between it and its previous load, and the message names the nearest. To settle it, type the yield in. A settled duplicate of either load holds up nothing.
 
 The costs may exceed the sales, but a pot below zero stops the payout. So do sales, fees and receipts that together exceed a trillion.
 

@@ -431,7 +431,7 @@ test "same may follow same, and the statement names the load that was sampled" w
   })
 }
 
-test "same passes over a void ticket" with scenarios {
+test "same doesn't pass over its member's void ticket" with scenarios {
   with_tool(() => {
     lines = """
       1,3,300,same,virgin,void,Turned away
@@ -440,7 +440,11 @@ test "same passes over a void ticket" with scenarios {
       4,2,1000,10,virgin,,
       5,1,1000,same,virgin,,
       """
-    expect run_with_same("{header_with_status}{lines}", advance: 800) == itemized_summary(
+    expect run_with_same("{header_with_status}{lines}", advance: 800)
+      == held_for("tickets, line 6: {after_void(3)}")
+
+    typed_in = lines.replace("1000,same", "1000,20")
+    expect run_with_same("{header_with_status}{typed_in}", advance: 800) == itemized_summary(
       "1,000.00 0.00 0.00 100.00 900.00 800.00 0.00 180.00 80.00",
       "3 loads, 2 void tickets",
     )

@@ -1,6 +1,6 @@
 // Generated seasons, in any order, against a plain model that calls none of the program's code.
 import random
-import ./helpers { problems_of, small_payout, small_terms }
+import ./helpers { after_void, problems_of, small_payout, small_terms }
 import ./payout { Payout }
 import ./receipts { WrongTotal }
 import ./rows { Held }
@@ -214,12 +214,30 @@ fn previous_ticket(slips: [Slip], ticket: Int) -> Int? {
   slips[..ticket].find_last_where(slip => slip.grower == slips[ticket].grower)
 }
 
+// The number on the doubt that's at `at` in its list.
+fn Doubt.ticket(self, at: Int, good_tickets: Int) -> Int {
+  if @flaw is :duplicate(of) { Int(of) % good_tickets } else { good_tickets + at }
+}
+
+// Returns the nearest of the grower's void tickets between this load and their previous one.
+fn void_before(slips: [Slip], voided: [Doubt], ticket: Int) -> Int? {
+  previous = try previous_ticket(slips, ticket)
+  for number in reverse previous + 1..ticket {
+    for at, doubt in voided {
+      is_own = doubt.slip.grower == slips[ticket].grower
+      if is_own and doubt.ticket(at, slips.size) == number { return number }
+    }
+  }
+
+  none
+}
+
 // Returns the tickets that the marks fall on.
 fn marked(slips: [Slip], marks: [Bool]) -> List<Int> {
   List.filled_by(slips.size, ticket => ticket).filter(ticket => marks.get(ticket) == true)
 }
 
-test "in any order, same holds up the payout just where its member has no previous load" (
+test "in any order, same holds up the payout just where it has no previous load, or follows a void" (
   slips: Slips,
   marks: List<Bool>,
   doubts: List<Doubt>,
@@ -227,14 +245,19 @@ test "in any order, same holds up the payout just where its member has no previo
 ) {
   unsampled = marked(slips, marks)
   stack = shuffled_stack(slips, all_void(doubts), seed, unsampled)
-  lines = unsampled.filter(ticket => previous_ticket(slips, ticket) is none).map(ticket => {
+  expected = unsampled.filter_map(ticket => {
+    message: Text = if previous_ticket(slips, ticket) is none {
+      `the yield is "same", but this member has no previous load, by ticket number`
+    } else {
+      after_void(try void_before(slips, doubts, ticket))
+    }
+
     row = "{slips[ticket].line(ticket, says_same: true)},,a;b"
-    1 + (stack.lines().find(row) else panic("every slip has a row"))
+    some((1 + (stack.lines().find(row) else panic("every slip has a row")), message))
   })
 
-  message = `the yield is "same", but this member has no previous load, by ticket number`
   expect problems_of(() => { _ = Tickets.read(stack, Terms.read(small_terms)) })
-    == lines.sorted().map(line => "{line}: {message}")
+    == expected.sorted().map(((line, message)) => "{line}: {message}")
 }
 
 // The rest checks every line that's written, as a member would with a pencil.
@@ -255,7 +278,7 @@ data Season {
   other_sales: Entries,
   costs: Entries,
   slips: Slips,
-  marks: List<Bool>,  // for the slips that say same, if they have a previous load
+  marks: List<Bool>,  // for the slips that say same, if that wouldn't hold up the payout
   voided: List<Doubt>,
   has_semicolons: Bool,
   fees: Fees,
@@ -271,13 +294,14 @@ fn Season.sales(self) -> List<Int> {
 fn Season.plain(self) -> Season { Season { ..self, marks: [], fees: [], chits: none } }
 
 fn Season.unsampled(self) -> List<Int> {
-  marked(@slips, @marks).filter(ticket => previous_ticket(@slips, ticket) is not none)
+  marked(@slips, @marks).filter(ticket => @sampled_for(ticket) != ticket)
 }
 
 // Follows "same" back, a load at a time, to the one that was sampled.
 fn Season.sampled_for(self, ticket: Int) -> Int {
   previous = previous_ticket(@slips, ticket) else return ticket
-  if @marks.get(ticket) == true { @sampled_for(previous) } else { ticket }
+  says_same = @marks.get(ticket) == true and void_before(@slips, @voided, ticket) is none
+  if says_same { @sampled_for(previous) } else { ticket }
 }
 
 // The slips, with the yield typed in wherever one says same.
@@ -398,10 +422,9 @@ fn expected_unsampled(season: Season, grower: Grower) -> Text {
 }
 
 fn expected_voided(season: Season, grower: Grower) -> Text {
-  good = season.slips.size
   var own = List<(Int, Text)>()
   for at, doubt in season.voided {
-    ticket = if doubt.flaw is :duplicate(of) { Int(of) % good } else { good + at }
+    ticket = doubt.ticket(at, season.slips.size)
     if doubt.slip.grower == grower { own.push((ticket, "doubt;{at}")) }
   }
 

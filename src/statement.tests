@@ -153,8 +153,8 @@ test "a statement shows the yield that was used, and names the load that was sam
     1,1,1000,10,virgin,,
     2,1,500,20,virgin,,
     3,1,250,SAME,extra virgin,,
-    4,1,800,30,virgin,void,Wrong member
-    4,2,800,30,virgin,,
+    6,1,800,30,virgin,void,Wrong member
+    6,2,800,30,virgin,,
     """
   texts = statements_of(Payout.of(Tickets.read(tickets_text, Terms.read(small_terms))))
   expect texts[1].contains("""
@@ -169,7 +169,7 @@ test "a statement shows the yield that was used, and names the load that was sam
     Ticket 5 wasn't sampled, and has the yield of ticket 2.
 
     The treasurer marked these entries void, so they earn nothing:
-    Ticket 4: Wrong member
+    Ticket 6: Wrong member
 
     THE POT
     """)

@@ -259,7 +259,7 @@ spec fn are_first_tickets(firsts: Map<Int, Int>, stack: [Row]) -> Bool {
 }
 
 // The member and the ticket, unless the row is set aside.
-spec fn numbers_on(row: Row) -> (Int, Int)? {
+pub spec fn numbers_on(row: Row) -> (Int, Int)? {
   if is_set_aside(row) { return none }
   (try read_number(row.cell("member")), try read_number(row.cell("ticket")))
 }

@@ -1,4 +1,4 @@
-import ./helpers { problems_of, small_terms }
+import ./helpers { after_void, problems_of, small_terms }
 
 fn vetted(lines: Str) -> Tickets {
   Tickets.read("ticket,member,kg,yield,grade\n{lines}", Terms.read(small_terms))
@@ -109,7 +109,33 @@ test "the previous load has the next lower number, and needn't be the row above"
 
 test "a void ticket gives no yield, and needs none" {
   lines = "1,2,9,same,virgin,void,Sent back\n2,1,9,20,virgin,,\n3,1,9,30,virgin,void,Bruno's\n4,1,9,same,virgin,,"
+  expect problems_with_status(lines) == ["5: {after_void(3)}"]
+}
+
+test "a void ticket that's another member's, or isn't strictly between, holds up no same" {
+  void = each("1,1", "2,1", "3,2", "4,1", "5,1")
+  lines = "2,1,9,20,virgin,,\n{void},9,30,virgin,void,Mistake\n4,1,9,same,virgin,,"
   expect yields_in(with_status(lines)) == [(20, 2), (20, 2)]
+}
+
+test "a same after a void ticket is listed with the other problems, unless it has its own" {
+  lines = """
+    1,1,9,20,virgin,,
+    2,1,9,20,virgin,void,Sent back
+    3,1,9,same,lampante,,
+    4,1,9,same,virgin,,
+    5,1,9,20,virgin,void,Sent back
+    6,1,9,20,virgin,VOID,
+    7,1,9,same,virgin,,
+    8,1,9,20,virgin,ok,
+    9,1,9,same,virgin,,
+    """
+  expect problems_with_status(lines) == [
+    `4: "lampante" isn't a grade in the terms`,
+    "7: a void ticket needs a note that says why",
+    "8: {after_void(6)}",
+    `9: the status must be void or blank, and not "ok"`,
+  ]
 }
 
 test "another member's load, a void ticket or a later load isn't a previous load" {
