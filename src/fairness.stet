@@ -11,6 +11,7 @@ import ./payout { Payout, points_earned, total_earned }
 import ./rows { Row }
 import ./terms { Terms, Totals }
 import ./tickets { Tickets, agree_with, is_settled, vet, voided_on, weighing_on, weighings_on }
+import ./voids
 
 spec fn has_same_rows(first: [Row], second: [Row]) -> Bool {
   is_permutation(first.map(row => row.without_line()), second.map(row => row.without_line()))
@@ -89,6 +90,7 @@ proof fn rows_are_read_in_any_order(first: [Row], second: [Row], terms: Terms) {
   b = second.map(row => row.without_line())
   lines_are_ignored(first, terms)
   lines_are_ignored(second, terms)
+  voids.doubts_ignore_order(a, b)
   permutation_filter_map(a, b, row => weighing_on(row, terms))
   permutation_filter_map(a, b, row => voided_on(row, terms))
   permutation_all(
@@ -134,7 +136,11 @@ proof fn lines_are_ignored(stack: [Row], terms: Terms) {
   claim weighings_on(bare, terms) == weighings_on(stack, terms)
   claim bare.filter_map(row => voided_on(row, terms))
     == stack.filter_map(row => voided_on(row, terms))
-  claim is_settled(bare, terms) == is_settled(stack, terms)
+  claim is_settled(bare, terms) == is_settled(stack, terms) by { voids.doubts_ignore_lines(stack) }
+
+  prove every row in stack {
+    weighing_on(row.without_line(), terms) == weighing_on(row, terms)
+  }
 }
 
 // Shuffling the receipts can't decide whether they're accepted, or change what they are.

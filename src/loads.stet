@@ -206,3 +206,35 @@ pub proof fn previous_yield_is_taken(all: [Weighing], previous: Load, load: Load
     prove sample_for(before, all) == sample
   }
 }
+
+// Of the member's loads that are numbered `from` or more, this one is the first.
+pub spec fn is_first_from(weighing: Weighing, member: Int, from: Int, all: [Weighing]) -> Bool {
+  weighing.member == member
+    and from <= weighing.ticket
+    and not all.any(other => other.member == member and from <= other.ticket < weighing.ticket)
+}
+
+// If a yield is carried past a number, the member's first load from there on says "same".
+pub proof fn only_same_carries_a_yield(all: [Weighing], load: Load, number: Int) {
+  require can_have_yields(all), loads_for(all).has(load), load.yield_from < number < load.ticket
+  claim all.any(
+    next => is_first_from(next, load.member, number, all)
+      and next.oil_yield is none
+      and loads_for(all).any(other => other.member == next.member and other.ticket == next.ticket)
+  )
+
+  if all.first_where(each => load_for(each, all) == load) is some(own)
+      and sample_for(own, all) is some(sample) {
+    later = all.filter(each => each.member == load.member and number <= each.ticket)
+    prove later.has(own)
+    if later.min_by(each => each.ticket) is some(next) {
+      prove all.has(next) and is_first_from(next, load.member, number, all)
+      prove next.oil_yield is none
+      prove is_sample_up_to(sample, next)
+      prove load_for(next, all) is some(other)
+        and loads_for(all).has(other)
+        and other.member == next.member
+        and other.ticket == next.ticket
+    }
+  }
+}

@@ -5,7 +5,7 @@ import ./loads { Load, Weighing, can_have_yields, has_previous, loads_for, with_
 import ./notes { check_note, has_doubtful_note }
 import ./rows { Held, Problem, Row }
 import ./terms { Grade, Terms, Totals }
-import ./voids { is_load_numbered }
+import ./voids { is_carried_past, is_load_numbered, no_yield_is_carried_past }
 
 // A ticket that the treasurer has set aside. It earns nothing, but its member is told why.
 pub data Voided { ticket: Int, member: Int, reason: Text }
@@ -29,14 +29,9 @@ pub type Tickets {
   // Every void ticket has a member to tell.
   claim every each in @voided { @terms.members.any(member => member.number == each.member) }
 
-  // A yield is never carried past one of its member's void tickets, which may have been the sample
-  // that was meant, unless that's just a copy of one of their loads.
+  // Voiding a sample never hands the loads after it an earlier one's yield.
   claim every load in @loads {
-    every each in @voided {
-      if each.member == load.member and load.yield_from < each.ticket < load.ticket {
-        @loads.any(other => other.member == each.member and other.ticket == each.ticket)
-      }
-    }
+    every each in @voided { not is_carried_past(load, each, @loads) }
   }
 
   // The loads never differ from a total that the terms state.
@@ -104,6 +99,9 @@ pub spec fn says_same(row: Row) -> Bool { row.cell("yield").equals_no_case_ascii
 
 pub spec fn weighings_on(stack: [Row], terms: Terms) -> [Weighing] {
   opaque
+
+  claim result.size <= stack.size
+
   stack.filter_map(row => weighing_on(row, terms))
 }
 
@@ -226,6 +224,12 @@ pub fn vet(stack: [Row], terms: Terms) -> Tickets {
   if not problems.is_empty() { fail Held.by(problems).first_on_each_line() }
 
   loads = with_yields(weighings)
+  prove every load in loads {
+    every each in voided { not is_carried_past(load, each, loads) }
+  } by {
+    no_yield_is_carried_past(stack, terms, loads, load, each)
+  }
+
   differences = differences_from(terms.totals, loads)
   if not differences.is_empty() { fail Held.by(differences) }
   Tickets { terms, loads, voided }
@@ -276,6 +280,17 @@ spec fn is_good_load(row: Row, terms: Terms, firsts: Map<Int, Int>) -> Bool {
     and (weighing.oil_yield is not none or firsts.get(weighing.member) != weighing.ticket)
 }
 
+pub proof fn every_load_is_weighed(stack: [Row], terms: Terms) {
+  require stack.all(row => weighing_on(row, terms) is not none or voided_on(row, terms) is not none)
+  claim every row in stack {
+    if numbers_on(row) is some(numbers) {
+      weighing_on(row, terms) is some(each)
+        and weighings_on(stack, terms).has(each)
+        and numbers == (each.member, each.ticket)
+    }
+  }
+}
+
 proof fn clear_is_settled(stack: [Row], terms: Terms, firsts: Map<Int, Int>) {
   require are_first_tickets(firsts, stack)
   claim is_settled(stack, terms)
@@ -283,14 +298,7 @@ proof fn clear_is_settled(stack: [Row], terms: Terms, firsts: Map<Int, Int>) {
 
   spec all = weighings_on(stack, terms)
   if stack.all(row => weighing_on(row, terms) is not none or voided_on(row, terms) is not none) {
-    prove every row in stack {
-      if numbers_on(row) is some(numbers) {
-        weighing_on(row, terms) is some(each)
-          and all.has(each)
-          and numbers == (each.member, each.ticket)
-      }
-    }
-
+    every_load_is_weighed(stack, terms)
     prove every each in all {
       stack.any(row => numbers_on(row) == (each.member, each.ticket))
     }
