@@ -27,7 +27,7 @@ None.
 - Only a repeated ticket number is a duplicate, since two loads can really be alike. The totals are the guard against one load under two numbers.
 - A cost is a fixed amount that comes out of the pot before it's divided.
 - A fee is an amount per 100 kg, and may be 0. Each is worked out once on the total weight of a member's loads, and rounded down to the cent. Void tickets bear no fee, and loads that earn no points do.
-- A receipt is for oil, an advance or a debt, and its amount is above 0. Only a repeated receipt number is a duplicate. A receipt can't be marked void. Money that a member pays back has no receipt: their advance or debt is lowered instead.
+- A receipt is for oil, an advance or a debt, and its amount is above 0. Only a repeated receipt number is a duplicate. A receipt can't be marked void. Money that a member pays back has no receipt: their advance, debt or oil is lowered instead, and what was paid for oil is entered as a sale.
 - The pot is the sales, plus everyone's fees and oil, less the costs. A member whose share doesn't cover their own fees and receipts is paid 0.00 and owes the difference, which holds up nobody.
 - Any fee in the terms, even of 0, or any `--receipts`, even a header alone, brings the longer totals, sheet and statements. Such a statement never calls the share paid. A member who comes out exactly even is told "You are paid 0.00".
 - A premium is a percentage on a load's oil, and not a price per kilo.

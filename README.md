@@ -60,7 +60,7 @@ Each fee is worked out once on the total weight of a member's loads, and rounded
 
 **Oil on a receipt mustn't also be entered as a sale.** The receipt already puts it in the pot, so it would be shared out twice, and the program can't tell.
 
-**Money that a member pays back has no receipt.** Lower their advance or debt instead, or remove its row if it's all paid. Never lower their oil, since that's in the pot, and everyone's share would change.
+**Money that a member pays back has no receipt.** Lower their advance or debt instead, or remove its row if it's all paid. If they pay for oil, lower the oil by what was paid, or remove its row, **and enter that amount as a sale.** The pot then stays the same. Either way, lower any total of `receipts` by as much.
 
 ## The sheet
 The `payout` column is the amount to transfer. With a fee in the terms or `--receipts`, it's followed by `owes`, `share`, `fees`, `oil`, `advances` and `debts`, none of them negative. The printed totals then have those too, and each statement ends with the steps from its member's share to what they're paid or owe.

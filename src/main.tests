@@ -583,6 +583,22 @@ test "a sample that's void holds up the same after it, until its yield is typed 
   })
 }
 
+test "oil that's paid for and entered as a sale isn't owed again, and moves no share"
+    with scenarios {
+  with_tool(() => {
+    (oil, sale, figures) = each(
+      ("1,3,oil,100", "", "1,000.00 0.00 100.00 100.00 1,000.00 0.00 0.00 1,000.00 100.00"),
+      (
+        "1,3,oil,40",
+        "sale,Eva's oil,60",
+        "1,060.00 0.00 40.00 100.00 1,000.00 0.00 0.00 1,000.00 40.00",
+      ),
+      ("", "sale,Eva's oil,100", "1,100.00 0.00 0.00 100.00 1,000.00 0.00 0.00 1,000.00 0.00"),
+    )
+    expect run_season(even_loads, "{receipts_header}{oil}", sale) == itemized_summary(figures)
+  })
+}
+
 test "a file that can't be read exits with 2" with scenarios {
   with_tool(() => {
     write_file("latin", concat(["Jos", [0xe9]]))
