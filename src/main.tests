@@ -599,6 +599,29 @@ test "oil that's paid for and entered as a sale isn't owed again, and moves no s
   })
 }
 
+test "rows that only look like slips are paid" with scenarios {
+  with_tool(() => {
+    tickets_text = """
+      {header_with_status}1,1,1000,20,virgin,,
+      1,1,1000,20,virgin,void,Void copy
+      2,2,,,,void,Entered again as 4
+      3,1,500,same,virgin,,17
+      3,1,500,same,virgin,void,Entered twice
+      4,2,1000,20,virgin,,Replaces void ticket 2
+      """
+    receipts_text = """
+      {header_with_note}1,1,advance,400.00,1234
+      2,1,advance,300,Cheque 1235
+      3,2,debt,"50,50",2025
+      """
+    more_terms = "sale,Oil that Eva paid for,100.00\nTotal,Receipts,750.50\n"
+    expect run_season(tickets_text, receipts_text, more_terms) == itemized_summary(
+      "1,100.00 0.00 0.00 100.00 1,000.00 700.00 50.50 349.50 100.00",
+      "3 loads, 3 void tickets",
+    )
+  })
+}
+
 test "a file that can't be read exits with 2" with scenarios {
   with_tool(() => {
     write_file("latin", concat(["Jos", [0xe9]]))

@@ -33,7 +33,8 @@ def write(name, rows, separator=","):
 
 
 def run(tickets, out, *options):
-    write("tickets.csv", [("ticket", "member", "kg", "yield", "grade"), *tickets])
+    header = ("ticket", "member", "kg", "yield", "grade", "status", "note")
+    write("tickets.csv", [header[: len(tickets[0])], *tickets])
     command = [os.environ["PROGRAM"], "terms.csv", "tickets.csv", out, *options]
     return subprocess.run(command, stderr=subprocess.PIPE, text=True)
 
@@ -117,6 +118,24 @@ for member, lines in notes.items():
         expected[name] = expected[name].replace("THE POT\n", f"{''.join(lines)}\nTHE POT\n")
 assert pay(marked, "marked") == expected
 
+# Voiding every third ticket holds up each same that follows one of its member's.
+no_previous = 'the yield is "same", but this member has no previous load, by ticket number'
+latest, with_loads, doubts = {}, set(), {}
+for ticket, member, _, oil_yield, _ in sorted(marked):
+    if ticket % 3 != 0:
+        if oil_yield == "same" and latest[member] % 3 == 0:
+            doubts[ticket] = f"void ticket {latest[member]}" if member in with_loads else no_previous
+        with_loads.add(member)
+    latest[member] = ticket
+
+held = run([row + (("void", "Rejected") if row[0] % 3 == 0 else ("", "")) for row in marked], "held")
+assert held.returncode == 1 and not Path("held").exists(), held
+assert [problem.split(" is between ")[0] for problem in held.stderr.splitlines()[:-1]] == [
+    f"tickets.csv, line {line}: {doubts[ticket]}"
+    for line, (ticket, *_) in enumerate(marked, 2)
+    if ticket in doubts
+]
+
 # Totals that agree change nothing, and they show a single lost row.
 hundredths = sum(int(weight.replace(".", "")) for _, _, weight, *_ in tickets)
 kilos = f"{hundredths // 100}.{hundredths % 100:02}"
@@ -157,6 +176,8 @@ for number in range(ticket_count // 2):
 
 sold = 10**14 - sum(sum(bill.values()) for bill in bills.values())
 terms[terms.index(("sale", "Oil", sales))] = ("sale", "Oil", f"{sold // 100}.{sold % 100:02}")
+received = sum(in_cents(amount) for *_, amount in receipts)
+terms.append(("total", "receipts", f"{received // 100}.{received % 100:02}"))
 write("terms.csv", terms + [("fee", name, rate) for name, rate in rates.items()])
 rng.shuffle(receipts)
 write("receipts.csv", [("receipt", "member", "kind", "amount"), *receipts])
