@@ -226,10 +226,8 @@ pub proof fn only_same_carries_a_yield(all: [Weighing], load: Load, number: Int)
   if all.first_where(each => load_for(each, all) == load) is some(own)
       and sample_for(own, all) is some(sample) {
     later = all.filter(each => each.member == load.member and number <= each.ticket)
-    prove later.has(own)
     if later.min_by(each => each.ticket) is some(next) {
       prove all.has(next) and is_first_from(next, load.member, number, all)
-      prove next.oil_yield is none
       prove is_sample_up_to(sample, next)
       prove load_for(next, all) is some(other)
         and loads_for(all).has(other)

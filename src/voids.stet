@@ -77,6 +77,8 @@ fn lost_samples(stack: [Row]) -> List<Problem> {
     == not stack.any(load => stack.any(void => passes_over(load, void, stack)))
 
   entries = sorted_entries(stack)
+
+  // These restate the rule about rows as one about entries.
   prove every row in stack {
     if entry_on(row) is some(entry) { entries.has(entry) }
   }
@@ -186,7 +188,6 @@ pub proof fn no_yield_is_carried_past(
 
   claim not is_carried_past(load, void, loads)
 
-  prove can_have_yields(all)
   if is_carried_past(load, void, loads) {
     only_same_carries_a_yield(all, load, void.ticket)
     prove every next in all {
@@ -199,6 +200,7 @@ pub proof fn no_yield_is_carried_past(
   }
 }
 
+// A member's first load from a void ticket on says "same" only if the void ticket is its copy.
 proof fn no_same_follows(stack: [Row], terms: Terms, void: Voided, next: Weighing) {
   spec all = weighings_on(stack, terms)
 
