@@ -103,9 +103,10 @@ The proofs start from the rows of the files, and end at the figures that the she
 - Every sale, cost, fee and grade in the terms counts once, with the figure on its row. The limits on yield are the ones that the terms give.
 - No member is left out or made up, and each has the name that's given with their number.
 - No total is left out, made up or given another row's figure.
-- The tickets are accepted exactly when every row is a good load or is properly void, no two loads have the same ticket number, each load that says `same` has a previous one, and the loads come to each total that's stated. A good load has a ticket number, a known member and grade, a weight within the limits, and a yield that's within them or says `same`.
+- The tickets are accepted exactly when every row is a good load or is properly void, no two loads have the same ticket number, each load that says `same` has a previous one with no void ticket of that member strictly between them, no void row with a blank `kg` has a load's number, and the loads come to each total that's stated. A good load has a ticket number, a known member and grade, a weight within the limits, and a yield that's within them or says `same`. Its note doesn't begin with `void`, and wasn't found to look like the rest of a figure. Finding those is only tested.
 - Each row of the tickets becomes one load or one void ticket. A load keeps its row's number, member, weight, grade and any typed yield. A void ticket keeps its number, member and note.
 - A load that says `same` has the yield of its member's previous load, and records the ticket that was really sampled.
+- A yield is never carried past one of its member's void tickets, unless they also have a load with that number.
 - Typing that yield in place of `same` never changes what anyone is paid or owes.
 - Another member's ticket never decides the yield of someone's load.
 - The order of the tickets can't decide whether the payout is held up, or change what anyone is paid or owes.
@@ -113,7 +114,7 @@ The proofs start from the rows of the files, and end at the figures that the she
 - Once the terms are accepted, totals that agree never hold up a payout or change what anyone is paid, whatever the order of the tickets.
 
 **The receipts**
-- They're accepted exactly when every row has a receipt number, a known member and kind, and an amount above 0 and up to a trillion, and no two have the same number.
+- They're accepted exactly when every row has a receipt number, a known member and kind, and an amount above 0 and up to a trillion, no two have the same number, and no note begins with `void` or was found to look like the rest of a figure.
 - Each row becomes one receipt, with that row's number, member, kind, amount and note.
 - Their order can't decide whether the payout is held up, or change what anyone is paid or owes.
 - Nobody is paid while their amounts differ from their total in the terms.
@@ -140,7 +141,9 @@ The proofs start from the rows of the files, and end at the figures that the she
 **Only tested**
 - Splitting a file into rows and cells, so that no row is lost or given another's line number, whatever their order.
 - Reading a figure or a number.
-- Which problems are listed, on which lines, and with which exit code.
+- Finding the notes that look like the rest of a split figure.
+- Which problems are listed, on which lines, and with which exit code, and which void ticket is named for a `same`.
+- That entering oil that's been paid for as a sale leaves the pot as it was.
 - That good terms are accepted, and the refusal of a name, a member number or a total that's given twice.
 - That the order of the rows in the terms changes no amount.
 - That the receipts named by `--receipts` are the ones that are used, and that the run stops when they're refused.
@@ -150,4 +153,4 @@ The proofs start from the rows of the files, and end at the figures that the she
 - Which form the sheet takes, and that both forms have the same names and amounts.
 - That the folder appears whole or not at all and never replaces another, which is tried with kills, power cuts, a failing disk and two runs at once.
 
-The tests shuffle generated seasons, with void tickets, duplicates, impossible yields, `same`, totals, fees and receipts, and compare every figure that's written with a plain model. They also check a season of 100,000 tickets and 50,000 receipts against exact fractions. A million tickets for 50,000 members took about 12 seconds and 880 MB, with or without `same`, and with two fees and a million receipts too, about 24 seconds and 900 MB.
+The tests shuffle generated seasons, with void tickets, duplicates, impossible yields, `same`, totals, fees and receipts, and compare every figure that's written with a plain model. They draw split figures, misplaced voids, voided samples and lost receipts, and expect what the treasurer meant or a refusal. They also check a season of 100,000 tickets and 50,000 receipts against exact fractions. A million tickets for 50,000 members took about 12 seconds and 880 MB, with or without `same`, and with two fees and a million receipts too, about 24 seconds and 900 MB.

@@ -46,3 +46,6 @@ Two sales whose names differ only by a zero-width space also both count, which s
 
 ### Harmless refusals
 An empty column with no heading (`the column "" is unknown`), a row of only commas above the header, and a Greek grade in capitals without its accents.
+
+## Settled
+The owner has since decided all six questions. README.md has the rules for 2 to 6, and the rest stays as it was.

@@ -16,3 +16,4 @@ member,Carmen Vega,5
 member,Iñaki Soto,12
 total,loads,7
 total,kg,11545.50
+total,receipts,2624.50
