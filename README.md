@@ -86,7 +86,9 @@ Once no receipt has a problem of its own, their amounts are compared exactly wit
 
 **A void ticket may have been the sample.** A `same` is held up when a void ticket of that member is numbered strictly between it and its previous load, and the message names the nearest. To settle it, type the yield in. A settled duplicate of either load holds up nothing.
 
-The costs may exceed the sales, but a pot below zero stops the payout. So do sales, fees and receipts that together exceed a trillion.
+The costs may exceed the sales, but a pot below zero stops the payout, and so does a season in which nothing earns points. Amounts can't be negative, so enter a refund as a cost.
+
+A load may weigh up to 1,000,000 kg, a premium is from -100% to 1000%, and a season may earn about 922 million points. The sales, fees and receipts together may come to a trillion, and so may the costs.
 
 | Exit code | Meaning |
 |-|-|
