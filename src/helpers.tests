@@ -4,6 +4,10 @@ import ./rows { Held }
 import ./terms { Terms }
 import ./tickets { Tickets }
 
+// The tickets' columns, without the optional ones and with them.
+pub const short_header = "ticket,member,kg,yield,grade\n"
+pub const full_header = "ticket,member,kg,yield,grade,status,note\n"
+
 // Returns each problem that holds up `action`, after its line if it has one.
 pub fn problems_of(action: fn() fails Held) -> List<Text> {
   action() catch held {

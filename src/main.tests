@@ -6,17 +6,94 @@ import csv
 import sim
 import ./amounts { Money }
 import ./calculator { Calculator, Delivery }
-import ./helpers { after_void, small_terms }
+import ./helpers { after_void, full_header, short_header, small_terms }
 
-const header = "ticket,member,kg,yield,grade\n"
+const mill_terms = """
+  kind,name,value
+  season,Mill 2026,
+  sale,Bulk oil,1000.00
+  cost,Milling,100.00
+  grade,Virgin,0
+  grade,Rejected,-100
+  yield,lowest,8
+  yield,highest,30
+  member,Ana,1
+  member,Luis,2
+
+  """
+
+const three_members = "{mill_terms}member,Eva,3\n"
+const lean_terms = three_members.replace("1000.00", "200.00").replace("100.00", "500.00")
+const milling = "fee,Milling,9.00\n"
+const both_totals = "total,loads,3\ntotal,kg,3500.5\n"
+
+const two_loads = "{full_header}1,1,1000,20,virgin,,\n2,2,1500.5,20,virgin,,\n"
+const three_loads = "{two_loads}3,1,1000,20,rejected,,\n"
+
+// Ana and Luis each earn half of the pot.
+const even_loads = "{full_header}1,1,1000,20,virgin,,\n2,2,1000,20,virgin,,\n"
+
+// Ana earns two thirds of the pot, and Luis a third.
+const uneven_loads = "{short_header}1,1,1000,20,virgin\n2,2,500,20,virgin\n"
+
+const receipts_header = "receipt,member,kind,amount\n"
+const header_with_note = "receipt,member,kind,amount,note\n"
+
+// With one of these, what Ana still owes in the printed totals shows her share.
+fn advance_to_ana(amount: Int) -> Text { "{receipts_header}1,1,advance,{amount}\n" }
 
 fn with_tool(scene: fn()) {
   files: List<(Str, [u8])> = [
     ("terms", small_terms),
-    ("tickets", "ticket,member,kg,yield,grade\n1,1,300,20,virgin\n2,2,100,20,virgin\n"),
-    ("other", "ticket,member,kg,yield,grade\n1,10,100,20,virgin\n"),
+    ("tickets", "{short_header}1,1,300,20,virgin\n2,2,100,20,virgin\n"),
+    ("other", "{short_header}1,10,100,20,virgin\n"),
   ]
   scenarios.run(main, autostart: false, files: files, scene)
+}
+
+// Writes the season's files, and runs the command on them.
+fn run_season(
+  terms_text: Str,
+  tickets_text: Str,
+  receipts_text: Str? = none,
+  out: Str = "out",
+) -> CommandResult {
+  write_file("terms", terms_text)
+  write_file("tickets", tickets_text)
+  text = receipts_text else return run_command("terms tickets {out}")
+  write_file("receipts.csv", text)
+  run_command("terms tickets {out} --receipts receipts.csv")
+}
+
+fn mill_summary(counts: Str, out: Str = "out") -> CommandResult {
+  stdout = """
+    Mill 2026: 2 members, {counts}
+    Sales    1,000.00
+    Costs      100.00
+    Payouts    900.00
+    Saved in {out}
+
+    """
+  CommandResult { stdout }
+}
+
+// `figures` has the nine totals, with spaces between them.
+fn itemized_summary(figures: Str, counts: Str = "2 loads, 0 void tickets") -> CommandResult {
+  names = ["Sales", "Fees", "Oil", "Costs", "Shares", "Advances", "Debts", "Payouts", "Owed"]
+  amounts = figures.words().list()
+  width = amounts.map(amount => amount.size).max() else 0
+  var stdout = "Mill 2026: 3 members, {counts}\n"
+  for at, name in names {
+    stdout.add("{name.pad_end(10)}{amounts[at].pad_start(width)}\n")
+  }
+
+  CommandResult { stdout: "{stdout}Saved in out\n" }
+}
+
+fn held_for(problems: [Str]) -> CommandResult {
+  count = if problems.size == 1 { "1 problem" } else { "{problems.size} problems" }
+  last_line = "olive-payouts: the payout is held up, with {count} to settle"
+  CommandResult { exit_code: 1, stderr: "{problems.join("\n")}\n{last_line}\n" }
 }
 
 fn refusal(exit_code: u8, message: Str) -> CommandResult {
@@ -45,33 +122,31 @@ test "a clean season is paid" with scenarios {
 
 test "doubtful tickets hold up the payout until they're settled" with scenarios {
   with_tool(() => {
-    write_file("tickets", "{header}1,1,300,20,virgin\n1,2,100,20,virgin\n3,2,100,81,virgin\n")
-    stderr = """
-      tickets, line 3: ticket 1 is a duplicate of the one on line 2
-      tickets, line 4: a yield of 81% is impossible, as the terms allow 8.00% to 30.00%
-      olive-payouts: the payout is held up, with 2 problems to settle
-
-      """
-    expect run_command("terms tickets out") == CommandResult { exit_code: 1, stderr }
+    expect run_season(
+      small_terms,
+      "{short_header}1,1,300,20,virgin\n1,2,100,20,virgin\n3,2,100,81,virgin\n",
+    )
+      == held_for([
+        "tickets, line 3: ticket 1 is a duplicate of the one on line 2",
+        "tickets, line 4: a yield of 81% is impossible, as the terms allow 8.00% to 30.00%",
+      ])
     expect read_file("out/payouts.csv") is none
 
-    write_file("tickets", "{header}1,1,300,20,virgin\n2,2,100,20,virgin\n3,2,100,18,virgin\n")
-    expect run_command("terms tickets out").exit_code == 0
+    expect run_season(
+      small_terms,
+      "{short_header}1,1,300,20,virgin\n2,2,100,20,virgin\n3,2,100,18,virgin\n",
+    ).exit_code == 0
   })
 }
 
 test "a duplicate is settled by voiding it, which the member's statement shows" with scenarios {
   with_tool(() => {
-    write_file(
-      "tickets",
+    tickets_text = """
+      {full_header}1,2,300,20,virgin,void,This was Ana's load
+      1,1,300,20,virgin,,
+      2,2,100,20,virgin,,
       """
-        ticket,member,kg,yield,grade,status,note
-        1,2,300,20,virgin,void,This was Ana's load
-        1,1,300,20,virgin,,
-        2,2,100,20,virgin,,
-        """,
-    )
-    expect run_command("terms tickets out").stdout.contains("2 loads, 1 void ticket\n")
+    expect run_season(small_terms, tickets_text).stdout.contains("2 loads, 1 void ticket\n")
     expect read_file("out/statements/member-2.txt") is some(bruno)
       and bruno.contains("You are paid 250.00\n")
       and bruno.contains("void, so they earn nothing:\nTicket 1: This was Ana's load\n")
@@ -81,81 +156,32 @@ test "a duplicate is settled by voiding it, which the member's statement shows" 
 
 test "a problem in the terms names that file" with scenarios {
   with_tool(() => {
-    write_file("terms", "{small_terms}cost,Roof,5000\n")
-    stderr = """
-      terms: the costs of 5200.00 are more than the sales of 1200.00
-      olive-payouts: the payout is held up, with 1 problem to settle
-
-      """
-    expect run_command("terms tickets out") == CommandResult { exit_code: 1, stderr }
+    expect run_season("{small_terms}cost,Roof,5000\n", even_loads)
+      == held_for(["terms: the costs of 5200.00 are more than the sales of 1200.00"])
   })
 }
 
 test "a season with every ticket void is held up" with scenarios {
   with_tool(() => {
-    write_file("tickets", "ticket,member,kg,yield,grade,status,note\n1,1,300,20,virgin,void,Lost\n")
-    stderr = """
-      tickets: no ticket earns any points, so there's nobody to pay
-      olive-payouts: the payout is held up, with 1 problem to settle
-
-      """
-    expect run_command("terms tickets out") == CommandResult { exit_code: 1, stderr }
+    expect run_season(small_terms, "{full_header}1,1,300,20,virgin,void,Lost\n")
+      == held_for(["tickets: no ticket earns any points, so there's nobody to pay"])
     expect read_file("out/payouts.csv") is none
   })
 }
 
-const mill_terms = """
-  kind,name,value
-  season,Mill 2026,
-  sale,Bulk oil,1000.00
-  cost,Milling,100.00
-  grade,Virgin,0
-  grade,Rejected,-100
-  yield,lowest,8
-  yield,highest,30
-  member,Ana,1
-  member,Luis,2
-
-  """
-
-const both_totals = "total,loads,3\ntotal,kg,3500.5\n"
-const two_loads = "1,1,1000,20,virgin,,\n2,2,1500.5,20,virgin,,\n"
-const three_loads = "{two_loads}3,1,1000,20,rejected,,\n"
-
-fn run_mill(totals: Str, lines: Str, out: Str = "out") -> CommandResult {
-  write_file("terms", "{mill_terms}{totals}")
-  write_file("tickets", "ticket,member,kg,yield,grade,status,note\n{lines}")
-  run_command("terms tickets {out}")
-}
-
-fn mill_summary(counts: Str, out: Str = "out") -> CommandResult {
-  stdout = """
-    Mill 2026: 2 members, {counts}
-    Sales    1,000.00
-    Costs      100.00
-    Payouts    900.00
-    Saved in {out}
-
-    """
-  CommandResult { stdout }
-}
-
 test "a lost row is shown by both totals, and nothing is written" with scenarios {
   with_tool(() => {
-    stderr = """
-      tickets: the terms expect 3 loads, but the tickets have 2
-      tickets: the terms expect 3500.50 kg, but the tickets have 2500.50
-      olive-payouts: the payout is held up, with 2 problems to settle
-
-      """
-    expect run_mill(both_totals, two_loads) == CommandResult { exit_code: 1, stderr }
+    expect run_season("{mill_terms}{both_totals}", two_loads) == held_for([
+      "tickets: the terms expect 3 loads, but the tickets have 2",
+      "tickets: the terms expect 3500.50 kg, but the tickets have 2500.50",
+    ])
     expect read_file("out/payouts.csv") is none
   })
 }
 
 test "one total can hold up the payout, and other problems come before it" with scenarios {
   with_tool(() => {
-    (totals, lines, problem) = each(
+    (totals, tickets_text, problem) = each(
       (
         "total,loads,3\n",
         "{three_loads}4,2,1500.5,20,virgin,,\n",
@@ -177,17 +203,18 @@ test "one total can hold up the payout, and other problems come before it" with 
         "terms, line 13: the total of loads is already on line 11",
       ),
     )
-    stderr = "{problem}\nolive-payouts: the payout is held up, with 1 problem to settle\n"
-    expect run_mill(totals, lines) == CommandResult { exit_code: 1, stderr }
+    expect run_season("{mill_terms}{totals}", tickets_text) == held_for([problem])
     expect read_file("out/payouts.csv") is none
   })
 }
 
 test "totals that agree change nothing that's printed or written" with scenarios {
   with_tool(() => {
-    lines = "{three_loads}3,1,1000,20,rejected,void,Entered twice\n"
-    expect run_mill(both_totals, lines) == mill_summary("3 loads, 1 void ticket")
-    expect run_mill("", lines, "without") == mill_summary("3 loads, 1 void ticket", "without")
+    tickets_text = "{three_loads}3,1,1000,20,rejected,void,Entered twice\n"
+    expect run_season("{mill_terms}{both_totals}", tickets_text)
+      == mill_summary("3 loads, 1 void ticket")
+    expect run_season(mill_terms, tickets_text, out: "without")
+      == mill_summary("3 loads, 1 void ticket", "without")
     for name in ["payouts.csv", "statements/member-1.txt", "statements/member-2.txt"] {
       expect read_file("out/{name}") is some(text) and read_file("without/{name}") == text
     }
@@ -196,34 +223,30 @@ test "totals that agree change nothing that's printed or written" with scenarios
 
 test "a season's weight may be above the limit for one load" with scenarios {
   with_tool(() => {
-    expect run_mill("TOTAL,KG,1200000\n", "1,1,600000,20,virgin,,\n2,2,600000,10,virgin,,\n")
-      == mill_summary("2 loads, 0 void tickets")
+    expect run_season(
+      "{mill_terms}TOTAL,KG,1200000\n",
+      "{full_header}1,1,600000,20,virgin,,\n2,2,600000,10,virgin,,\n",
+    ) == mill_summary("2 loads, 0 void tickets")
   })
 }
 
 test "the sheet follows the terms, and the statements and the totals don't" with scenarios {
   with_tool(() => {
-    write_file(
-      "terms",
+    terms_text = """
+      kind;name;value
+      season;Mill 2026;
+      sale;Bulk oil;1000,00
+      cost;Milling;100,00
+      grade;Extra;15
+      grade;Virgin;0
+      yield;lowest;8
+      yield;highest;30
+      member;"Ruiz; Ana";1
+      member;Luis;2
+      total;kg;3340,5
       """
-        kind;name;value
-        season;Mill 2026;
-        sale;Bulk oil;1000,00
-        cost;Milling;100,00
-        grade;Extra;15
-        grade;Virgin;0
-        yield;lowest;8
-        yield;highest;30
-        member;"Ruiz; Ana";1
-        member;Luis;2
-        total;kg;3340,5
-        """,
-    )
-    write_file(
-      "tickets",
-      "ticket,member,kg,yield,grade,status,note\n1,1,1840,17.6,extra,,\n2,2,1500.5,20,virgin,,\n",
-    )
-    expect run_command("terms tickets out") == mill_summary("2 loads, 0 void tickets")
+    tickets_text = "{full_header}1,1,1840,17.6,extra,,\n2,2,1500.5,20,virgin,,\n"
+    expect run_season(terms_text, tickets_text) == mill_summary("2 loads, 0 void tickets")
     written = read_file("out/payouts.csv") else panic("the payout was saved")
     expect csv.rows(written, ';') == [
       ["member", "name", "loads", "kg", "points", "payout"],
@@ -236,46 +259,19 @@ test "the sheet follows the terms, and the statements and the totals don't" with
   })
 }
 
-const third_member = "member,Eva,3\n"
-const milling = "fee,Milling,9.00\n"
-const receipts_header = "receipt,member,kind,amount\n"
-
-// Ana has two thirds of the points, Luis has a third, and Eva has none.
-fn run_with_receipts(terms_text: Str, receipts_text: Str) -> CommandResult {
-  write_file("terms", "{terms_text}{third_member}")
-  write_file("tickets", "{header}1,1,1000,20,virgin\n2,2,500,20,virgin\n")
-  write_file("receipts.csv", receipts_text)
-  run_command("terms tickets out --receipts receipts.csv")
-}
-
-// `figures` has the nine totals, with spaces between them.
-fn itemized_summary(figures: Str, counts: Str = "2 loads, 0 void tickets") -> CommandResult {
-  names = ["Sales", "Fees", "Oil", "Costs", "Shares", "Advances", "Debts", "Payouts", "Owed"]
-  amounts = figures.words().list()
-  width = amounts.map(amount => amount.size).max() else 0
-  var stdout = "Mill 2026: 3 members, {counts}\n"
-  for at, name in names {
-    stdout.add("{name.pad_end(10)}{amounts[at].pad_start(width)}\n")
-  }
-
-  CommandResult { stdout: "{stdout}Saved in out\n" }
-}
-
-fn held_for(problem: Str) -> CommandResult {
-  stderr = "{problem}\nolive-payouts: the payout is held up, with 1 problem to settle\n"
-  CommandResult { exit_code: 1, stderr }
-}
-
 test "advances come out of the payouts, and not out of the pot" with scenarios {
   with_tool(() => {
-    expect run_with_receipts(mill_terms, "{receipts_header}1,1,advance,250\n2,2,advance,300.00\n")
-      == itemized_summary("1,000.00 0.00 0.00 100.00 900.00 550.00 0.00 350.00 0.00")
+    expect run_season(
+      three_members,
+      uneven_loads,
+      "{receipts_header}1,1,advance,250\n2,2,advance,300.00\n",
+    ) == itemized_summary("1,000.00 0.00 0.00 100.00 900.00 550.00 0.00 350.00 0.00")
   })
 }
 
 test "receipts with a header alone still bring every total" with scenarios {
   with_tool(() => {
-    expect run_with_receipts(mill_terms, receipts_header)
+    expect run_season(three_members, uneven_loads, receipts_header)
       == itemized_summary("1,000.00 0.00 0.00 100.00 900.00 0.00 0.00 900.00 0.00")
   })
 }
@@ -289,10 +285,11 @@ test "fees need no receipts, and a load that earns nothing leaves its fees owed"
       3,2,333.33,20,virgin,void,Entered twice
       4,3,200,20,rejected,,
       """
-    expect run_mill("{third_member}{milling}Fee,Laboratory,0.35\n", lines) == itemized_summary(
-      "1,000.00 68.56 0.00 100.00 968.56 0.00 0.00 918.70 18.70",
-      "4 loads, 1 void ticket",
-    )
+    expect run_season("{three_members}{milling}Fee,Laboratory,0.35\n", "{full_header}{lines}")
+      == itemized_summary(
+        "1,000.00 68.56 0.00 100.00 968.56 0.00 0.00 918.70 18.70",
+        "4 loads, 1 void ticket",
+      )
   })
 }
 
@@ -305,7 +302,7 @@ test "a member who owes holds up nobody" with scenarios {
       2,2,oil,285.00,50 litres
       3,3,debt,25.50,From last season
       """
-    expect run_with_receipts("{mill_terms}{milling}", receipts_text)
+    expect run_season("{three_members}{milling}", uneven_loads, receipts_text)
       == itemized_summary("1,000.00 135.00 285.00 100.00 1,320.00 600.00 25.50 390.00 115.50")
     expect read_file("out/payouts.csv") is some(written)
       and written.lines()[1..] == [
@@ -324,14 +321,11 @@ test "a member who owes holds up nobody" with scenarios {
   })
 }
 
-fn lean_terms() -> Text {
-  mill_terms.replace("1000.00", "200.00").replace("100.00", "500.00")
-}
-
 test "fees and oil may cover costs above the sales" with scenarios {
   with_tool(() => {
-    expect run_with_receipts(
-      "{lean_terms()}{milling}",
+    expect run_season(
+      "{lean_terms}{milling}",
+      uneven_loads,
       "Receipt;Member;Kind;Amount\n1;01;OIL;465,03\n",
     ) == itemized_summary("200.00 135.00 465.03 500.00 300.03 0.00 0.00 55.01 355.01")
   })
@@ -339,7 +333,7 @@ test "fees and oil may cover costs above the sales" with scenarios {
 
 test "oil alone may cover them too" with scenarios {
   with_tool(() => {
-    expect run_with_receipts(lean_terms(), "{receipts_header}1,3,oil,300\n")
+    expect run_season(lean_terms, uneven_loads, "{receipts_header}1,3,oil,300\n")
       == itemized_summary("200.00 0.00 300.00 500.00 0.00 0.00 0.00 0.00 300.00")
   })
 }
@@ -347,8 +341,8 @@ test "oil alone may cover them too" with scenarios {
 test "a pot below zero holds up the payout, whatever the advances and debts" with scenarios {
   with_tool(() => {
     lines = "1,1,oil,164.99\n2,2,advance,50\n3,2,debt,50\n"
-    expect run_with_receipts("{lean_terms()}{milling}", "{receipts_header}{lines}")
-      == held_for("the costs of 500.00 are more than the sales, fees and oil of 499.99")
+    expect run_season("{lean_terms}{milling}", uneven_loads, "{receipts_header}{lines}")
+      == held_for(["the costs of 500.00 are more than the sales, fees and oil of 499.99"])
     expect read_file("out/payouts.csv") is none
   })
 }
@@ -366,15 +360,19 @@ test "doubtful receipts hold up the payout, and nothing is written" with scenari
       ),
       ("1,1,debt,999999999000.01\n", "the sales, fees and receipts come to more than a trillion"),
     )
-    expect run_with_receipts(mill_terms, "{receipts_header}{lines}") == held_for(problem)
+    expect run_season(three_members, uneven_loads, "{receipts_header}{lines}")
+      == held_for([problem])
     expect read_file("out/payouts.csv") is none
   })
 }
 
 test "receipts aren't vetted until the tickets pass" with scenarios {
   with_tool(() => {
-    expect run_with_receipts("{mill_terms}total,loads,3\n", "{receipts_header}1,9,loan,0\n")
-      == held_for("tickets: the terms expect 3 loads, but the tickets have 2")
+    expect run_season(
+      "{three_members}total,loads,3\n",
+      uneven_loads,
+      "{receipts_header}1,9,loan,0\n",
+    ) == held_for(["tickets: the terms expect 3 loads, but the tickets have 2"])
   })
 }
 
@@ -388,23 +386,14 @@ test "a second file of receipts is refused, and doesn't hide the first" with sce
   })
 }
 
-// Ana has had an advance, so what's left owing shows her share.
-fn run_with_same(tickets_text: Str, advance: Int, more_terms: Str = "") -> CommandResult {
-  write_file("terms", "{mill_terms}{third_member}grade,Extra,25\n{more_terms}")
-  write_file("tickets", tickets_text)
-  write_file("receipts.csv", "{receipts_header}1,1,advance,{advance}\n")
-  run_command("terms tickets out --receipts receipts.csv")
-}
-
-const header_with_status = "ticket,member,kg,yield,grade,status,note\n"
-
 test "same passes over another member's ticket" with scenarios {
   with_tool(() => {
     lines = "1,1,1000,20,virgin\n2,2,1500,10,virgin\n3,1,500,same,virgin\n"
-    expect run_with_same("{header}{lines}", advance: 700) == itemized_summary(
-      "1,000.00 0.00 0.00 100.00 900.00 700.00 0.00 300.00 100.00",
-      "3 loads, 0 void tickets",
-    )
+    expect run_season(three_members, "{short_header}{lines}", advance_to_ana(700))
+      == itemized_summary(
+        "1,000.00 0.00 0.00 100.00 900.00 700.00 0.00 300.00 100.00",
+        "3 loads, 0 void tickets",
+      )
   })
 }
 
@@ -417,10 +406,11 @@ test "same may follow same, and the statement names the load that was sampled" w
       4,2,1000,15,virgin
       5,1,1000,Same,virgin
       """
-    expect run_with_same("{header}{lines}", advance: 700) == itemized_summary(
-      "1,000.00 0.00 0.00 100.00 900.00 700.00 0.00 225.00 25.00",
-      "5 loads, 0 void tickets",
-    )
+    expect run_season(three_members, "{short_header}{lines}", advance_to_ana(700))
+      == itemized_summary(
+        "1,000.00 0.00 0.00 100.00 900.00 700.00 0.00 225.00 25.00",
+        "5 loads, 0 void tickets",
+      )
     expect read_file("out/statements/member-1.txt") is some(text) and text.contains("""
 
       Ticket 3 wasn't sampled, and has the yield of ticket 2.
@@ -440,22 +430,23 @@ test "same doesn't pass over its member's void ticket" with scenarios {
       4,2,1000,10,virgin,,
       5,1,1000,same,virgin,,
       """
-    expect run_with_same("{header_with_status}{lines}", advance: 800)
-      == held_for("tickets, line 6: {after_void(3)}")
+    expect run_season(three_members, "{full_header}{lines}", advance_to_ana(800))
+      == held_for(["tickets, line 6: {after_void(3)}"])
 
     typed_in = lines.replace("1000,same", "1000,20")
-    expect run_with_same("{header_with_status}{typed_in}", advance: 800) == itemized_summary(
-      "1,000.00 0.00 0.00 100.00 900.00 800.00 0.00 180.00 80.00",
-      "3 loads, 2 void tickets",
-    )
+    expect run_season(three_members, "{full_header}{typed_in}", advance_to_ana(800))
+      == itemized_summary(
+        "1,000.00 0.00 0.00 100.00 900.00 800.00 0.00 180.00 80.00",
+        "3 loads, 2 void tickets",
+      )
   })
 }
 
 test "a load that says same keeps its grade, and counts toward fees and totals" with scenarios {
   with_tool(() => {
     lines = "1,1,200,16,rejected\n2,2,500,20,virgin\n3,1,1000,same,extra\n4,2,500,same,virgin\n"
-    more_terms = "{milling}total,loads,4\ntotal,kg,2200\n"
-    expect run_with_same("{header}{lines}", advance: 500, more_terms) == itemized_summary(
+    terms_text = "{three_members}grade,Extra,25\n{milling}total,loads,4\ntotal,kg,2200\n"
+    expect run_season(terms_text, "{short_header}{lines}", advance_to_ana(500)) == itemized_summary(
       "1,000.00 198.00 0.00 100.00 1,098.00 500.00 0.00 459.00 59.00",
       "4 loads, 0 void tickets",
     )
@@ -477,36 +468,22 @@ test "a yield that can't be worked out holds up the payout" with scenarios {
       ),
       ("1,1,1000,20,virgin,,\n2,1,500,,virgin,,\n", `line 3: "" isn't a yield, such as 18.5`),
     )
-    expect run_mill(third_member, lines) == held_for("tickets, {problem}")
+    expect run_season(three_members, "{full_header}{lines}") == held_for(["tickets, {problem}"])
     expect read_file("out/payouts.csv") is none
   })
-}
-
-// Ana and Luis each earn half of the pot.
-const even_loads = "{header_with_status}1,1,1000,20,virgin,,\n2,2,1000,20,virgin,,\n"
-const header_with_note = "receipt,member,kind,amount,note\n"
-
-fn run_season(
-  tickets_text: Str,
-  receipts_text: Str? = none,
-  more_terms: Str = "",
-  out: Str = "out",
-) -> CommandResult {
-  write_file("terms", "{mill_terms}{third_member}{more_terms}")
-  write_file("tickets", tickets_text)
-  text = receipts_text else return run_command("terms tickets {out}")
-  write_file("receipts.csv", text)
-  run_command("terms tickets {out} --receipts receipts.csv")
 }
 
 test "a figure that a comma has split holds up the payout" with scenarios {
   with_tool(() => {
     advice = "so retype the figure, or add a word to the note"
-    expect run_season(even_loads, "{header_with_note}1,1,advance,1,200.00\n")
-      == held_for("receipts.csv, line 2: a comma may have split the amount \"1,200.00\", {advice}")
+    expect run_season(three_members, even_loads, "{header_with_note}1,1,advance,1,200.00\n")
+      == held_for([
+        "receipts.csv, line 2: a comma may have split the amount \"1,200.00\", {advice}",
+      ])
     expect run_season(
-      "ticket,member,kg,grade,yield,note\n1,1,1000,virgin,20,9\n2,2,1000,virgin,20,\n"
-    ) == held_for("tickets, line 2: a comma may have split the yield \"20,9\", {advice}")
+      three_members,
+      "ticket,member,kg,grade,yield,note\n1,1,1000,virgin,20,9\n2,2,1000,virgin,20,\n",
+    ) == held_for(["tickets, line 2: a comma may have split the yield \"20,9\", {advice}"])
     expect read_file("out/payouts.csv") is none
   })
 }
@@ -518,20 +495,20 @@ test "a receipt that's cut short or lost holds up the payout" with scenarios {
       (some("{receipts_header}"), "0.00"),
       (none, "0.00"),
     )
-    expect run_season(even_loads, receipts_text, "total,receipts,400.00\n")
-      == held_for("the terms expect receipts of 400.00, but they come to {found}")
+    expect run_season("{three_members}total,receipts,400.00\n", even_loads, receipts_text)
+      == held_for(["the terms expect receipts of 400.00, but they come to {found}"])
     expect read_file("out/payouts.csv") is none
   })
 }
 
 test "the receipts' total comes after their own problems, and before the points" with scenarios {
   with_tool(() => {
-    no_points = "{header}1,1,1000,20,rejected\n"
+    no_points = "{short_header}1,1,1000,20,rejected\n"
     total = "total,receipts,400\n"
-    expect run_season(no_points, "{receipts_header}1,9,oil,40", total)
-      == held_for(`receipts.csv, line 2: "9" isn't the number of a member in the terms`)
-    expect run_season(no_points, "{receipts_header}1,1,oil,1400.05", total)
-      == held_for("the terms expect receipts of 400.00, but they come to 1400.05")
+    expect run_season("{three_members}{total}", no_points, "{receipts_header}1,9,oil,40")
+      == held_for([`receipts.csv, line 2: "9" isn't the number of a member in the terms`])
+    expect run_season("{three_members}{total}", no_points, "{receipts_header}1,1,oil,1400.05")
+      == held_for(["the terms expect receipts of 400.00, but they come to 1400.05"])
   })
 }
 
@@ -541,8 +518,8 @@ test "a total of receipts that agrees changes nothing that's printed or written"
       (some("{receipts_header}1,1,advance,400\n2,2,oil,30\n3,3,debt,0.5"), "430.50"),
       (none, "0"),
     )
-    stated = run_season(even_loads, receipts_text, "total,receipts,{total}\n")
-    plain = run_season(even_loads, receipts_text, out: "plain")
+    stated = run_season("{three_members}total,receipts,{total}\n", even_loads, receipts_text)
+    plain = run_season(three_members, even_loads, receipts_text, out: "plain")
     expect stated == CommandResult { stdout: plain.stdout.replace("in plain", "in out") }
     for name in ["payouts.csv", "statements/member-1.txt", "statements/member-3.txt"] {
       expect read_file("out/{name}") is some(text) and read_file("plain/{name}") == text
@@ -554,13 +531,14 @@ test "a void that misses its load or its receipt holds up the payout" with scena
   with_tool(() => {
     load = "3,1,1000,20,virgin,,"
     in_note = `the note begins with "void", but a note can't void anything`
-    expect run_season("{even_loads}{load}VOID - rejected\n")
-      == held_for("tickets, line 4: {in_note}")
-    expect run_season("{even_loads}3,1,,,,void,Load rejected\n{load}\n") == held_for(
-      "tickets, line 4: ticket 3 still counts on line 5, as this voids only its own row"
-    )
-    expect run_season(even_loads, "{header_with_note}1,1,advance,400,void\n")
-      == held_for("receipts.csv, line 2: {in_note}")
+    expect run_season(three_members, "{even_loads}{load}VOID - rejected\n")
+      == held_for(["tickets, line 4: {in_note}"])
+    expect run_season(three_members, "{even_loads}3,1,,,,void,Load rejected\n{load}\n")
+      == held_for([
+        "tickets, line 4: ticket 3 still counts on line 5, as this voids only its own row",
+      ])
+    expect run_season(three_members, even_loads, "{header_with_note}1,1,advance,400,void\n")
+      == held_for(["receipts.csv, line 2: {in_note}"])
     expect read_file("out/payouts.csv") is none
   })
 }
@@ -568,16 +546,16 @@ test "a void that misses its load or its receipt holds up the payout" with scena
 test "a sample that's void holds up the same after it, until its yield is typed in" with scenarios {
   with_tool(() => {
     tickets_text = """
-      {header_with_status}1,1,1000,10,virgin,,
+      {full_header}1,1,1000,10,virgin,,
       3,1,1000,same,virgin,,
       4,2,1000,20,virgin,,
       9,1,1000,25,virgin,,
       2,1,1000,25,virgin,void,Entered again as 9
       """
-    expect run_season(tickets_text) == held_for("tickets, line 3: {after_void(2)}")
+    expect run_season(three_members, tickets_text) == held_for(["tickets, line 3: {after_void(2)}"])
     expect read_file("out/payouts.csv") is none
 
-    expect run_season(tickets_text.replace("same", "25")).exit_code == 0
+    expect run_season(three_members, tickets_text.replace("same", "25")).exit_code == 0
     expect read_file("out/payouts.csv") is some(text)
       and text.contains("\n1,Ana,3,3000.00,600,675.00\r")
   })
@@ -595,14 +573,15 @@ test "oil that's paid for and entered as a sale isn't owed again, and moves no s
       ),
       ("", "sale,Eva's oil,100", "1,100.00 0.00 0.00 100.00 1,000.00 0.00 0.00 1,000.00 0.00"),
     )
-    expect run_season(even_loads, "{receipts_header}{oil}", sale) == itemized_summary(figures)
+    expect run_season("{three_members}{sale}", even_loads, "{receipts_header}{oil}")
+      == itemized_summary(figures)
   })
 }
 
 test "rows that only look like slips are paid" with scenarios {
   with_tool(() => {
     tickets_text = """
-      {header_with_status}1,1,1000,20,virgin,,
+      {full_header}1,1,1000,20,virgin,,
       1,1,1000,20,virgin,void,Void copy
       2,2,,,,void,Entered again as 4
       3,1,500,same,virgin,,17
@@ -615,10 +594,11 @@ test "rows that only look like slips are paid" with scenarios {
       3,2,debt,"50,50",2025
       """
     more_terms = "sale,Oil that Eva paid for,100.00\nTotal,Receipts,750.50\n"
-    expect run_season(tickets_text, receipts_text, more_terms) == itemized_summary(
-      "1,100.00 0.00 0.00 100.00 1,000.00 700.00 50.50 349.50 100.00",
-      "3 loads, 3 void tickets",
-    )
+    expect run_season("{three_members}{more_terms}", tickets_text, receipts_text)
+      == itemized_summary(
+        "1,100.00 0.00 0.00 100.00 1,000.00 700.00 50.50 349.50 100.00",
+        "3 loads, 3 void tickets",
+      )
   })
 }
 
