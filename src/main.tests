@@ -23,6 +23,10 @@ const mill_terms = """
   """
 
 const three_members = "{mill_terms}member,Eva,3\n"
+
+const renumbered_terms =
+  three_members.replace("Ana,1", "Ana,11").replace("Luis,2", "Luis,9").replace("Eva,3", "Eva,10")
+
 const lean_terms = three_members.replace("1000.00", "200.00").replace("100.00", "500.00")
 const milling = "fee,Milling,9.00\n"
 const both_totals = "total,loads,3\ntotal,kg,3500.5\n"
@@ -119,6 +123,20 @@ test "a clean season is paid" with scenarios {
       expect read_file("out/statements/member-{member}.txt") is some(statement_text)
         and statement_text.contains("You are paid {paid}\n")
     }
+  })
+}
+
+test "a tie goes to member 9 before 10 and 11, and that cent counts against an advance"
+    with scenarios {
+  with_tool(() => {
+    terms_text = renumbered_terms.replace("1000.00", "1000.01")
+    tickets_text =
+      "{full_header}1,11,1000,20,virgin,,\n2,10,1000,20,virgin,,\n3,9,1000,20,virgin,,\n"
+    expect run_season(terms_text, tickets_text, "{receipts_header}1,9,advance,300.01\n")
+      == itemized_summary(
+        "1,000.01 0.00 0.00 100.00 900.01 300.01 0.00 600.00 0.00",
+        "3 loads, 0 void tickets",
+      )
   })
 }
 
@@ -287,6 +305,19 @@ test "same may follow same, and the statement names the load that was sampled" w
   })
 }
 
+test "same goes by ticket number, even with several books of tickets" with scenarios {
+  with_tool(() => {
+    lines =
+      "900,11,1000,25,virgin\n502,11,1000,same,virgin\n7,9,1000,20,virgin\n501,11,1000,10,virgin\n"
+    tickets_text = "{short_header}{lines}".replace(",", "\t")
+    receipts_text = "{receipts_header}1,11,advance,700\n".replace(",", "|")
+    expect run_season(renumbered_terms, tickets_text, receipts_text) == itemized_summary(
+      "1,000.00 0.00 0.00 100.00 900.00 700.00 0.00 276.92 76.92",
+      "4 loads, 0 void tickets",
+    )
+  })
+}
+
 test "a load that says same keeps its grade, and counts toward fees and totals" with scenarios {
   with_tool(() => {
     lines = "1,1,200,16,rejected\n2,2,500,20,virgin\n3,1,1000,same,extra\n4,2,500,same,virgin\n"
@@ -310,6 +341,10 @@ test "a yield that can't be worked out holds up the payout" with scenarios {
       (
         "1,1,1000,20,virgin,,\n2,1,1000,85,virgin,,\n3,1,500,same,virgin,,\n",
         "line 3: a yield of 85% is impossible, as the terms allow 8.00% to 30.00%",
+      ),
+      (
+        "1,1,1000,20,virgin,,\n2,2,1000,20,virgin,,\n3,1,1000,25,virgin,void,Sent back\n4,1,1000,same,lampante,,\n",
+        `line 5: "lampante" isn't a grade in the terms`,
       ),
       ("1,1,1000,20,virgin,,\n2,1,500,,virgin,,\n", `line 3: "" isn't a yield, such as 18.5`),
     )
@@ -476,6 +511,21 @@ test "a problem in the terms names that file" with scenarios {
   })
 }
 
+test "with no fee or receipts, costs above the sales come before the tickets" with scenarios {
+  with_tool(() => {
+    expect run_season("{three_members}cost,Roof,900.01\n", "{even_loads}2,2,1000,20,virgin,,\n")
+      == held_for(["terms: the costs of 1000.01 are more than the sales of 1000.00"])
+  })
+}
+
+test "with receipts, even a header alone, they come after the points" with scenarios {
+  with_tool(() => {
+    no_points = "{full_header}1,1,1000,20,rejected,,\n"
+    expect run_season("{three_members}cost,Roof,900.01\n", no_points, receipts_header)
+      == held_for(["tickets: no ticket earns any points, so there's nobody to pay"])
+  })
+}
+
 test "fees and oil may cover costs above the sales" with scenarios {
   with_tool(() => {
     expect run_season(
@@ -615,6 +665,14 @@ test "a file that can't be read exits with 2" with scenarios {
     expect run_command("terms tickets out --receipts gone")
       == refusal(2, "gone: no such file or folder")
     expect run_command("terms tickets").exit_code == 2
+  })
+}
+
+test "every file is read before any is vetted" with scenarios {
+  with_tool(() => {
+    write_file("terms", "{three_members}member,Carla,2\n")
+    expect run_command("terms tickets out --receipts gone")
+      == refusal(2, "gone: no such file or folder")
   })
 }
 
