@@ -1,12 +1,32 @@
+import random
 import ./payout { Payout }
 import ./receipts
 import ./rows { Held }
+import ./statement
 import ./terms { Terms }
 import ./tickets { Tickets }
 
 // The tickets' columns, without the optional ones and with them.
 pub const short_header = "ticket,member,kg,yield,grade\n"
 pub const full_header = "ticket,member,kg,yield,grade,status,note\n"
+
+pub table Separator | text: Str {
+  comma             | ","
+  semicolon         | ";"
+  tab               | "\t"
+  bar               | "|"
+}
+
+pub fn shuffled<T: Copy>(items: [T], seed: u32) -> List<T> {
+  var mixed = copy items
+  var rng = random.new(seed)
+  rng.shuffle(edit mixed)
+  mixed
+}
+
+pub fn line_of(row: Str, text: Str) -> Int {
+  1 + (text.lines().find(row) else panic("the row is in the file"))
+}
 
 // Returns each problem that holds up `action`, after its line if it has one.
 pub fn problems_of(action: fn() fails Held) -> List<Text> {
@@ -18,6 +38,10 @@ pub fn problems_of(action: fn() fails Held) -> List<Text> {
 
   []
 }
+
+// The problem of a member's first load, if it says same.
+pub const no_previous =
+  `the yield is "same", but this member has no previous load, by ticket number`
 
 // The problem of a load that says same after this void ticket.
 pub fn after_void(ticket: Int) -> Text {
@@ -42,7 +66,14 @@ pub const small_terms = """
   """
 
 pub fn small_payout(lines: Str, terms_text: Str = small_terms) -> Payout {
-  Payout.of(Tickets.read("ticket,member,kg,yield,grade\n{lines}", Terms.read(terms_text)))
+  Payout.of(Tickets.read("{short_header}{lines}", Terms.read(terms_text)))
+}
+
+// Returns each member's statement, by their number.
+pub fn statements_of(payout: Payout) -> Map<Int, Text> {
+  var texts = Map<Int, Text>()
+  statement.for_each(payout, (member, text) => { texts[member] = text })
+  texts
 }
 
 // A season with several of everything. Its pot is 1,234.31.
@@ -54,8 +85,7 @@ pub fn busy_payout() -> Payout {
     cost,Postage,0.99
     """
   tickets_text = """
-    ticket,member,kg,yield,grade,status,note
-    12,1,100,20,virgin,void,Weighed with the trailer
+    {full_header}12,1,100,20,virgin,void,Weighed with the trailer
     3,1,100,20,virgin,,
     3,1,100,20,virgin,void,Entered twice
     5,2,100,20,virgin,void,Sent back
@@ -69,7 +99,7 @@ pub fn busy_payout() -> Payout {
 pub fn itemized_payout(separator: Str = ",") -> Payout {
   terms_text = "{small_terms}fee,Milling,9.00".replace("1200.00", "1100.00")
   agreed = Terms.read(terms_text.replace(",", separator))
-  tickets_text = "ticket,member,kg,yield,grade\n1,1,1000,20,virgin\n2,2,500,20,virgin"
+  tickets_text = "{short_header}1,1,1000,20,virgin\n2,2,500,20,virgin"
   receipts_text = """
     receipt,member,kind,amount,note
     10,2,advance,200,December

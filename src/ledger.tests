@@ -1,11 +1,11 @@
-import ./helpers { small_terms }
+import ./helpers { full_header, short_header, small_terms }
 import ./terms { Terms }
 
 // Before any more terms, the sales are 1,200.00 and the costs are 200.00.
 fn ledger_of(more_terms: Str, loads: Str = "", receipt_lines: Str = "") -> Ledger {
   agreed = Terms.read("{small_terms}{more_terms}")
   Ledger.of(
-    Tickets.read("ticket,member,kg,yield,grade,status,note\n{loads}", agreed),
+    Tickets.read("{full_header}{loads}", agreed),
     receipts.read("receipt,member,kind,amount\n{receipt_lines}", agreed),
   )
 }
@@ -66,5 +66,5 @@ test "fees or receipts far beyond what an amount can hold are refused, and don't
     Receipt { number, member: 1, kind: :oil, amount: 1_000_000_000_000, note: "" }
   })
 
-  expect Ledger.of(Tickets.read("ticket,member,kg,yield,grade", agreed), largest) fails NoPot { .. }
+  expect Ledger.of(Tickets.read(short_header, agreed), largest) fails NoPot { .. }
 }

@@ -6,7 +6,7 @@ import csv
 import sim
 import ./amounts { Money }
 import ./calculator { Calculator, Delivery }
-import ./helpers { after_void, full_header, short_header, small_terms }
+import ./helpers { after_void, full_header, no_previous, short_header, small_terms }
 
 const mill_terms = """
   kind,name,value
@@ -331,7 +331,6 @@ test "a load that says same keeps its grade, and counts toward fees and totals" 
 
 test "a yield that can't be worked out holds up the payout" with scenarios {
   with_tool(() => {
-    no_previous = `the yield is "same", but this member has no previous load, by ticket number`
     (lines, problem) = each(
       ("1,1,1000,20,virgin,,\n2,2,500,same,virgin,,\n", "line 3: {no_previous}"),
       (

@@ -2,7 +2,7 @@ import glue
 import sim
 import ./amounts { Money }
 import ./calculator { Calculator }
-import ./helpers { itemized_payout, small_payout, small_terms }
+import ./helpers { itemized_payout, short_header, small_payout, small_terms }
 import ./shares { Share }
 
 fn pay(lines: Str, terms_text: Str = small_terms) -> List<Money> {
@@ -31,7 +31,7 @@ test "a member's own fees and receipts come out of their share, and they owe wha
 
 test "a spare cent counts toward what a member owes" {
   agreed = Terms.read(small_terms)
-  stack = "ticket,member,kg,yield,grade\n1,10,100,20,virgin\n2,2,100,20,virgin\n3,1,100,20,virgin"
+  stack = "{short_header}1,10,100,20,virgin\n2,2,100,20,virgin\n3,1,100,20,virgin"
   advances =
     "receipt,member,kind,amount\n1,1,advance,333.34\n2,2,advance,333.34\n3,10,advance,333.32"
   expect Payout.of(Tickets.read(stack, agreed), receipts.read(advances, agreed)).balances == [

@@ -1,4 +1,4 @@
-import ./helpers { problems_of }
+import ./helpers { Separator, problems_of }
 
 fn cells(text: Str) -> List<Text> {
   read(text, ["name", "kg"], ["note"])
@@ -89,10 +89,10 @@ test "nor can they in rows that were pasted in with CR alone between them" {
     == ["2: a cell in quotes runs over several lines, so it may be hiding other rows"]
 }
 
-table Ending | text: Str {
-  lf         | "\n"
-  crlf       | "\r\n"
-  cr         | "\r"
+table LineEnding | text: Str {
+  lf             | "\n"
+  crlf           | "\r\n"
+  cr             | "\r"
 }
 
 table Note | written: Str {
@@ -104,7 +104,7 @@ table Note | written: Str {
 
 // Random files would nearly all be refused for some other fault, so this tries every short one.
 test "whatever its quotes and line endings, a file is refused or has all of its lines read" {
-  endings = [each(Ending.all), each(Ending.all), each(Ending.all)]
+  endings = [each(LineEnding.all), each(LineEnding.all), each(LineEnding.all)]
   notes = [each(Note.all), each(Note.all), each(Note.all)]
   var text = "name,kg,note"
   for at in 0..3 { text.add("{endings[at].text}Ana,{at},{notes[at].written}") }
@@ -117,13 +117,6 @@ test "whatever its quotes and line endings, a file is refused or has all of its 
   expect found.map(row => "{row.cell("kg")}") == ["0", "1", "2"]
 }
 
-table Mark  | text: Str {
-  comma     | ","
-  semicolon | ";"
-  tab       | "\t"
-  bar       | "|"
-}
-
 table Padding | text: Str {
   bare        | ""
   space       | " "
@@ -133,10 +126,10 @@ table Padding | text: Str {
 
 // Lines come in runs, so that one kind can fill the top of the file, or be pushed out of it.
 type Repeats = Int where 1 <= it <= 30
-data Run { padding: Padding, in_note: Mark, repeats: Repeats }
+data Run { padding: Padding, in_note: Separator, repeats: Repeats }
 
 test "how a line is split never depends on the other lines, or on their order" (
-  separator: Mark,
+  separator: Separator,
   header_padding: Padding,
   runs: List<Run>,
 ) {

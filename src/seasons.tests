@@ -1,11 +1,12 @@
 // Generated seasons, in any order, against a plain model that calls none of the program's code.
-import random
-import ./helpers { after_void, problems_of, small_payout, small_terms }
+import ./helpers {
+  after_void, full_header, line_of, no_previous, problems_of, shuffled, small_payout, small_terms,
+  statements_of,
+}
 import ./payout { Payout }
 import ./receipts { WrongTotal }
 import ./rows { Held }
 import ./sheet
-import ./statement
 import ./terms { Terms }
 import ./tickets { Tickets }
 
@@ -88,9 +89,7 @@ test "any season, in any order, is paid as a plain model pays it" (
   slips: List<Slip>,
   seed: u32,
 ) {
-  var lines = List.filled_by(slips.size, ticket => slips[ticket].line(ticket))
-  var rng = random.new(seed)
-  rng.shuffle(edit lines)
+  lines = shuffled(List.filled_by(slips.size, ticket => slips[ticket].line(ticket)), seed)
   if model(pot, slips) is some(cents) {
     expect cents_paid(small_payout(lines.join("\n"), terms_with_pot(pot))) == cents
   } else {
@@ -126,9 +125,7 @@ fn shuffled_stack(slips: Slips, doubts: [Doubt], seed: u32, unsampled: [Int] = [
     lines.push("{doubt.line(slips.size + at, slips.size)},{status},doubt;{at}")
   }
 
-  var rng = random.new(seed)
-  rng.shuffle(edit lines)
-  "ticket,member,kg,yield,grade,status,note\n{lines.join("\n")}"
+  "{full_header}{shuffled(lines, seed).join("\n")}"
 }
 
 test "in any order, each doubt holds up the payout until it's void, and then earns nothing" (
@@ -247,13 +244,13 @@ test "in any order, same holds up the payout just where it has no previous load,
   stack = shuffled_stack(slips, all_void(doubts), seed, unsampled)
   expected = unsampled.filter_map(ticket => {
     message: Text = if previous_ticket(slips, ticket) is none {
-      `the yield is "same", but this member has no previous load, by ticket number`
+      no_previous
     } else {
       after_void(try void_before(slips, doubts, ticket))
     }
 
     row = "{slips[ticket].line(ticket, says_same: true)},,a;b"
-    some((1 + (stack.lines().find(row) else panic("every slip has a row")), message))
+    some((line_of(row, stack), message))
   })
 
   expect problems_of(() => { _ = Tickets.read(stack, Terms.read(small_terms)) })
@@ -360,14 +357,12 @@ fn Season.payout_from(self, lines: [Text], seed: u32) -> Payout {
 }
 
 fn shuffled_receipts(chits: [Chit], seed: u32) -> Text {
-  var lines = List.filled_by(chits.size, at => {
+  lines = List.filled_by(chits.size, at => {
     chit = chits[at]
     "{at},{chit.grower.number},{chit.purpose.name},{two_places(chit.cents)},chit;{at}"
   })
 
-  var rng = random.new(seed)
-  rng.shuffle(edit lines)
-  "receipt,member,kind,amount,note\n{lines.join("\n")}"
+  "receipt,member,kind,amount,note\n{shuffled(lines, seed).join("\n")}"
 }
 
 fn fixed(units: i128, places: Int) -> Text {
@@ -515,8 +510,7 @@ fn expected_bill(season: Season, shares: [Int], grower: Grower) -> Text {
 
 fn check_statements(season: Season, seed: u32) {
   shares = model(season.pot(), season.loads()) else return
-  var texts = Map<Int, Text>()
-  statement.for_each(season.payout(seed), (member, text) => { texts[member] = text })
+  texts = statements_of(season.payout(seed))
   expect texts.keys() == [1, 2, 10]
   for own, grower in Grower.all {
     (start, bill) = texts[grower.number].cut_text("YOUR FEES AND RECEIPTS")
@@ -612,9 +606,8 @@ test "the order of the terms changes nothing in the sheet or the summary" (
   seed: u32,
 ) {
   if model(season.pot(), season.loads()) is none { return }
-  var lines = season.terms_lines()
-  var rng = random.new(seed)
-  rng.shuffle(edit lines[1..])
+  in_order = season.terms_lines()
+  lines = in_order[..1] + shuffled(in_order[1..], seed)
   (first, second) = (season.payout(seed), season.payout_from(lines, seed))
   expect sheet.as_csv(first) == sheet.as_csv(second)
   expect sheet.summary(first) == sheet.summary(second)

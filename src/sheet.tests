@@ -1,4 +1,6 @@
-import ./helpers { busy_payout, itemized_payout, small_payout, small_terms }
+import ./helpers {
+  Separator, busy_payout, itemized_payout, short_header, small_payout, small_terms,
+}
 import ./terms { Terms }
 import ./tickets { Tickets }
 
@@ -39,7 +41,7 @@ test "any other terms get commas and points, whatever the tickets and the figure
     .replace(",", each(",", "\t", "|"))
     .replace("1200.00", `"1200,00"`)
     .replace("Bulk oil", "Oil; bulk; first; second")
-  tickets_text = "ticket,member,kg,yield,grade\n{stack}".replace(",", ";").replace(".", ",")
+  tickets_text = "{short_header}{stack}".replace(",", ";").replace(".", ",")
   expect as_csv(Payout.of(Tickets.read(tickets_text, Terms.read(terms_text))))
     == as_csv(small_payout(stack))
 }

@@ -1,25 +1,10 @@
 // Slips that a treasurer could make. Each test knows what she meant, and expects the program either
 // to read just that or to hold up the payout.
-import random
-import ./helpers { after_void, problems_of, small_terms }
+import ./helpers { Separator, after_void, full_header, line_of, problems_of, shuffled, small_terms }
 import ./receipts
 import ./rows { Held }
 import ./terms { Terms }
 import ./tickets { Tickets }
-
-fn shuffled<T: Copy>(items: [T], seed: u32) -> List<T> {
-  var mixed = copy items
-  var rng = random.new(seed)
-  rng.shuffle(edit mixed)
-  mixed
-}
-
-table Separator | text: Str {
-  comma         | ","
-  semicolon     | ";"
-  tab           | "\t"
-  bar           | "|"
-}
 
 type Column = kg | yield | amount
 
@@ -82,10 +67,6 @@ test "a figure with a comma, before the note, is read whole or held up, and neve
   expect counted == meant
 }
 
-fn line_of(row: Str, text: Str) -> Int {
-  1 + (text.lines().find(row) else panic("the row is in the file"))
-}
-
 fn lines_listed(held: Held) -> List<Int> {
   held.problems.map(problem => problem.line else panic("every problem is with a row"))
 }
@@ -129,7 +110,7 @@ test "wherever a load is marked void, in any order, it's never paid" (
   }
 
   others = List.filled_by(members.size, at => "{at},{members[at]},100,20,virgin,,Not void")
-  text = "ticket,member,kg,yield,grade,status,note\n{shuffled(others + marked, seed).join("\n")}"
+  text = "{full_header}{shuffled(others + marked, seed).join("\n")}"
   vetted = Tickets.read(text, Terms.read(small_terms)) catch held {
     expect place != :own_status
 
@@ -188,7 +169,7 @@ test "voiding tickets never changes another load's yield, and holds up only a sa
     }
   }
 
-  text = "ticket,member,kg,yield,grade,status,note\n{shuffled(lines, seed).join("\n")}"
+  text = "{full_header}{shuffled(lines, seed).join("\n")}"
   listed = problems_of(() => {
     for load in Tickets.read(text, Terms.read(small_terms)).loads {
       expect load.oil_yield.units == meant[load.ticket] * 100

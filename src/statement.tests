@@ -1,13 +1,9 @@
-import ./helpers { busy_payout, itemized_payout, small_payout, small_terms }
+import ./helpers {
+  busy_payout, full_header, itemized_payout, small_payout, small_terms, statements_of,
+}
 import ./rows { Held }
 import ./terms { Terms }
 import ./tickets { Tickets }
-
-fn statements_of(payout: Payout) -> Map<Int, Text> {
-  var texts = Map<Int, Text>()
-  for_each(payout, (member, text) => { texts[member] = text })
-  texts
-}
 
 fn statements(lines: Str) -> Map<Int, Text> { statements_of(small_payout(lines)) }
 
@@ -148,8 +144,7 @@ test "a statement lists all of its member's void tickets, and nobody else's" {
 
 test "a statement shows the yield that was used, and names the load that was sampled" {
   tickets_text = """
-    ticket,member,kg,yield,grade,status,note
-    5,1,1000,Same,virgin,,
+    {full_header}5,1,1000,Same,virgin,,
     1,1,1000,10,virgin,,
     2,1,500,20,virgin,,
     3,1,250,SAME,extra virgin,,
@@ -236,7 +231,7 @@ test "a damaged file is held up or paid in full, and never panics" (
   position: u16,
   new_byte: u8?,
 ) {
-  stack = "ticket,member,kg,yield,grade,status,note\n1,1,100.5,20,virgin,,\n1,2,5,81,virgin,void,\"Copy, bad\"\n2,10,70,9.25,extra virgin,,\n"
+  stack = "{full_header}1,1,100.5,20,virgin,,\n1,2,5,81,virgin,void,\"Copy, bad\"\n2,10,70,9.25,extra virgin,,\n"
   var bytes = copy (if in_terms { small_terms } else { stack }).bytes
   at = Int(position) % bytes.size
   if new_byte is some(byte) { bytes[at] = byte } else { bytes.truncate(at) }
