@@ -10,8 +10,8 @@ import ./receipts { Receipt, come_to_their_total, receipt_on }
 import ./payout { Payout, points_earned, total_earned }
 import ./rows { Row }
 import ./terms { Terms, Totals }
-import ./tickets { Tickets, agree_with, is_settled, vet, voided_on, weighing_on, weighings_on }
-import ./voids
+import ./ticket_rules { agree_with, are_in_doubt, is_settled, voided_on, weighing_on, weighings_on }
+import ./tickets { Tickets, vet }
 
 spec fn has_same_rows(first: [Row], second: [Row]) -> Bool {
   is_permutation(first.map(row => row.without_line()), second.map(row => row.without_line()))
@@ -90,7 +90,7 @@ proof fn rows_are_read_in_any_order(first: [Row], second: [Row], terms: Terms) {
   b = second.map(row => row.without_line())
   lines_are_ignored(first, terms)
   lines_are_ignored(second, terms)
-  voids.doubts_ignore_order(a, b)
+  doubts_ignore_order(a, b)
   permutation_filter_map(a, b, row => weighing_on(row, terms))
   permutation_filter_map(a, b, row => voided_on(row, terms))
   permutation_all(
@@ -131,12 +131,21 @@ proof fn rows_are_read_without_totals(stack: [Row], terms: Terms) {
   claim is_settled(stack, bare) == is_settled(stack, terms)
 }
 
+proof fn doubts_ignore_order(a: [Row], b: [Row]) {
+  require is_permutation(a, b)
+  claim are_in_doubt(a) == are_in_doubt(b)
+}
+
+proof fn doubts_ignore_lines(stack: [Row]) {
+  claim are_in_doubt(stack.map(row => row.without_line())) == are_in_doubt(stack)
+}
+
 proof fn lines_are_ignored(stack: [Row], terms: Terms) {
   spec bare = stack.map(row => row.without_line())
   claim weighings_on(bare, terms) == weighings_on(stack, terms)
   claim bare.filter_map(row => voided_on(row, terms))
     == stack.filter_map(row => voided_on(row, terms))
-  claim is_settled(bare, terms) == is_settled(stack, terms) by { voids.doubts_ignore_lines(stack) }
+  claim is_settled(bare, terms) == is_settled(stack, terms) by { doubts_ignore_lines(stack) }
 
   prove every row in stack {
     weighing_on(row.without_line(), terms) == weighing_on(row, terms)

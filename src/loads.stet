@@ -19,6 +19,9 @@ pub data Load {
 
 pub fn Load.is_sampled(self) -> Bool { @yield_from == @ticket }
 
+// A ticket that the treasurer has set aside. It earns nothing, but its member is told why.
+pub data Voided { ticket: Int, member: Int, reason: Text }
+
 // These say what `with_yields` has to do, and share no code with it.
 pub spec fn has_previous(weighing: Weighing, all: [Weighing]) -> Bool {
   all.any(other => other.member == weighing.member and other.ticket < weighing.ticket)

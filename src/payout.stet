@@ -7,12 +7,12 @@ import ./division { Award, Division }
 import ./ledger {
   Bill, Ledger, NoPot, fees_due, is_bill_of, is_payable, pot_due, received_as, received_by,
 }
-import ./loads { Load }
+import ./loads { Load, Voided }
 import ./receipts { Receipt, WrongTotal, belong_to_members, check_total, come_to_their_total }
 import ./rows { Held, Problem }
 import ./shares { Points }
 import ./terms { Member, Terms }
-import ./tickets { Tickets, Voided }
+import ./tickets { Tickets }
 
 // What's left of a member's share after their bill, or what it falls short by.
 pub data Balance { paid: Money, owed: Money }

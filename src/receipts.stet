@@ -3,7 +3,8 @@ import ./amounts { Money, ReceiptAmount, read_figure, read_number }
 import ./notes { check_note, has_doubtful_note }
 import ./rows { Held, Problem, Row }
 import ./terms { Terms }
-import ./tickets { member_on, read_member }
+import ./ticket_rules { member_on }
+import ./tickets { read_member }
 
 pub type Kind =
   | oil      // the price of oil taken home

@@ -3,11 +3,10 @@ import unicode
 import ./amounts { Money, Percent }
 import ./division { Award, Division }
 import ./ledger { total_for }
-import ./loads { Load }
+import ./loads { Load, Voided }
 import ./payout { Account, Balance, Payout, points_of }
 import ./shares { Points }
 import ./terms { Entry }
-import ./tickets { Voided }
 
 const rule = """
   The rule: every share is rounded down to the cent. The cents left over go, one

@@ -1,14 +1,20 @@
 // Vets the stack of delivery tickets. A payout can only be made from a Tickets, and there's no way
 // to get one while any ticket is in doubt.
+part lemmas/tickets
+
 import ./amounts { Kilos, Percent, Weight, Yield, read_figure, read_number }
-import ./loads { Load, Weighing, can_have_yields, has_previous, loads_for, with_yields }
-import ./notes { check_note, has_doubtful_note }
+import ./loads {
+  Load, Voided, Weighing, can_have_yields, has_previous, is_first_from, loads_for,
+  only_same_carries_a_yield, with_yields,
+}
+import ./notes { check_note }
 import ./rows { Held, Problem, Row }
 import ./terms { Grade, Terms, Totals }
-import ./voids { is_carried_past, is_load_numbered, no_yield_is_carried_past }
-
-// A ticket that the treasurer has set aside. It earns nothing, but its member is told why.
-pub data Voided { ticket: Int, member: Int, reason: Text }
+import ./ticket_rules {
+  agree_with, are_in_doubt, has_load_in, is_carried_past, is_load_numbered, is_settled, numbers_on,
+  passes_over, says_same, void_numbers_on, voided_on, weighing_on, weighings_on,
+}
+import ./voids
 
 pub type Tickets {
   pub readonly terms: Terms,
@@ -68,73 +74,6 @@ pub fn Tickets.voided_by_member(self) -> List<List<Voided>> {
 
   groups = @voided.sorted_by(each => (each.ticket, each.reason[..])).group_by(each => each.member)
   @terms.members.map(member => groups.get(member.number) else [])
-}
-
-// The treasurer sets a row aside by giving it a status.
-pub spec fn is_set_aside(row: Row) -> Bool { not row.cell("status").is_empty() }
-
-// What a row says of a load, or none if it's set aside or anything on it is in doubt. This and
-// `voided_on` say what `vet` has to do. They share nothing with it but the reading of a cell, a
-// figure and a grade's name, and the test for a split figure, so that one slip can't change both.
-pub spec fn weighing_on(row: Row, terms: Terms) -> Weighing? {
-  if is_set_aside(row) or has_doubtful_note(row) { return none }
-  ticket = try read_number(row.cell("ticket"))
-  member = try member_on(row, terms)
-  weight = try read_figure<Kilos>(row.cell("kg"))
-  grade = try terms.grade_named(row.cell("grade"))
-  if not (0 < weight <= 1_000_000) { return none }
-  if says_same(row) {
-    return Weighing { ticket, member, weight, oil_yield: none, grade }
-  }
-
-  oil_yield = try read_figure<Percent>(row.cell("yield"))
-  if terms.lowest_yield <= oil_yield <= terms.highest_yield {
-    Weighing { ticket, member, weight, oil_yield, grade }
-  } else {
-    none
-  }
-}
-
-pub spec fn says_same(row: Row) -> Bool { row.cell("yield").equals_no_case_ascii("same") }
-
-pub spec fn weighings_on(stack: [Row], terms: Terms) -> [Weighing] {
-  opaque
-
-  claim result.size <= stack.size
-
-  stack.filter_map(row => weighing_on(row, terms))
-}
-
-// The void ticket that a row stands for, or none if it isn't properly marked void.
-pub spec fn voided_on(row: Row, terms: Terms) -> Voided? {
-  ticket = try read_number(row.cell("ticket"))
-  member = try member_on(row, terms)
-  if row.cell("status").equals_no_case_ascii("void") and not row.cell("note").is_empty() {
-    Voided { ticket, member, reason: row.cell("note") }
-  } else {
-    none
-  }
-}
-
-pub spec fn member_on(row: Row, terms: Terms) -> Int? {
-  number = try read_number(row.cell("member"))
-  if terms.members.any(member => member.number == number) { number } else { none }
-}
-
-// Every row is a good load or is properly void, no two loads have the same ticket number, each that
-// says "same" has a previous one, and no void ticket puts a load in doubt.
-pub spec fn is_settled(stack: [Row], terms: Terms) -> Bool {
-  opaque
-  stack.all(row => weighing_on(row, terms) is not none or voided_on(row, terms) is not none)
-    and can_have_yields(weighings_on(stack, terms))
-    and not voids.are_in_doubt(stack)
-}
-
-// The loads come to each total that's stated.
-pub spec fn agree_with(loads: [Load], totals: Totals) -> Bool {
-  (totals.loads is none or totals.loads is some(count) and count == loads.size)
-    and (totals.weight is none
-      or totals.weight is some(weight) and weight.units == loads.sum(load => load.weight.units))
 }
 
 pub fn vet(stack: [Row], terms: Terms) -> Tickets {
@@ -260,53 +199,6 @@ spec fn are_first_tickets(firsts: Map<Int, Int>, stack: [Row]) -> Bool {
         firsts.get(member) is some(first) and first <= ticket
       }
     })
-}
-
-// The member and the ticket, unless the row is set aside.
-pub spec fn numbers_on(row: Row) -> (Int, Int)? {
-  if is_set_aside(row) { return none }
-  (try read_number(row.cell("member")), try read_number(row.cell("ticket")))
-}
-
-// None of these rows has a problem, apart from any that `voids` finds. Unlike `is_settled`, this
-// can be said of the rows so far, since a previous load may be further down.
-spec fn is_clear(stack: [Row], terms: Terms, firsts: Map<Int, Int>) -> Bool {
-  stack.all(row => is_good_load(row, terms, firsts) or voided_on(row, terms) is not none)
-    and weighings_on(stack, terms).all_distinct(weighing => weighing.ticket)
-}
-
-spec fn is_good_load(row: Row, terms: Terms, firsts: Map<Int, Int>) -> Bool {
-  weighing_on(row, terms) is some(weighing)
-    and (weighing.oil_yield is not none or firsts.get(weighing.member) != weighing.ticket)
-}
-
-pub proof fn every_load_is_weighed(stack: [Row], terms: Terms) {
-  require stack.all(row => weighing_on(row, terms) is not none or voided_on(row, terms) is not none)
-  claim every row in stack {
-    if numbers_on(row) is some(numbers) {
-      weighing_on(row, terms) is some(each)
-        and weighings_on(stack, terms).has(each)
-        and numbers == (each.member, each.ticket)
-    }
-  }
-}
-
-proof fn clear_is_settled(stack: [Row], terms: Terms, firsts: Map<Int, Int>) {
-  require are_first_tickets(firsts, stack)
-  claim is_settled(stack, terms)
-    == (is_clear(stack, terms, firsts) and not voids.are_in_doubt(stack))
-
-  spec all = weighings_on(stack, terms)
-  if stack.all(row => weighing_on(row, terms) is not none or voided_on(row, terms) is not none) {
-    every_load_is_weighed(stack, terms)
-    prove every each in all {
-      stack.any(row => numbers_on(row) == (each.member, each.ticket))
-    }
-
-    prove every each in all {
-      has_previous(each, all) == (firsts.get(each.member) != each.ticket)
-    }
-  }
 }
 
 fn differences_from(totals: Totals, loads: [Load]) -> List<Problem> {
