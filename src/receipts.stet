@@ -4,7 +4,7 @@ import ./notes { check_note, has_doubtful_note }
 import ./rows { Held, Problem, Row }
 import ./terms { Terms }
 import ./ticket_rules { member_on }
-import ./tickets { read_member }
+import ./tickets { known_member }
 
 pub type Kind =
   | oil      // the price of oil taken home
@@ -95,7 +95,7 @@ pub fn vet(stack: [Row], terms: Terms) -> List<Receipt> {
       first_lines[number] = row.line
       receipts.push(Receipt {
         number,
-        member: read_member(row, members),
+        member: known_member(row, read_number(row.cell("member")), members),
         kind: read_kind(row),
         amount: read_amount(row),
         note: row.cell("note"),

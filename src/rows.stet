@@ -14,11 +14,6 @@ pub fn Held.by(take problems: List<Problem>) -> Held {
   Held { problems }
 }
 
-pub fn Held.first_on_each_line(take self) -> Held {
-  @problems.dedup_by(problem => problem.line)
-  self
-}
-
 pub type Row {
   pub readonly line: Int,
   pub readonly has_commas: Bool,  // between its cells

@@ -8,13 +8,14 @@ import ./loads {
   only_same_carries_a_yield, with_yields,
 }
 import ./notes { check_note }
+import ./register { Register, Status, is_register_of }
 import ./rows { Held, Problem, Row }
 import ./terms { Grade, Terms, Totals }
 import ./ticket_rules {
-  agree_with, are_in_doubt, has_load_in, is_carried_past, is_load_numbered, is_settled, numbers_on,
-  passes_over, says_same, void_numbers_on, voided_on, weighing_on, weighings_on,
+  agree_with, are_in_doubt, has_load_in, is_carried_past, is_load_numbered, is_settled,
+  misses_its_load, numbers_on, passes_over, says_same, void_numbers_on, voided_on, weighing_on,
+  weighings_on,
 }
-import ./voids
 
 pub type Tickets {
   pub readonly terms: Terms,
@@ -99,69 +100,7 @@ pub fn vet(stack: [Row], terms: Terms) -> Tickets {
     result.voided == stack.filter_map(row => voided_on(row, terms))
   }
 
-  members = Set.of(terms.members.map(member => member.number))
-  first_tickets = first_tickets_by_member(stack)
-  var weighings = List<Weighing>(), voided = List<Voided>()
-  var problems = List<Problem>(), first_lines = Map<Int, Int>()
-  for at, row in stack {
-    invariant problems.is_empty() == is_clear(stack[..at], terms, first_tickets)
-    invariant if problems.is_empty() {
-      every ticket, _ in first_lines { weighings.any(each => each.ticket == ticket) }
-    }
-
-    invariant if problems.is_empty() { weighings == weighings_on(stack[..at], terms) }
-
-    invariant if problems.is_empty() {
-      voided == stack[..at].filter_map(each => voided_on(each, terms))
-    }
-
-    invariant every ticket: Int {
-      first_lines.has(ticket) == stack[..at].any(each => is_load_numbered(each, ticket))
-    }
-
-    // This keeps the proof that no row is left out quick.
-    invariant if problems.is_empty() {
-      weighings.size + voided.size == at
-        and weighings.size == stack[..at].count(each => each.cell("status").is_empty())
-    }
-
-    // These keep the proof that no ticket is counted twice quick.
-    invariant every each in weighings { first_lines.has(each.ticket) }
-    invariant every b, later in weighings {
-      every a in 0..b { weighings[a].ticket != later.ticket }
-    }
-
-    {
-      ticket = read_ticket_number(row)
-      if not row.cell("status").is_empty() {
-        voided.push(Voided { ticket, member: read_member(row, members), reason: read_reason(row) })
-        continue
-      }
-
-      if first_lines.get(ticket) is some(line) {
-        fail row.problem("ticket {ticket} is a duplicate of the one on line {line}")
-      }
-
-      first_lines[ticket] = row.line
-      member = read_member(row, members)
-      weighings.push(Weighing {
-        ticket,
-        member,
-        weight: read_weight(row),
-        oil_yield: read_yield(row, terms, is_first: first_tickets.get(member) == ticket),
-        grade: read_grade(row, terms),
-      })
-
-      check_note(row)
-    } catch problem {
-      problems.push(problem)
-    }
-  }
-
-  proof clear_is_settled(stack, terms, first_tickets)
-  problems.append(voids.doubts(stack, first_lines))
-  if not problems.is_empty() { fail Held.by(problems).first_on_each_line() }
-
+  (weighings, voided) = vet_rows(stack, terms)
   loads = with_yields(weighings)
   prove every load in loads {
     every each in voided { not is_carried_past(load, each, loads) }
@@ -174,31 +113,126 @@ pub fn vet(stack: [Row], terms: Terms) -> Tickets {
   Tickets { terms, loads, voided }
 }
 
-// Returns the number of each member's first load. One that has a problem of its own counts too, so
-// that the "same" after it isn't listed as another.
-fn first_tickets_by_member(stack: [Row]) -> Map<Int, Int> {
-  claim are_first_tickets(result, stack)
-
-  var firsts = Map<Int, Int>()
-  for at, row in stack {
-    invariant are_first_tickets(firsts, stack[..at])
-
-    if not row.cell("status").is_empty() { continue }
-    ticket = read_number(row.cell("ticket")) else continue
-    member = read_number(row.cell("member")) else continue
-    firsts[member] = min(ticket, firsts.get(member) else ticket)
+// Fails with the first problem of every row that has one.
+fn vet_rows(stack: [Row], terms: Terms) -> (List<Weighing>, List<Voided>) {
+  claim succeeds == is_settled(stack, terms)
+  claim if succeeds {
+    result.0 == weighings_on(stack, terms)
+      and result.1 == stack.filter_map(row => voided_on(row, terms))
   }
 
-  firsts
+  register = Register.of(stack)
+  members = Set.of(terms.members.map(member => member.number))
+  var weighings = List<Weighing>(), voided = List<Voided>(), problems = List<Problem>()
+  for at in 0..stack.size {
+    match vet_row(stack, at, register, terms, members) {
+      :load(weighing) => weighings.push(weighing)
+      :void(void) => voided.push(void)
+    } catch problem {
+      problems.push(problem)
+    }
+  }
+
+  if not problems.is_empty() { fail Held.by(problems) }
+  (weighings, voided)
 }
 
-spec fn are_first_tickets(firsts: Map<Int, Int>, stack: [Row]) -> Bool {
-  (every member, first in firsts { stack.any(row => numbers_on(row) == (member, first)) })
-    and (every row in stack {
-      if numbers_on(row) is some((member, ticket)) {
-        firsts.get(member) is some(first) and first <= ticket
-      }
-    })
+type Ticket = load(Weighing) | void(Voided)
+
+// These are all the checks that a row gets. It fails with the first that finds a problem, so their
+// order decides which one the treasurer is shown.
+fn vet_row(stack: [Row], at: Int, register: Register, terms: Terms, members: Set<Int>) -> Ticket {
+  row = stack[at]
+  stub = register.stubs[at]
+  ticket = stub.ticket else fail row.problem("\"{row.cell("ticket")}\" isn't a ticket number")
+
+  if stub.status is not :load {
+    member = known_member(row, stub.member, members)
+    reason = read_reason(row, stub.status)
+
+    // A void row with a weight is a copy of the load, which is how a duplicate is settled.
+    if row.cell("kg").is_empty() and register.first_loads.get(ticket) is some(first) {
+      line = stack[first].line
+      fail row.problem(
+        "ticket {ticket} still counts on line {line}, as this voids only its own row"
+      )
+    }
+
+    return :void(Voided { ticket, member, reason })
+  }
+
+  if register.first_loads.get(ticket) is some(first) and first != at {
+    fail row.problem("ticket {ticket} is a duplicate of the one on line {stack[first].line}")
+  }
+
+  member = known_member(row, stub.member, members)
+  weight = read_weight(row)
+  oil_yield = read_yield(row, terms)
+  if oil_yield is none { check_previous_load(row, member, ticket, register) }
+  grade = read_grade(row, terms)
+  check_note(row)
+  if oil_yield is none { check_no_void_between(row, member, ticket, register) }
+  :load(Weighing { ticket, member, weight, oil_yield, grade })
+}
+
+// A member's first load can't say "same".
+fn check_previous_load(row: Row, member: Int, ticket: Int, register: Register) {
+  if register.loads.before(member, ticket) is none {
+    cell = row.cell("yield")
+    fail row.problem(
+      "the yield is \"{cell}\", but this member has no previous load, by ticket number"
+    )
+  }
+}
+
+// A void ticket between a "same" and its previous load may have been the sample that was meant.
+fn check_no_void_between(row: Row, member: Int, ticket: Int, register: Register) {
+  if register.voids.before(member, ticket) is some(void)
+      and register.loads.before(member, ticket) is some(previous)
+      and previous < void {
+    fail row.problem(
+      "void ticket {void} is between this \"same\" and its previous load, so type the yield in"
+    )
+  }
+}
+
+// `number` is what the row's member cell reads as.
+pub fn known_member(row: Row, number: Int?, members: Set<Int>) -> Int {
+  if number is some(member) and members.has(member) { return member }
+  fail row.problem("\"{row.cell("member")}\" isn't the number of a member in the terms")
+}
+
+// It takes the word "void" and a note, so that a stray cell can't cost a member a load.
+fn read_reason(row: Row, status: Status) -> Text {
+  if status is not :void {
+    fail row.problem("the status must be void or blank, and not \"{row.cell("status")}\"")
+  }
+
+  if row.cell("note").is_empty() { fail row.problem("a void ticket needs a note that says why") }
+  row.cell("note")
+}
+
+fn read_weight(row: Row) -> Weight {
+  cell = row.cell("kg")
+  weight =
+    read_figure<Kilos>(cell) else fail row.problem("\"{cell}\" isn't a weight, such as 1250.5")
+  Weight.of(weight) else fail row.problem("a weight of {cell} kg is impossible")
+}
+
+// Returns none for "same".
+fn read_yield(row: Row, terms: Terms) -> Yield? {
+  cell = row.cell("yield")
+  if cell.equals_no_case_ascii("same") { return none }
+  percent =
+    read_figure<Percent>(cell) else fail row.problem("\"{cell}\" isn't a yield, such as 18.5")
+  if terms.lowest_yield <= percent <= terms.highest_yield { return percent }
+  allowed = "{terms.lowest_yield}% to {terms.highest_yield}%"
+  fail row.problem("a yield of {cell}% is impossible, as the terms allow {allowed}")
+}
+
+fn read_grade(row: Row, terms: Terms) -> Grade {
+  cell = row.cell("grade")
+  terms.grade_named(cell) else fail row.problem("\"{cell}\" isn't a grade in the terms")
 }
 
 fn differences_from(totals: Totals, loads: [Load]) -> List<Problem> {
@@ -216,55 +250,4 @@ fn differences_from(totals: Totals, loads: [Load]) -> List<Problem> {
   }
 
   messages.map(message => Problem { line: none, message })
-}
-
-fn read_ticket_number(row: Row) -> Int {
-  cell = row.cell("ticket")
-  read_number(cell) else fail row.problem("\"{cell}\" isn't a ticket number")
-}
-
-pub fn read_member(row: Row, members: Set<Int>) -> Int {
-  cell = row.cell("member")
-  if read_number(cell) is some(number) and members.has(number) { return number }
-  fail row.problem("\"{cell}\" isn't the number of a member in the terms")
-}
-
-// It takes the word "void" and a note, so that a stray cell can't cost a member a load.
-fn read_reason(row: Row) -> Text {
-  status = row.cell("status")
-  if status.lower_ascii() != "void" {
-    fail row.problem("the status must be void or blank, and not \"{status}\"")
-  }
-
-  if row.cell("note").is_empty() { fail row.problem("a void ticket needs a note that says why") }
-  row.cell("note")
-}
-
-fn read_weight(row: Row) -> Weight {
-  cell = row.cell("kg")
-  weight =
-    read_figure<Kilos>(cell) else fail row.problem("\"{cell}\" isn't a weight, such as 1250.5")
-  Weight.of(weight) else fail row.problem("a weight of {cell} kg is impossible")
-}
-
-// Returns none for "same", which a member's first load can't say.
-fn read_yield(row: Row, terms: Terms, is_first: Bool) -> Yield? {
-  cell = row.cell("yield")
-  if cell.equals_no_case_ascii("same") {
-    if not is_first { return none }
-    fail row.problem(
-      "the yield is \"{cell}\", but this member has no previous load, by ticket number"
-    )
-  }
-
-  percent =
-    read_figure<Percent>(cell) else fail row.problem("\"{cell}\" isn't a yield, such as 18.5")
-  if terms.lowest_yield <= percent <= terms.highest_yield { return percent }
-  allowed = "{terms.lowest_yield}% to {terms.highest_yield}%"
-  fail row.problem("a yield of {cell}% is impossible, as the terms allow {allowed}")
-}
-
-fn read_grade(row: Row, terms: Terms) -> Grade {
-  cell = row.cell("grade")
-  terms.grade_named(cell) else fail row.problem("\"{cell}\" isn't a grade in the terms")
 }

@@ -1,18 +1,6 @@
 // The lemmas that the claims on vetting rest on.
 part of tickets
 
-// None of these rows has a problem, apart from any that `voids` finds. Unlike `is_settled`, this
-// can be said of the rows so far, since a previous load may be further down.
-spec fn is_clear(stack: [Row], terms: Terms, firsts: Map<Int, Int>) -> Bool {
-  stack.all(row => is_good_load(row, terms, firsts) or voided_on(row, terms) is not none)
-    and weighings_on(stack, terms).all_distinct(weighing => weighing.ticket)
-}
-
-spec fn is_good_load(row: Row, terms: Terms, firsts: Map<Int, Int>) -> Bool {
-  weighing_on(row, terms) is some(weighing)
-    and (weighing.oil_yield is not none or firsts.get(weighing.member) != weighing.ticket)
-}
-
 proof fn every_load_is_weighed(stack: [Row], terms: Terms) {
   require stack.all(row => weighing_on(row, terms) is not none or voided_on(row, terms) is not none)
   claim every row in stack {
@@ -20,23 +8,6 @@ proof fn every_load_is_weighed(stack: [Row], terms: Terms) {
       weighing_on(row, terms) is some(each)
         and weighings_on(stack, terms).has(each)
         and numbers == (each.member, each.ticket)
-    }
-  }
-}
-
-proof fn clear_is_settled(stack: [Row], terms: Terms, firsts: Map<Int, Int>) {
-  require are_first_tickets(firsts, stack)
-  claim is_settled(stack, terms) == (is_clear(stack, terms, firsts) and not are_in_doubt(stack))
-
-  spec all = weighings_on(stack, terms)
-  if stack.all(row => weighing_on(row, terms) is not none or voided_on(row, terms) is not none) {
-    every_load_is_weighed(stack, terms)
-    prove every each in all {
-      stack.any(row => numbers_on(row) == (each.member, each.ticket))
-    }
-
-    prove every each in all {
-      has_previous(each, all) == (firsts.get(each.member) != each.ticket)
     }
   }
 }
