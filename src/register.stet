@@ -11,6 +11,8 @@ pub type Status = load | void | unknown
 pub data Stub { status: Status, ticket: Int?, member: Int? }
 
 fn Stub.of(row: Row) -> Stub {
+  claim is_stub_of(result, row)
+
   cell = row.cell("status")
   status: Status = if cell.is_empty() {
     :load
@@ -28,7 +30,11 @@ pub type TicketNumbers { by_member: Map<Int, List<Int>> }
   claim every _, tickets in @by_member { tickets.is_sorted() }
 
 pub spec fn TicketNumbers.has(self, member: Int, ticket: Int) -> Bool {
-  @by_member.get(member) is some(tickets) and tickets.has(ticket)
+  lists(@by_member, member, ticket)
+}
+
+spec fn lists(by_member: Map<Int, List<Int>>, member: Int, ticket: Int) -> Bool {
+  by_member.get(member) is some(tickets) and tickets.has(ticket)
 }
 
 fn TicketNumbers.of(stubs: [Stub], status: Status) -> TicketNumbers {
@@ -39,7 +45,13 @@ fn TicketNumbers.of(stubs: [Stub], status: Status) -> TicketNumbers {
   }
 
   var by_member = Map<Int, List<Int>>()
-  for stub in stubs {
+  for at, stub in stubs {
+    invariant every member: Int {
+      every ticket: Int {
+        lists(by_member, member, ticket) == stubs[..at].has(Stub { status, ticket, member })
+      }
+    }
+
     if stub.status == status and stub.member is some(member) and stub.ticket is some(ticket) {
       by_member.get_or_insert(member, []).push(ticket)
     }
@@ -80,8 +92,17 @@ pub fn Register.of(stack: [Row]) -> Register {
 }
 
 fn first_loads_among(stubs: [Stub]) -> Map<Int, Int> {
+  claim every ticket: Int {
+    result.get(ticket) == stubs.find_where(stub => stub.status == :load and stub.ticket == ticket)
+  }
+
   var firsts = Map<Int, Int>()
   for at, stub in stubs {
+    invariant every ticket: Int {
+      firsts.get(ticket)
+        == stubs[..at].find_where(each => each.status == :load and each.ticket == ticket)
+    }
+
     if stub.status is :load and stub.ticket is some(ticket) { _ = firsts.get_or_insert(ticket, at) }
   }
 

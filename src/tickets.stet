@@ -121,10 +121,26 @@ fn vet_rows(stack: [Row], terms: Terms) -> (List<Weighing>, List<Voided>) {
       and result.1 == stack.filter_map(row => voided_on(row, terms))
   }
 
+  claim if succeeds {
+    result.0.size + result.1.size == stack.size
+      and result.0.size == stack.count(row => row.cell("status").is_empty())
+  }
+
   register = Register.of(stack)
   members = Set.of(terms.members.map(member => member.number))
   var weighings = List<Weighing>(), voided = List<Voided>(), problems = List<Problem>()
   for at in 0..stack.size {
+    invariant problems.is_empty() == every done in 0..at { passes(stack, done, terms) }
+    invariant if problems.is_empty() { weighings == weighings_on(stack[..at], terms) }
+    invariant if problems.is_empty() {
+      voided == stack[..at].filter_map(row => voided_on(row, terms))
+    }
+
+    invariant if problems.is_empty() {
+      weighings.size + voided.size == at
+        and weighings.size == stack[..at].count(row => row.cell("status").is_empty())
+    }
+
     match vet_row(stack, at, register, terms, members) {
       :load(weighing) => weighings.push(weighing)
       :void(void) => voided.push(void)
@@ -133,6 +149,7 @@ fn vet_rows(stack: [Row], terms: Terms) -> (List<Weighing>, List<Voided>) {
     }
   }
 
+  proof settled_if_every_row_passes(stack, terms)
   if not problems.is_empty() { fail Held.by(problems) }
   (weighings, voided)
 }
@@ -142,6 +159,10 @@ type Ticket = load(Weighing) | void(Voided)
 // These are all the checks that a row gets. It fails with the first that finds a problem, so their
 // order decides which one the treasurer is shown.
 fn vet_row(stack: [Row], at: Int, register: Register, terms: Terms, members: Set<Int>) -> Ticket {
+  proved require 0 <= at < stack.size, is_register_of(register, stack), are_members(members, terms)
+  claim succeeds == passes(stack, at, terms)
+  claim if succeeds { is_ticket_on(result, stack[at], terms) }
+
   row = stack[at]
   stub = register.stubs[at]
   ticket = stub.ticket else fail row.problem("\"{row.cell("ticket")}\" isn't a ticket number")
@@ -166,6 +187,7 @@ fn vet_row(stack: [Row], at: Int, register: Register, terms: Terms, members: Set
   }
 
   member = known_member(row, stub.member, members)
+  proof register_answers_for_same(stack, register, row, member, ticket)
   weight = read_weight(row)
   oil_yield = read_yield(row, terms)
   if oil_yield is none { check_previous_load(row, member, ticket, register) }
@@ -177,6 +199,8 @@ fn vet_row(stack: [Row], at: Int, register: Register, terms: Terms, members: Set
 
 // A member's first load can't say "same".
 fn check_previous_load(row: Row, member: Int, ticket: Int, register: Register) {
+  claim fails == (register.loads.before(member, ticket) is none)
+
   if register.loads.before(member, ticket) is none {
     cell = row.cell("yield")
     fail row.problem(
@@ -187,6 +211,8 @@ fn check_previous_load(row: Row, member: Int, ticket: Int, register: Register) {
 
 // A void ticket between a "same" and its previous load may have been the sample that was meant.
 fn check_no_void_between(row: Row, member: Int, ticket: Int, register: Register) {
+  claim fails == has_void_between(register, member, ticket)
+
   if register.voids.before(member, ticket) is some(void)
       and register.loads.before(member, ticket) is some(previous)
       and previous < void {
