@@ -1,7 +1,7 @@
 import random
+import ./held { Cause, Held, Problem }
 import ./payout { Payout }
 import ./receipts
-import ./rows { Held }
 import ./statement
 import ./terms { Terms }
 import ./tickets { Tickets }
@@ -37,6 +37,16 @@ pub fn problems_of(action: fn() fails Held) -> List<Text> {
   }
 
   []
+}
+
+// Returns the cause and the message, if `action` is held up by one problem that has no line.
+pub fn refusal_of<E>(action: fn() fails E | Held) -> (Cause, Text)? {
+  action() catch Held(held) {
+    [Problem { line: none, message }] = held.problems else return none
+    return (held.cause, message)
+  }
+
+  none
 }
 
 // The problem of a member's first load, if it says same.

@@ -1,5 +1,6 @@
 // Works out what's set against each member's share, and the pot that the shares come from.
 import ./amounts { Amount, Kilos, Money }
+import ./held { Held }
 import ./loads { Load }
 import ./receipts { Kind, Receipt }
 import ./terms { Entry }
@@ -54,13 +55,15 @@ pub spec fn pot_due(tickets: Tickets, receipts: [Receipt]) -> Int {
     - tickets.terms.costs.sum(cost => cost.amount.units)
 }
 
-// The pot isn't below zero, and the sales, fees and receipts are within a trillion.
+pub spec fn is_over_a_trillion(tickets: Tickets, receipts: [Receipt]) -> Bool {
+  tickets.terms.sales.sum(sale => sale.amount.units)
+      + all_fees_due(tickets)
+      + receipts.sum(receipt => receipt.amount.units)
+    > 1_000_000_000_000 * 100
+}
+
 pub spec fn is_payable(tickets: Tickets, receipts: [Receipt]) -> Bool {
-  pot_due(tickets, receipts) >= 0
-    and tickets.terms.sales.sum(sale => sale.amount.units)
-        + all_fees_due(tickets)
-        + receipts.sum(receipt => receipt.amount.units)
-      <= 1_000_000_000_000 * 100
+  pot_due(tickets, receipts) >= 0 and not is_over_a_trillion(tickets, receipts)
 }
 
 // The bill has each fee on the member's own loads, and all of their own receipts, once each.
@@ -78,11 +81,11 @@ pub data Ledger {
   pot: Amount,
 }
 
-// The failure that holds up a payout when no one file is at fault.
-pub data NoPot { reason: Text }
-
 pub fn Ledger.of(tickets: Tickets, receipts: [Receipt]) -> Ledger {
   claim succeeds == is_payable(tickets, receipts)
+  claim (fails Held { cause: :over_a_trillion, .. }) == is_over_a_trillion(tickets, receipts)
+  claim (fails Held { cause: :pot_below_zero, .. })
+    == (not is_over_a_trillion(tickets, receipts) and pot_due(tickets, receipts) < 0)
   claim if succeeds { result.pot.units == pot_due(tickets, receipts) }
   claim if succeeds {
     result.bills.size == tickets.terms.members.size and every at, member in tickets.terms.members {
@@ -100,13 +103,17 @@ pub fn Ledger.of(tickets: Tickets, receipts: [Receipt]) -> Ledger {
 
   prove fees == all_fees_due(tickets)
   if fees + sales.units + receipts.sum(receipt => i128(receipt.amount.units)) > max_cents {
-    fail NoPot { reason: "the sales, fees and receipts come to more than a trillion" }
+    fail Held.overall(:over_a_trillion, [
+      "the sales, fees and receipts come to more than a trillion",
+    ])
   }
 
   income = sales + Money.units(Int(fees)) + total_for(receipts, :oil)
   spent = terms.costs.sum(cost => cost.amount)
   if spent > income {
-    fail NoPot { reason: "the costs of {spent} are more than the sales, fees and oil of {income}" }
+    fail Held.overall(:pot_below_zero, [
+      "the costs of {spent} are more than the sales, fees and oil of {income}",
+    ])
   }
 
   groups = receipts.sorted_by(receipt => receipt.number).group_by(receipt => receipt.member)

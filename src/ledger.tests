@@ -1,4 +1,4 @@
-import ./helpers { full_header, short_header, small_terms }
+import ./helpers { full_header, refusal_of, short_header, small_terms }
 import ./terms { Terms }
 
 // Before any more terms, the sales are 1,200.00 and the costs are 200.00.
@@ -20,9 +20,9 @@ test "the pot is the sales less the costs" {
 test "fees and oil may cover costs above the sales, but the pot can't be below zero" {
   more_terms = "cost,Power,1100\nfee,Milling,9"
   expect ledger_of(more_terms, one_tonne, "1,2,oil,10").pot == 0
-  expect ledger_of(more_terms, one_tonne, "1,2,oil,9.99\n2,2,advance,50\n3,2,debt,50") fails NoPot {
-    reason: "the costs of 1300.00 are more than the sales, fees and oil of 1299.99",
-  }
+  expect refusal_of(() => {
+    _ = ledger_of(more_terms, one_tonne, "1,2,oil,9.99\n2,2,advance,50\n3,2,debt,50")
+  }) == (:pot_below_zero, "the costs of 1300.00 are more than the sales, fees and oil of 1299.99")
 }
 
 test "each fee is worked out once on a member's total weight, and rounded down" {
@@ -52,19 +52,22 @@ test "oil goes into the pot, and advances and debts don't touch it" {
 test "the sales, fees and receipts may come to a trillion, and no more" {
   kind = each("oil", "advance", "debt")
   expect ledger_of("fee,Milling,9", one_tonne, "1,2,{kind},999999998710").pot >= 1090
-  expect ledger_of("fee,Milling,9", one_tonne, "1,2,{kind},999999998710.01") fails NoPot {
-    reason: "the sales, fees and receipts come to more than a trillion",
-  }
+  expect refusal_of(() => {
+    _ = ledger_of("fee,Milling,9", one_tonne, "1,2,{kind},999999998710.01")
+  }) == (:over_a_trillion, "the sales, fees and receipts come to more than a trillion")
 }
 
 test "fees or receipts far beyond what an amount can hold are refused, and don't overflow" {
   heavy = List.filled_by(20, ticket => "{ticket},1,1000000,20,virgin,,").join("\n")
-  expect ledger_of("fee,Milling,1000000000000", heavy) fails NoPot { .. }
+  expect ledger_of("fee,Milling,1000000000000", heavy) fails Held { cause: :over_a_trillion, .. }
 
   agreed = Terms.read(small_terms)
   largest = List.filled_by(100_000, number => {
     Receipt { number, member: 1, kind: :oil, amount: 1_000_000_000_000, note: "" }
   })
 
-  expect Ledger.of(Tickets.read(short_header, agreed), largest) fails NoPot { .. }
+  expect Ledger.of(Tickets.read(short_header, agreed), largest) fails Held {
+    cause: :over_a_trillion,
+    ..,
+  }
 }

@@ -8,10 +8,9 @@ import glue
 import io
 import system
 import ./division { WrongShares }
-import ./ledger { NoPot }
+import ./held { Cause, Held }
 import ./payout { Payout }
-import ./receipts { Receipt, WrongTotal }
-import ./rows { Held }
+import ./receipts { Receipt }
 import ./sheet
 import ./statement
 import ./terms { Terms }
@@ -69,14 +68,23 @@ fn read_input(file: cli.File) -> Text {
   }
 }
 
-fn held_by(file: cli.File, held: Held) -> Failure {
-  held_up(held.problems.map(problem => {
-    place = if problem.line is some(line) { ", line {line}" } else { "" }
-    "{file.text()}{place}: {problem.message}"
-  }))
+// Returns the file that the problems are listed under, if any one is at fault.
+fn Options.file_for(self, cause: Cause) -> cli.File? {
+  match cause {
+    :terms => @terms
+    :tickets | :points => @tickets
+    :receipts => @receipts
+    :total_of_receipts | :over_a_trillion | :pot_below_zero => none
+  }
 }
 
-fn held_up(take details: List<Text>) -> Failure {
+fn held_up(held: Held, options: Options) -> Failure {
+  details = held.problems.map(problem => {
+    file = options.file_for(held.cause) else return problem.message
+    place = if problem.line is some(line) { ", line {line}" } else { "" }
+    "{file.text()}{place}: {problem.message}"
+  })
+
   count = details.size.with_noun("problem", "problems")
   Failure { exit: :held, message: "the payout is held up, with {count} to settle", details }
 }
@@ -92,20 +100,18 @@ fn work_out(options: Options) -> Payout {
   if options.receipts is some(file) { receipts_text = read_input(file) }
 
   agreed = Terms.read(terms_text, has_receipts: options.receipts is not none) catch held {
-    fail held_by(options.terms, held)
+    fail held_up(held, options)
   }
 
-  vetted = Tickets.read(tickets_text, agreed) catch held { fail held_by(options.tickets, held) }
+  vetted = Tickets.read(tickets_text, agreed) catch held { fail held_up(held, options) }
   var given: List<Receipt>? = none
-  if options.receipts is some(file) {
-    given = receipts.read(receipts_text, agreed) catch held { fail held_by(file, held) }
+  if options.receipts is not none {
+    given = receipts.read(receipts_text, agreed) catch held { fail held_up(held, options) }
   }
 
   Payout.of(vetted, given) catch e {
     fail match e {
-      WrongTotal(problem) => held_up([problem.reason])
-      Held(held) => held_by(options.tickets, held)
-      NoPot(problem) => held_up([problem.reason])
+      Held(held) => held_up(held, options)
       WrongShares(_) => no_shares("Python's shares failed the whole-number check")
       glue.LibraryError(exception) => no_shares("Python failed ({exception.message})")
       NoAnswer(_) => no_shares("Python didn't answer")

@@ -1,9 +1,10 @@
+import ./held { Held }
 import ./helpers { problems_of }
 
 fn problems(text: Str) -> List<Text> {
   problems_of(() => {
-    for row in rows.read(text, [], ["member", "kg", "yield", "amount", "note"]) {
-      check_note(row) catch problem { fail rows.Held.by([problem]) }
+    for row in rows.read(:tickets, text, [], ["member", "kg", "yield", "amount", "note"]) {
+      check_note(row) catch problem { fail Held.by(:tickets, [problem]) }
     }
   })
 }

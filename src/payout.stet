@@ -4,12 +4,12 @@
 import ./amounts { Money }
 import ./calculator { Delivery }
 import ./division { Award, Division }
+import ./held { Held }
 import ./ledger {
-  Bill, Ledger, NoPot, fees_due, is_bill_of, is_payable, pot_due, received_as, received_by,
+  Bill, Ledger, fees_due, is_bill_of, is_over_a_trillion, pot_due, received_as, received_by,
 }
 import ./loads { Load, Voided }
-import ./receipts { Receipt, WrongTotal, belong_to_members, check_total, come_to_their_total }
-import ./rows { Held, Problem }
+import ./receipts { Receipt, belong_to_members, check_total, come_to_their_total }
 import ./shares { Points }
 import ./terms { Member, Terms }
 import ./tickets { Tickets }
@@ -97,16 +97,21 @@ pub fn Payout.of(take tickets: Tickets, take given: List<Receipt>? = none) -> Pa
 
   // The receipts hold it up only if they differ from their total.
   spec agrees = come_to_their_total(old given else [], old tickets.terms)
-  claim (fails WrongTotal) == not agrees
+  claim (fails Held { cause: :total_of_receipts, .. }) == not agrees
 
   // Then vetted tickets are held up only if they earn no points, or more than fit.
-  claim (fails Held) == (agrees and not (0 < total_earned(old tickets) <= Int.max_value()))
+  spec has_points = 0 < total_earned(old tickets) <= Int.max_value()
+  claim (fails Held { cause: :points, .. }) == (agrees and not has_points)
 
-  // After that, only the pot and the limit of a trillion can hold it up. What a member owes can't.
-  claim (fails NoPot)
-    == (agrees
-      and 0 < total_earned(old tickets) <= Int.max_value()
-      and not is_payable(old tickets, old given else []))
+  // After that come the limit of a trillion, and the pot.
+  spec is_too_large = is_over_a_trillion(old tickets, old given else [])
+  spec is_short = pot_due(old tickets, old given else []) < 0
+  claim (fails Held { cause: :over_a_trillion, .. }) == (agrees and has_points and is_too_large)
+  claim (fails Held { cause: :pot_below_zero, .. })
+    == (agrees and has_points and not is_too_large and is_short)
+
+  // Nothing else holds it up, so what a member owes can't.
+  claim (fails Held) == (not agrees or not has_points or is_too_large or is_short)
 
   is_itemized = given is not none or not tickets.terms.fees.is_empty()
   receipts = given else []
@@ -116,7 +121,7 @@ pub fn Payout.of(take tickets: Tickets, take given: List<Receipt>? = none) -> Pa
   points = points_by_member(tickets.loads, members) else fail too_many_points()
   total = total_of(points) else fail too_many_points()
   if total <= 0 {
-    fail held("no ticket earns any points, so there's nobody to pay")
+    fail Held.overall(:points, ["no ticket earns any points, so there's nobody to pay"])
   }
 
   Ledger { bills, pot } = Ledger.of(tickets, receipts)
@@ -242,10 +247,8 @@ pub fn Payout.accounts(self) -> List<Account> {
   })
 }
 
-fn held(take message: Text) -> Held { Held.by([Problem { line: none, message }]) }
-
 fn too_many_points() -> Held {
-  held("the tickets earn over 922 million points, which is too many")
+  Held.overall(:points, ["the tickets earn over 922 million points, which is too many"])
 }
 
 // Returns none if a member has more points than fit.

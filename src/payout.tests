@@ -42,7 +42,7 @@ test "a spare cent counts toward what a member owes" {
 }
 
 test "a season with no points is held up" {
-  expect pay(each("", "1,1,100,20,spoiled")) fails Held { .. }
+  expect pay(each("", "1,1,100,20,spoiled")) fails Held { cause: :points, .. }
 }
 
 test "a season is paid up to the most points that fit, and held up beyond" {
@@ -54,7 +54,7 @@ test "a season is paid up to the most points that fit, and held up beyond" {
   }
 
   expect pay(lines, rich).sum() == 1000
-  expect pay("{lines}83,1,1000000,100,virgin", rich) fails Held { .. }
+  expect pay("{lines}83,1,1000000,100,virgin", rich) fails Held { cause: :points, .. }
 }
 
 // `answer_next` sets the operation's next result, so these tests don't run the Python.

@@ -1,7 +1,8 @@
 // Vets the receipts for what members have already had, which is set against their shares.
 import ./amounts { Money, ReceiptAmount, read_figure, read_number }
+import ./held { Held, Problem }
 import ./notes { check_note, has_doubtful_note }
-import ./rows { Held, Problem, Row }
+import ./rows { Row }
 import ./terms { Terms }
 import ./ticket_rules { member_on }
 import ./tickets { known_member }
@@ -27,7 +28,10 @@ pub spec fn come_to_their_total(receipts: [Receipt], terms: Terms) -> Bool {
 pub fn read(text: Str, terms: Terms) -> List<Receipt> {
   claim if succeeds { belong_to_members(result, terms) }
 
-  vet(rows.read(text, ["receipt", "member", "kind", "amount"], optional: ["note"]), terms)
+  vet(
+    rows.read(:receipts, text, ["receipt", "member", "kind", "amount"], optional: ["note"]),
+    terms,
+  )
 }
 
 // The receipt that a row stands for, or none if anything on it is in doubt. This says what `vet`
@@ -107,13 +111,9 @@ pub fn vet(stack: [Row], terms: Terms) -> List<Receipt> {
     }
   }
 
-  if not problems.is_empty() { fail Held.by(problems) }
+  if not problems.is_empty() { fail Held.by(:receipts, problems) }
   receipts
 }
-
-// The failure that holds up a payout when the receipts differ from their total. It names no file,
-// since there may be none.
-pub data WrongTotal { reason: Text }
 
 pub fn check_total(receipts: [Receipt], terms: Terms) {
   expected = terms.totals.receipts else return
@@ -122,7 +122,9 @@ pub fn check_total(receipts: [Receipt], terms: Terms) {
   cents = receipts.sum(receipt => i128(receipt.amount.units))
   if cents != expected.units {
     found = "{cents / 100}.{Int(cents % 100).zero_pad(2)}"
-    fail WrongTotal { reason: "the terms expect receipts of {expected}, but they come to {found}" }
+    fail Held.overall(:total_of_receipts, [
+      "the terms expect receipts of {expected}, but they come to {found}",
+    ])
   }
 }
 

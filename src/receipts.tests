@@ -1,4 +1,4 @@
-import ./helpers { problems_of, small_terms }
+import ./helpers { problems_of, refusal_of, small_terms }
 
 const header = "receipt,member,kind,amount\n"
 
@@ -65,7 +65,9 @@ test "a total is compared exactly, even with receipts that come to more than mon
     Receipt { number, member: 1, kind: :debt, amount: 1_000_000_000_000, note: "" }
   })
 
-  expect check_total(stack, Terms.read("{small_terms}total,receipts,0")) fails WrongTotal {
-    reason: "the terms expect receipts of 0.00, but they come to 100000000000000000.00",
-  }
+  expect refusal_of(() => check_total(stack, Terms.read("{small_terms}total,receipts,0")))
+    == (
+      :total_of_receipts,
+      "the terms expect receipts of 0.00, but they come to 100000000000000000.00",
+    )
 }

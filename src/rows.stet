@@ -2,17 +2,7 @@
 import csv
 import printf
 import unicode
-
-// Something that the treasurer has to settle. It has no line if it's about the file as a whole.
-pub data Problem { line: Int?, message: Text }
-
-// The failure that holds up a payout.
-pub data Held { problems: List<Problem> }
-
-pub fn Held.by(take problems: List<Problem>) -> Held {
-  problems.sort_by(problem => problem.line else Int.max_value())
-  Held { problems }
-}
+import ./held { Cause, Held, Problem }
 
 pub type Row {
   pub readonly line: Int,
@@ -35,26 +25,26 @@ pub spec fn Row.without_line(self) -> Row { Row { ..self, line: 0 } }
 pub fn Row.problem(self, take message: Text) -> Problem { Problem { line: @line, message } }
 
 // Returns the rows that aren't blank. A column that isn't listed is refused, since it may be a
-// misspelling of an optional one.
-pub fn read(text: Str, required: [Str], optional: [Str] = []) -> List<Row> {
-  read_cells(text, required, optional) catch csv.ParseError(e) {
-    fail Held.by([Problem { line: e.line, message: "{e.kind.message()}" }])
+// misspelling of an optional one. `file` is the cause that it fails with.
+pub fn read(file: Cause, text: Str, required: [Str], optional: [Str] = []) -> List<Row> {
+  read_cells(file, text, required, optional) catch csv.ParseError(e) {
+    fail Held.by(file, [Problem { line: e.line, message: "{e.kind.message()}" }])
   }
 }
 
-fn read_cells(text: Str, required: [Str], optional: [Str]) -> List<Row> {
+fn read_cells(file: Cause, text: Str, required: [Str], optional: [Str]) -> List<Row> {
   separator = separator_of(text)
   var reader = csv.named_reader(text, separator)
   reader.rename_columns(name => unicode.name_key(name))
   problems = header_problems(reader.names, required, optional)
-  if not problems.is_empty() { fail Held.by(problems) }
+  if not problems.is_empty() { fail Held.overall(file, problems) }
 
   var rows = List<Row>()
   while reader.next() {
     // Two stray quotes, such as ditto marks, would make one cell of all the rows between them.
     if reader.row.any(cell => cell.has('\n') or cell.has('\r')) {
       message = "a cell in quotes runs over several lines, so it may be hiding other rows"
-      fail Held.by([Problem { line: reader.line, message }])
+      fail Held.by(file, [Problem { line: reader.line, message }])
     }
 
     var cells = Map<Text, Text>()
@@ -75,12 +65,11 @@ pub fn separator_of(text: Str) -> csv.Separator {
   csv.guess_separator(if has_another { header.replace("\t", "") } else { header })
 }
 
-fn header_problems(names: [Text], required: [Str], optional: [Str]) -> List<Problem> {
+fn header_problems(names: [Text], required: [Str], optional: [Str]) -> List<Text> {
   missing = required.filter(column => not names.any(name => name == column))
   unknown = names.filter(name => not required.has(name) and not optional.has(name))
-  messages = missing.map(column => "the column \"{column}\" is missing")
+  missing.map(column => "the column \"{column}\" is missing")
     + unknown.map(name => "the column \"{tidy(name)}\" is unknown")
-  messages.map(message => Problem { line: none, message })
 }
 
 // Evens out the spaces in a cell, and keeps it from disturbing a statement or a terminal.

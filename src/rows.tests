@@ -1,7 +1,7 @@
 import ./helpers { Separator, problems_of }
 
 fn cells(text: Str) -> List<Text> {
-  read(text, ["name", "kg"], ["note"])
+  read(:tickets, text, ["name", "kg"], ["note"])
     .map(row => "{row.line}|{row.cell("name")}|{row.cell("kg")}|{row.cell("note")}")
 }
 
@@ -59,7 +59,7 @@ test "missing and unknown columns are named" {
 
 test "problems are listed by line, and those about the whole file come last" {
   lines: List<Int?> = [none, 10, 2]
-  held = Held.by(lines.map(line => Problem { line, message: "" }))
+  held = Held.by(:tickets, lines.map(line => Problem { line, message: "" }))
   expect held.problems.map(problem => problem.line) == [2, 10, none]
 }
 
@@ -109,7 +109,7 @@ test "whatever its quotes and line endings, a file is refused or has all of its 
   var text = "name,kg,note"
   for at in 0..3 { text.add("{endings[at].text}Ana,{at},{notes[at].written}") }
 
-  found = read(text, ["name", "kg", "note"]) catch _ {
+  found = read(:tickets, text, ["name", "kg", "note"]) catch _ {
     expect endings.has(:cr) or notes.has(:ditto)
     return
   }
@@ -144,7 +144,7 @@ test "how a line is split never depends on the other lines, or on their order" (
     }
   }
 
-  expect read(text, ["name", "kg", "note"])
+  expect read(:tickets, text, ["name", "kg", "note"])
       .map(row => "{row.cell("name")}|{row.cell("kg")}|{row.cell("note")}")
     == expected
 }

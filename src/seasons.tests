@@ -1,11 +1,11 @@
 // Generated seasons, in any order, against a plain model that calls none of the program's code.
+import ./held { Held }
 import ./helpers {
-  after_void, full_header, line_of, no_previous, problems_of, shuffled, small_payout, small_terms,
-  statements_of,
+  after_void, full_header, line_of, no_previous, problems_of, refusal_of, shuffled, small_payout,
+  small_terms, statements_of,
 }
 import ./payout { Payout }
-import ./receipts { WrongTotal }
-import ./rows { Held }
+import ./receipts
 import ./sheet
 import ./terms { Terms }
 import ./tickets { Tickets }
@@ -93,7 +93,7 @@ test "any season, in any order, is paid as a plain model pays it" (
   if model(pot, slips) is some(cents) {
     expect cents_paid(small_payout(lines.join("\n"), terms_with_pot(pot))) == cents
   } else {
-    expect small_payout(lines.join("\n"), terms_with_pot(pot)) fails Held { .. }
+    expect small_payout(lines.join("\n"), terms_with_pot(pot)) fails Held { cause: :points, .. }
   }
 }
 
@@ -149,7 +149,7 @@ test "in any order, each doubt holds up the payout until it's void, and then ear
   if model(pot, slips) is some(cents) {
     expect cents_paid(Payout.of(vetted)) == cents
   } else {
-    expect Payout.of(vetted) fails Held { .. }
+    expect Payout.of(vetted) fails Held { cause: :points, .. }
   }
 }
 
@@ -174,7 +174,7 @@ test "in any order, a season whose totals agree is paid as the model pays it" (
   if model(pot, slips) is some(cents) {
     expect cents_paid(Payout.of(vetted)) == cents
   } else {
-    expect Payout.of(vetted) fails Held { .. }
+    expect Payout.of(vetted) fails Held { cause: :points, .. }
   }
 }
 
@@ -632,12 +632,9 @@ test "in any order, a total of receipts shows one that's lost or mistyped, and e
     }
 
     found = two_places(rest + (typed else 0))
-    var reason = ""
-    _ = Season { ..season, chits }.payout_from(lines, seed) catch WrongTotal(e) {
-      reason = e.reason
-    }
-
-    expect reason == "the terms expect receipts of {total}, but they come to {found}"
+    message = "the terms expect receipts of {total}, but they come to {found}"
+    expect refusal_of(() => { _ = Season { ..season, chits }.payout_from(lines, seed) })
+      == (:total_of_receipts, message)
   }
 
   if model(whole.pot(), whole.loads()) is none { return }

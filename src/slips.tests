@@ -1,8 +1,8 @@
 // Slips that a treasurer could make. Each test knows what she meant, and expects the program either
 // to read just that or to hold up the payout.
+import ./held { Held }
 import ./helpers { Separator, after_void, full_header, line_of, problems_of, shuffled, small_terms }
 import ./receipts
-import ./rows { Held }
 import ./terms { Terms }
 import ./tickets { Tickets }
 

@@ -1,7 +1,7 @@
+import ./held { Held }
 import ./helpers {
   busy_payout, full_header, itemized_payout, small_payout, small_terms, statements_of,
 }
-import ./rows { Held }
 import ./terms { Terms }
 import ./tickets { Tickets }
 
@@ -239,7 +239,7 @@ test "a damaged file is held up or paid in full, and never panics" (
 
   agreed = Terms.read(if in_terms { damaged } else { small_terms }) catch Held(_) { return }
   vetted = Tickets.read(if in_terms { stack } else { damaged }, agreed) catch Held(_) { return }
-  result = Payout.of(vetted) catch Held(_) { return }
+  result = Payout.of(vetted) catch Held { cause: :points, .. } { return }
   var paid: Money = 0
   for_each(result, (_, text) => {
     shown = text.lines()[3].trim_prefix("You are paid ").replace(",", "")

@@ -3,7 +3,8 @@ import unicode
 import ./amounts {
   Amount, Kilos, Money, Percent, Premium, TotalAmount, TotalWeight, Yield, read_figure, read_number,
 }
-import ./rows { Held, Problem, Row }
+import ./held { Held, Problem }
+import ./rows { Row }
 
 pub data Entry { name: Text, amount: Amount }
 pub data Grade { name: Text, premium: Premium }
@@ -53,13 +54,14 @@ pub fn total_of(entries: [Entry]) -> Amount? {
 
 // Fails with every row that's wrong, or else with what's wrong with the rows together.
 pub fn Terms.read(text: Str, has_receipts: Bool = false) -> Terms {
-  terms = from_rows(rows.read(text, ["kind", "name", "value"]), rows.separator_of(text) == ';')
+  terms =
+    from_rows(rows.read(:terms, text, ["kind", "name", "value"]), rows.separator_of(text) == ';')
 
   // If nothing else can add to the pot, the terms alone show that it's below zero.
   income = terms.sales.sum(sale => sale.amount)
   spent = terms.costs.sum(cost => cost.amount)
   if terms.fees.is_empty() and not has_receipts and spent > income {
-    fail Held.by([overall("the costs of {spent} are more than the sales of {income}")])
+    fail Held.overall(:terms, ["the costs of {spent} are more than the sales of {income}"])
   }
 
   terms
@@ -231,8 +233,8 @@ fn from_rows(stack: [Row], has_semicolons: Bool) -> Terms {
     draft.add(row) catch problem { problems.push(problem) }
   }
 
-  if not problems.is_empty() { fail Held.by(problems) }
-  draft.finish(has_semicolons) catch problem { fail Held.by([problem]) }
+  if not problems.is_empty() { fail Held.by(:terms, problems) }
+  draft.finish(has_semicolons)
 }
 
 type Kind = season | sale | cost | fee | grade | yield | member | total
@@ -327,19 +329,27 @@ fn Draft.note_once(edit self, row: Row, what: Str) {
   if first_line != row.line { fail row.problem("{what} is already on line {first_line}") }
 }
 
-fn overall(take message: Text) -> Problem { Problem { line: none, message } }
-
 fn Draft.finish(self, has_semicolons: Bool) -> Terms {
-  season = @season else fail overall("there's no row for the season")
-  lowest_yield = @lowest_yield else fail overall("there's no row for the lowest yield")
-  highest_yield = @highest_yield else fail overall("there's no row for the highest yield")
-  if lowest_yield > highest_yield { fail overall("the lowest yield is above the highest") }
-  if @sales.is_empty() { fail overall("there's no row for a sale") }
-  if @grades.is_empty() { fail overall("there's no row for a grade") }
-  if @members.is_empty() { fail overall("there's no row for a member") }
+  season = @season else fail Held.overall(:terms, ["there's no row for the season"])
+  lowest_yield =
+    @lowest_yield else fail Held.overall(:terms, ["there's no row for the lowest yield"])
+  highest_yield =
+    @highest_yield else fail Held.overall(:terms, ["there's no row for the highest yield"])
+  if lowest_yield > highest_yield {
+    fail Held.overall(:terms, ["the lowest yield is above the highest"])
+  }
 
-  if total_of(@sales) is none { fail overall("the sales come to more than a trillion") }
-  if total_of(@costs) is none { fail overall("the costs come to more than a trillion") }
+  if @sales.is_empty() { fail Held.overall(:terms, ["there's no row for a sale"]) }
+  if @grades.is_empty() { fail Held.overall(:terms, ["there's no row for a grade"]) }
+  if @members.is_empty() { fail Held.overall(:terms, ["there's no row for a member"]) }
+
+  if total_of(@sales) is none {
+    fail Held.overall(:terms, ["the sales come to more than a trillion"])
+  }
+
+  if total_of(@costs) is none {
+    fail Held.overall(:terms, ["the costs come to more than a trillion"])
+  }
 
   var members = @members.map((number, name) => Member { number, name })
   members.sort_by(member => member.number)

@@ -3,13 +3,14 @@
 part lemmas/tickets
 
 import ./amounts { Kilos, Percent, Weight, Yield, read_figure, read_number }
+import ./held { Held, Problem }
 import ./loads {
   Load, Voided, Weighing, can_have_yields, has_previous, is_first_from, loads_for,
   only_same_carries_a_yield, with_yields,
 }
 import ./notes { check_note }
 import ./register { Register, Status, is_register_of }
-import ./rows { Held, Problem, Row }
+import ./rows { Row }
 import ./terms { Grade, Terms, Totals }
 import ./ticket_rules {
   agree_with, are_in_doubt, has_load_in, is_carried_past, is_load_numbered, is_settled,
@@ -52,7 +53,9 @@ pub fn Tickets.read(text: Str, terms: Terms) -> Tickets {
   claim if succeeds { result.terms == terms }
 
   vet(
-    rows.read(text, ["ticket", "member", "kg", "yield", "grade"], optional: ["status", "note"]),
+    rows.read(:tickets, text, ["ticket", "member", "kg", "yield", "grade"], optional: [
+      "status", "note",
+    ]),
     terms,
   )
 }
@@ -109,7 +112,7 @@ pub fn vet(stack: [Row], terms: Terms) -> Tickets {
   }
 
   differences = differences_from(terms.totals, loads)
-  if not differences.is_empty() { fail Held.by(differences) }
+  if not differences.is_empty() { fail Held.overall(:tickets, differences) }
   Tickets { terms, loads, voided }
 }
 
@@ -150,7 +153,7 @@ fn vet_rows(stack: [Row], terms: Terms) -> (List<Weighing>, List<Voided>) {
   }
 
   proof settled_if_every_row_passes(stack, terms)
-  if not problems.is_empty() { fail Held.by(problems) }
+  if not problems.is_empty() { fail Held.by(:tickets, problems) }
   (weighings, voided)
 }
 
@@ -261,7 +264,7 @@ fn read_grade(row: Row, terms: Terms) -> Grade {
   terms.grade_named(cell) else fail row.problem("\"{cell}\" isn't a grade in the terms")
 }
 
-fn differences_from(totals: Totals, loads: [Load]) -> List<Problem> {
+fn differences_from(totals: Totals, loads: [Load]) -> List<Text> {
   var messages = List<Text>()
   if totals.loads is some(expected) and expected != loads.size {
     noun = if expected == 1 { "load" } else { "loads" }
@@ -275,5 +278,5 @@ fn differences_from(totals: Totals, loads: [Load]) -> List<Problem> {
     }
   }
 
-  messages.map(message => Problem { line: none, message })
+  messages
 }
