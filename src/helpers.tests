@@ -1,10 +1,7 @@
 import random
 import ./held { Cause, Held, Problem }
 import ./payout { Payout }
-import ./receipts
 import ./statement
-import ./terms { Terms }
-import ./tickets { Tickets }
 
 // The tickets' columns, without the optional ones and with them.
 pub const short_header = "ticket,member,kg,yield,grade\n"
@@ -76,7 +73,7 @@ pub const small_terms = """
   """
 
 pub fn small_payout(lines: Str, terms_text: Str = small_terms) -> Payout {
-  Payout.of(Tickets.read("{short_header}{lines}", Terms.read(terms_text)))
+  Payout.read(terms_text, "{short_header}{lines}")
 }
 
 // Returns each member's statement, by their number.
@@ -102,13 +99,12 @@ pub fn busy_payout() -> Payout {
     3,1,100,20,virgin,void,Entered twice
     4,10,300,20,virgin,,
     """
-  Payout.of(Tickets.read(tickets_text, Terms.read(terms_text)))
+  Payout.read(terms_text, tickets_text)
 }
 
 // Ana is paid 390.00 of her share, Bruno owes 90.00 after his, and Carla has only a debt.
 pub fn itemized_payout(separator: Str = ",") -> Payout {
   terms_text = "{small_terms}fee,Milling,9.00".replace("1200.00", "1100.00")
-  agreed = Terms.read(terms_text.replace(",", separator))
   tickets_text = "{short_header}1,1,1000,20,virgin\n2,2,500,20,virgin"
   receipts_text = """
     receipt,member,kind,amount,note
@@ -117,5 +113,5 @@ pub fn itemized_payout(separator: Str = ",") -> Payout {
     2,2,oil,285.00,50 litres
     3,10,debt,25.50,From last season
     """
-  Payout.of(Tickets.read(tickets_text, agreed), receipts.read(receipts_text, agreed))
+  Payout.read(terms_text.replace(",", separator), tickets_text, receipts_text)
 }

@@ -1,9 +1,9 @@
 // Works out what's set against each member's share, and the pot that the shares come from.
 import ./amounts { Amount, Kilos, Money }
-import ./held { Held }
+import ./held { Cause, Held }
 import ./loads { Load }
 import ./receipts { Kind, Receipt }
-import ./terms { Entry }
+import ./terms { Entry, Terms }
 import ./tickets { Tickets }
 
 const max_cents = 100_000_000_000_000  // a trillion
@@ -109,12 +109,7 @@ pub fn Ledger.of(tickets: Tickets, receipts: [Receipt]) -> Ledger {
   }
 
   income = sales + Money.units(Int(fees)) + total_for(receipts, :oil)
-  spent = terms.costs.sum(cost => cost.amount)
-  if spent > income {
-    fail Held.overall(:pot_below_zero, [
-      "the costs of {spent} are more than the sales, fees and oil of {income}",
-    ])
-  }
+  pot = left_after_costs(terms, income, "the sales, fees and oil", :pot_below_zero)
 
   groups = receipts.sorted_by(receipt => receipt.number).group_by(receipt => receipt.member)
   bills = List.filled_by(weights.size, at => {
@@ -125,7 +120,25 @@ pub fn Ledger.of(tickets: Tickets, receipts: [Receipt]) -> Ledger {
     }
   })
 
-  Ledger { bills, pot: income - spent }
+  Ledger { bills, pot }
+}
+
+// If no fee or receipt can add to the pot, the terms alone show whether it's below zero.
+pub fn check_sales_cover_costs(terms: Terms) {
+  claim succeeds
+    == (terms.costs.sum(cost => cost.amount.units) <= terms.sales.sum(sale => sale.amount.units))
+
+  _ = left_after_costs(terms, terms.sales.sum(sale => sale.amount), "the sales", :terms)
+}
+
+// `sources` says what the income is made of.
+fn left_after_costs(terms: Terms, income: Money, sources: Str, cause: Cause) -> Money {
+  spent = terms.costs.sum(cost => cost.amount)
+  if spent > income {
+    fail Held.overall(cause, ["the costs of {spent} are more than {sources} of {income}"])
+  }
+
+  income - spent
 }
 
 // A fee is per 100 kg, and a weight is in hundredths of a kilo. It's an i128 because it's worked

@@ -10,11 +10,8 @@ import system
 import ./division { WrongShares }
 import ./held { Cause, Held }
 import ./payout { Payout }
-import ./receipts { Receipt }
 import ./sheet
 import ./statement
-import ./terms { Terms }
-import ./tickets { Tickets }
 
 // The only thing that's ever written is one whole folder, which can't take an earlier one's place.
 claim never uses files except [
@@ -96,20 +93,10 @@ fn no_shares(reason: Str) -> Failure {
 fn work_out(options: Options) -> Payout {
   terms_text = read_input(options.terms)
   tickets_text = read_input(options.tickets)
-  var receipts_text = ""
+  var receipts_text: Text? = none
   if options.receipts is some(file) { receipts_text = read_input(file) }
 
-  agreed = Terms.read(terms_text, has_receipts: options.receipts is not none) catch held {
-    fail held_up(held, options)
-  }
-
-  vetted = Tickets.read(tickets_text, agreed) catch held { fail held_up(held, options) }
-  var given: List<Receipt>? = none
-  if options.receipts is not none {
-    given = receipts.read(receipts_text, agreed) catch held { fail held_up(held, options) }
-  }
-
-  Payout.of(vetted, given) catch e {
+  Payout.read(terms_text, tickets_text, receipts_text) catch e {
     fail match e {
       Held(held) => held_up(held, options)
       WrongShares(_) => no_shares("Python's shares failed the whole-number check")

@@ -21,9 +21,9 @@ pub type Payout {
   pub readonly tickets: Tickets,
   pub readonly receipts: List<Receipt>,
   pub readonly division: Division,
-  pub readonly bills: List<Bill>,  // in order of member number
+  pub readonly bills: List<Bill>,        // in order of member number
   pub readonly balances: List<Balance>,  // in the same order
-  pub readonly is_itemized: Bool,  // if there's a fee or a file of receipts, even an empty one
+  pub readonly is_itemized: Bool,        // if there's a fee or a file of receipts
 }
   // Costs, advances, debts and payouts, less what's owed, add up to exactly the sales.
   claim @tickets.terms.costs.sum(cost => cost.amount.units)
@@ -88,6 +88,23 @@ pub fn points_of(load: Load) -> Points {
   Points.units(load.weight.units * load.oil_yield.units * (load.grade.premium + 100).units)
 }
 
+// Vets each file in turn, and works out the payout from them.
+pub fn Payout.read(terms_text: Str, tickets_text: Str, receipts_text: Str? = none) -> Payout {
+  agreed = Terms.read(terms_text)
+  if not needs_itemizing(agreed, has_receipts: receipts_text is not none) {
+    ledger.check_sales_cover_costs(agreed)
+  }
+
+  vetted = Tickets.read(tickets_text, agreed)
+  text = receipts_text else return Payout.of(vetted)
+  Payout.of(vetted, receipts.read(text, agreed))
+}
+
+// Even a fee of 0 counts, and so does a file with no receipt in it.
+fn needs_itemizing(terms: Terms, has_receipts: Bool) -> Bool {
+  has_receipts or not terms.fees.is_empty()
+}
+
 // `given` is none if there's no file of receipts.
 pub fn Payout.of(take tickets: Tickets, take given: List<Receipt>? = none) -> Payout {
   proved require belong_to_members(given else [], tickets.terms)
@@ -113,7 +130,7 @@ pub fn Payout.of(take tickets: Tickets, take given: List<Receipt>? = none) -> Pa
   // Nothing else holds it up, so what a member owes can't.
   claim (fails Held) == (not agrees or not has_points or is_too_large or is_short)
 
-  is_itemized = given is not none or not tickets.terms.fees.is_empty()
+  is_itemized = needs_itemizing(tickets.terms, has_receipts: given is not none)
   receipts = given else []
   check_total(receipts, tickets.terms)
 

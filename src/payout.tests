@@ -2,7 +2,7 @@ import glue
 import sim
 import ./amounts { Money }
 import ./calculator { Calculator }
-import ./helpers { itemized_payout, short_header, small_payout, small_terms }
+import ./helpers { itemized_payout, refusal_of, short_header, small_payout, small_terms }
 import ./shares { Share }
 
 fn pay(lines: Str, terms_text: Str = small_terms) -> List<Money> {
@@ -30,15 +30,27 @@ test "a member's own fees and receipts come out of their share, and they owe wha
 }
 
 test "a spare cent counts toward what a member owes" {
-  agreed = Terms.read(small_terms)
   stack = "{short_header}1,10,100,20,virgin\n2,2,100,20,virgin\n3,1,100,20,virgin"
   advances =
     "receipt,member,kind,amount\n1,1,advance,333.34\n2,2,advance,333.34\n3,10,advance,333.32"
-  expect Payout.of(Tickets.read(stack, agreed), receipts.read(advances, agreed)).balances == [
+  expect Payout.read(small_terms, stack, advances).balances == [
     Balance { paid: 0, owed: 0 },
     Balance { paid: 0, owed: 0.01 },
     Balance { paid: 0.01, owed: 0 },
   ]
+}
+
+test "costs above the sales are a problem with the terms, unless a fee or a receipt could cover them" {
+  costly = "{small_terms}cost,Power,1000.01\n"
+  stack = "{short_header}1,1,100,20,virgin"
+  expect refusal_of(() => { _ = Payout.read(costly, stack) })
+    == (:terms, "the costs of 1200.01 are more than the sales of 1200.00")
+
+  later = "the costs of 1200.01 are more than the sales, fees and oil of 1200.00"
+  expect refusal_of(() => { _ = Payout.read("{costly}fee,Milling,0", stack) })
+    == (:pot_below_zero, later)
+  expect refusal_of(() => { _ = Payout.read(costly, stack, "receipt,member,kind,amount") })
+    == (:pot_below_zero, later)
 }
 
 test "a season with no points is held up" {

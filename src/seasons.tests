@@ -5,7 +5,6 @@ import ./helpers {
   small_terms, statements_of,
 }
 import ./payout { Payout }
-import ./receipts
 import ./sheet
 import ./terms { Terms }
 import ./tickets { Tickets }
@@ -350,10 +349,8 @@ fn Season.payout(self, seed: u32) -> Payout { @payout_from(@terms_lines(), seed)
 fn Season.payout_from(self, lines: [Text], seed: u32) -> Payout {
   stack = shuffled_stack(@slips, all_void(@voided), seed, @unsampled())
   terms_text = lines.join("\n").replace(",", if @has_semicolons { ";" } else { "," })
-  agreed = Terms.read(terms_text, has_receipts: @chits is not none)
-  vetted = Tickets.read(stack, agreed)
-  chits = @chits else return Payout.of(vetted)
-  Payout.of(vetted, receipts.read(shuffled_receipts(chits, seed), agreed))
+  chits = @chits else return Payout.read(terms_text, stack)
+  Payout.read(terms_text, stack, shuffled_receipts(chits, seed))
 }
 
 fn shuffled_receipts(chits: [Chit], seed: u32) -> Text {

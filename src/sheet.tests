@@ -1,8 +1,6 @@
 import ./helpers {
   Separator, busy_payout, itemized_payout, short_header, small_payout, small_terms,
 }
-import ./terms { Terms }
-import ./tickets { Tickets }
 
 const stack = "1,1,100,20,extra virgin\n2,10,200.5,8.25,virgin\n3,1,40,25,virgin"
 
@@ -42,8 +40,7 @@ test "any other terms get commas and points, whatever the tickets and the figure
     .replace("1200.00", `"1200,00"`)
     .replace("Bulk oil", "Oil; bulk; first; second")
   tickets_text = "{short_header}{stack}".replace(",", ";").replace(".", ",")
-  expect as_csv(Payout.of(Tickets.read(tickets_text, Terms.read(terms_text))))
-    == as_csv(small_payout(stack))
+  expect as_csv(Payout.read(terms_text, tickets_text)) == as_csv(small_payout(stack))
 }
 
 // The parts of a name that a separator, a decimal mark or the guard against formulas could disturb.

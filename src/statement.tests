@@ -2,8 +2,6 @@ import ./held { Held }
 import ./helpers {
   busy_payout, full_header, itemized_payout, small_payout, small_terms, statements_of,
 }
-import ./terms { Terms }
-import ./tickets { Tickets }
 
 fn statements(lines: Str) -> Map<Int, Text> { statements_of(small_payout(lines)) }
 
@@ -151,7 +149,7 @@ test "a statement shows the yield that was used, and names the load that was sam
     6,1,800,30,virgin,void,Wrong member
     6,2,800,30,virgin,,
     """
-  texts = statements_of(Payout.of(Tickets.read(tickets_text, Terms.read(small_terms))))
+  texts = statements_of(Payout.read(small_terms, tickets_text))
   expect texts[1].contains("""
     Ticket  Olives kg   Yield  Oil kg  Grade         Premium  Points
     1        1,000.00  10.00%  100.00  Virgin          0.00%  100.00
@@ -237,14 +235,19 @@ test "a damaged file is held up or paid in full, and never panics" (
   if new_byte is some(byte) { bytes[at] = byte } else { bytes.truncate(at) }
   damaged = bytes.utf8_lossy()
 
-  agreed = Terms.read(if in_terms { damaged } else { small_terms }) catch Held(_) { return }
-  vetted = Tickets.read(if in_terms { stack } else { damaged }, agreed) catch Held(_) { return }
-  result = Payout.of(vetted) catch Held { cause: :points, .. } { return }
+  terms_text = if in_terms { damaged[..] } else { small_terms }
+  tickets_text = if in_terms { stack[..] } else { damaged[..] }
+  result = Payout.read(terms_text, tickets_text) catch Held(held) {
+    expect held.cause is :terms | :tickets | :points
+    return
+  }
+
   var paid: Money = 0
   for_each(result, (_, text) => {
     shown = text.lines()[3].trim_prefix("You are paid ").replace(",", "")
     paid += Money.read(shown) else panic("a statement's fourth line has the payout")
   })
 
+  agreed = result.tickets.terms
   expect paid == agreed.sales.sum(sale => sale.amount) - agreed.costs.sum(cost => cost.amount)
 }

@@ -53,18 +53,8 @@ pub fn total_of(entries: [Entry]) -> Amount? {
 }
 
 // Fails with every row that's wrong, or else with what's wrong with the rows together.
-pub fn Terms.read(text: Str, has_receipts: Bool = false) -> Terms {
-  terms =
-    from_rows(rows.read(:terms, text, ["kind", "name", "value"]), rows.separator_of(text) == ';')
-
-  // If nothing else can add to the pot, the terms alone show that it's below zero.
-  income = terms.sales.sum(sale => sale.amount)
-  spent = terms.costs.sum(cost => cost.amount)
-  if terms.fees.is_empty() and not has_receipts and spent > income {
-    fail Held.overall(:terms, ["the costs of {spent} are more than the sales of {income}"])
-  }
-
-  terms
+pub fn Terms.read(text: Str) -> Terms {
+  from_rows(rows.read(:terms, text, ["kind", "name", "value"]), rows.separator_of(text) == ';')
 }
 
 // These say what `from_rows` has to do. They share nothing with it but the reading of a cell, a

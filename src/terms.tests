@@ -80,8 +80,6 @@ test "nothing that's needed has a default" {
 }
 
 test "the rows have to make sense together" {
-  expect problems_with("cost,Power,1000.01")
-    == ["the costs of 1200.01 are more than the sales of 1200.00"]
   expect problems_with("sale,More,1000000000000") == ["the sales come to more than a trillion"]
   expect problems_with("cost,More,1000000000000") == ["the costs come to more than a trillion"]
   expect problems(small_terms.replace("lowest,8", "lowest,31"))
@@ -146,9 +144,4 @@ test "a fee can't be given twice, or be anything but an amount" {
     `15: "-1" isn't an amount from 0 to a trillion, such as 1250.50`,
     `16: "0.355" isn't an amount from 0 to a trillion, such as 1250.50`,
   ]
-}
-
-test "the costs may be above the sales if a fee or a receipt could cover them" {
-  expect problems_with("cost,Power,1000.01\nfee,Milling,0").is_empty()
-  expect Terms.read("{small_terms}cost,Power,1000.01", has_receipts: true).costs.size == 2
 }
