@@ -11,6 +11,8 @@ pub type Weight = Kilos where 0 < it <= 1_000_000
 pub type Yield = Percent where 0 < it <= 100
 pub type Premium = Percent where -100 <= it <= 1000
 
+pub const max_cents = 100_000_000_000_000  // a trillion, which is the most that an Amount holds
+
 // A season's totals are only compared, so they need no upper limit.
 pub type TotalWeight = Kilos where it >= 0
 pub type TotalAmount = Money where it >= 0

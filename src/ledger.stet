@@ -1,12 +1,10 @@
 // Works out what's set against each member's share, and the pot that the shares come from.
-import ./amounts { Amount, Kilos, Money }
+import ./amounts { Amount, Kilos, Money, max_cents }
 import ./held { Cause, Held }
 import ./loads { Load }
 import ./receipts { Kind, Receipt }
 import ./terms { Entry, Terms }
 import ./tickets { Tickets }
-
-const max_cents = 100_000_000_000_000  // a trillion
 
 // What's set against one member's share.
 pub data Bill {

@@ -1,7 +1,8 @@
 // The season's terms: what came in, what the members agreed on, and who they are.
 import unicode
 import ./amounts {
-  Amount, Kilos, Money, Percent, Premium, TotalAmount, TotalWeight, Yield, read_figure, read_number,
+  Amount, Kilos, Money, Percent, Premium, TotalAmount, TotalWeight, Yield, max_cents, read_figure,
+  read_number,
 }
 import ./held { Held, Problem }
 import ./rows { Row }
@@ -41,15 +42,6 @@ pub fn Terms.grade_named(self, name: Str) -> Grade? {
 
   key = unicode.name_key(name)
   @grades.first_where(grade => unicode.name_key(grade.name) == key)
-}
-
-// Returns none if the sum is more than an Amount can hold.
-pub fn total_of(entries: [Entry]) -> Amount? {
-  claim if result is some(total) { total.units == entries.sum(entry => entry.amount.units) }
-
-  var total: Amount = 0
-  for entry in entries { total = try Amount.of(total + entry.amount) }
-  total
 }
 
 // Fails with every row that's wrong, or else with what's wrong with the rows together.
@@ -112,6 +104,14 @@ spec fn gives_weight(row: Row, weight: Kilos) -> Bool {
 
 spec fn gives_receipts(row: Row, amount: Money) -> Bool {
   is_total(row, "receipts") and read_figure<Money>(row.cell("value")) == amount
+}
+
+spec fn gives_units(row: Row, total: Total, units: Units) -> Bool {
+  match total {
+    :loads => gives_loads(row, units)
+    :kg => gives_weight(row, Kilos.units(units))
+    :receipts => gives_receipts(row, Money.units(units))
+  }
 }
 
 fn from_rows(stack: [Row], has_semicolons: Bool) -> Terms {
@@ -191,32 +191,18 @@ fn from_rows(stack: [Row], has_semicolons: Bool) -> Terms {
       stack.any(each => gives_member(each, number) and each.cell("name") == name)
     }
 
-    invariant if draft.totals.loads is some(count) { stack.any(each => gives_loads(each, count)) }
-
-    invariant if draft.totals.weight is some(weight) {
-      stack.any(each => gives_weight(each, weight))
+    invariant every total, units in draft.totals {
+      stack.any(each => gives_units(each, total, units))
     }
 
-    invariant if draft.totals.receipts is some(amount) {
-      stack.any(each => gives_receipts(each, amount))
-    }
-
+    // A second row for a total is refused, so it can't hide the first.
     invariant every _, line in draft.first_lines { stack[..at].any(each => each.line == line) }
-    invariant if draft.totals.loads is not none {
-      draft.first_lines.has(unicode.name_key("the total of loads"))
-    }
-
-    invariant if draft.totals.weight is not none {
-      draft.first_lines.has(unicode.name_key("the total of kg"))
-    }
-
-    invariant if draft.totals.receipts is not none {
-      draft.first_lines.has(unicode.name_key("the total of receipts"))
-    }
-
+    invariant every total, _ in draft.totals { draft.first_lines.has((:total, total.name)) }
     invariant if problems.is_empty() and stack.all_distinct(each => each.line) {
       every each in stack[..at] {
-        if is_kind(each, "total") { gives_total(each, draft.totals) }
+        if is_kind(each, "total") {
+          any total, units in draft.totals { gives_units(each, total, units) }
+        }
       }
     }
 
@@ -229,6 +215,23 @@ fn from_rows(stack: [Row], has_semicolons: Bool) -> Terms {
 
 type Kind = season | sale | cost | fee | grade | yield | member | total
 
+table Total | expected: Str {
+  loads     | "a number of loads, such as 600"
+  kg        | "a weight of 0 or more, such as 1318400.50"
+  receipts  | "an amount of 0 or more, such as 1250.50"
+}
+
+// A total as a whole number, of loads, of hundredths of a kilo or of cents.
+type Units = Int where it >= 0
+
+fn Total.read(self, text: Str) -> Units? {
+  Units.of(match self {
+    :loads => try read_number(text)
+    :kg => (try read_figure<Kilos>(text)).units
+    :receipts => (try read_figure<Money>(text)).units
+  })
+}
+
 type Draft {
   season: Text? = none,
   sales: List<Entry> = [],
@@ -238,8 +241,8 @@ type Draft {
   lowest_yield: Yield? = none,
   highest_yield: Yield? = none,
   members: Map<Int, Text> = Map(),
-  totals: Totals = Totals {},
-  first_lines: Map<Text, Int> = Map(),  // where each thing was first given
+  totals: Map<Total, Units> = Map(),
+  first_lines: Map<(Kind, Text), Int> = Map(),  // where each thing was first given
 }
 
 fn Draft.add(edit self, row: Row) {
@@ -250,96 +253,84 @@ fn Draft.add(edit self, row: Row) {
   if name.is_empty() { fail row.problem("the name is blank") }
 
   match kind {
-    :season => {
-      @note_once(row, "the season")
-      if not value.is_empty() { fail row.problem("the season takes a name, and no value") }
-      @season = name
-    }
-    :sale | :cost | :fee => {
-      @note_once(row, "the {kind.name} \"{name}\"")
-      amount = read_amount(value)
-        else fail row.problem("\"{value}\" isn't an amount from 0 to a trillion, such as 1250.50")
-      edit entries = if kind == :sale { @sales } else if kind == :cost { @costs } else { @fees }
-      entries.push(Entry { name, amount })
-    }
-    :grade => {
-      @note_once(row, "the grade \"{name}\"")
-      premium = read_premium(value)
-        else fail row.problem("\"{value}\" isn't a premium from -100 to 1000 percent, such as 12.5")
-      @grades.push(Grade { name, premium })
-    }
-    :yield => {
-      @note_once(row, "the {name} yield")
-      limit = read_yield(value)
-        else fail row.problem("\"{value}\" isn't a yield above 0 and up to 100 percent")
-      match name.lower_ascii() {
-        "lowest" => @lowest_yield = limit
-        "highest" => @highest_yield = limit
-        else => fail row.problem("a yield's name must be lowest or highest")
-      }
-    }
-    :member => {
-      number = read_number(value) else fail row.problem("\"{value}\" isn't a member number")
-      @note_once(row, "member {number}")
-      @members[number] = name
-    }
-    :total => match name.lower_ascii() {
-      "loads" => {
-        @note_once(row, "the total of loads")
-        count = read_number(value)
-          else fail row.problem("\"{value}\" isn't a number of loads, such as 600")
-        @totals.loads = count
-      }
-      "kg" => {
-        @note_once(row, "the total of kg")
-        weight = read_total_weight(value)
-          else fail row.problem("\"{value}\" isn't a weight of 0 or more, such as 1318400.50")
-        @totals.weight = weight
-      }
-      "receipts" => {
-        @note_once(row, "the total of receipts")
-        amount = read_total_amount(value)
-          else fail row.problem("\"{value}\" isn't an amount of 0 or more, such as 1250.50")
-        @totals.receipts = amount
-      }
-      else => fail row.problem("a total's name must be loads, kg or receipts")
-    }
+    :season => @add_season(row, name, value)
+    :sale | :cost | :fee => @add_entry(row, kind, name, value)
+    :grade => @add_grade(row, name, value)
+    :yield => @add_limit(row, name, value)
+    :member => @add_member(row, name, value)
+    :total => @add_total(row, name, value)
   }
+}
+
+fn Draft.add_season(edit self, row: Row, name: Str, value: Str) {
+  @note_once(row, (:season, ""), "the season")
+  if not value.is_empty() { fail row.problem("the season takes a name, and no value") }
+  @season = name
+}
+
+fn Draft.add_entry(edit self, row: Row, kind: Kind, name: Str, value: Str) {
+  @note_once(row, (kind, unicode.name_key(name)), "the {kind.name} \"{name}\"")
+  amount = read_amount(value)
+    else fail row.problem("\"{value}\" isn't an amount from 0 to a trillion, such as 1250.50")
+  edit entries = if kind == :sale { @sales } else if kind == :cost { @costs } else { @fees }
+  entries.push(Entry { name, amount })
+}
+
+fn Draft.add_grade(edit self, row: Row, name: Str, value: Str) {
+  @note_once(row, (:grade, unicode.name_key(name)), "the grade \"{name}\"")
+  premium = read_premium(value)
+    else fail row.problem("\"{value}\" isn't a premium from -100 to 1000 percent, such as 12.5")
+  @grades.push(Grade { name, premium })
+}
+
+fn Draft.add_limit(edit self, row: Row, name: Str, value: Str) {
+  @note_once(row, (:yield, unicode.name_key(name)), "the {name} yield")
+  limit = read_yield(value)
+    else fail row.problem("\"{value}\" isn't a yield above 0 and up to 100 percent")
+  match name.lower_ascii() {
+    "lowest" => @lowest_yield = limit
+    "highest" => @highest_yield = limit
+    else => fail row.problem("a yield's name must be lowest or highest")
+  }
+}
+
+fn Draft.add_member(edit self, row: Row, name: Str, value: Str) {
+  number = read_number(value) else fail row.problem("\"{value}\" isn't a member number")
+  @note_once(row, (:member, "{number}"), "member {number}")
+  @members[number] = name
+}
+
+fn Draft.add_total(edit self, row: Row, name: Str, value: Str) {
+  total = Total.from_name(name.lower_ascii())
+    else fail row.problem("a total's name must be loads, kg or receipts")
+  @note_once(row, (:total, total.name), "the total of {total.name}")
+  @totals[total] = total.read(value) else fail row.problem("\"{value}\" isn't {total.expected}")
 }
 
 fn read_amount(text: Str) -> Amount? { Amount.of(try read_figure<Money>(text)) }
 fn read_premium(text: Str) -> Premium? { Premium.of(try read_figure<Percent>(text)) }
 fn read_yield(text: Str) -> Yield? { Yield.of(try read_figure<Percent>(text)) }
-fn read_total_weight(text: Str) -> TotalWeight? { TotalWeight.of(try read_figure<Kilos>(text)) }
-fn read_total_amount(text: Str) -> TotalAmount? { TotalAmount.of(try read_figure<Money>(text)) }
 
-// Refuses a second row for the same thing, which would count it twice or hide the first.
-fn Draft.note_once(edit self, row: Row, what: Str) {
-  first_line = @first_lines.get_or_insert(unicode.name_key(what), row.line)
+// Refuses a second row with the same key, which would count one thing twice or hide the first.
+// `what` is how the message names it.
+fn Draft.note_once(edit self, row: Row, take key: (Kind, Text), what: Str) {
+  first_line = @first_lines.get_or_insert(key, row.line)
   if first_line != row.line { fail row.problem("{what} is already on line {first_line}") }
 }
 
 fn Draft.finish(self, has_semicolons: Bool) -> Terms {
-  season = @season else fail Held.overall(:terms, ["there's no row for the season"])
-  lowest_yield =
-    @lowest_yield else fail Held.overall(:terms, ["there's no row for the lowest yield"])
-  highest_yield =
-    @highest_yield else fail Held.overall(:terms, ["there's no row for the highest yield"])
+  season = @season else fail no_row_for("the season")
+  lowest_yield = @lowest_yield else fail no_row_for("the lowest yield")
+  highest_yield = @highest_yield else fail no_row_for("the highest yield")
   if lowest_yield > highest_yield {
     fail Held.overall(:terms, ["the lowest yield is above the highest"])
   }
 
-  if @sales.is_empty() { fail Held.overall(:terms, ["there's no row for a sale"]) }
-  if @grades.is_empty() { fail Held.overall(:terms, ["there's no row for a grade"]) }
-  if @members.is_empty() { fail Held.overall(:terms, ["there's no row for a member"]) }
-
-  if total_of(@sales) is none {
-    fail Held.overall(:terms, ["the sales come to more than a trillion"])
-  }
-
-  if total_of(@costs) is none {
-    fail Held.overall(:terms, ["the costs come to more than a trillion"])
-  }
+  if @sales.is_empty() { fail no_row_for("a sale") }
+  if @grades.is_empty() { fail no_row_for("a grade") }
+  if @members.is_empty() { fail no_row_for("a member") }
+  check_within_a_trillion(@sales, "sales")
+  check_within_a_trillion(@costs, "costs")
 
   var members = @members.map((number, name) => Member { number, name })
   members.sort_by(member => member.number)
@@ -352,7 +343,21 @@ fn Draft.finish(self, has_semicolons: Bool) -> Terms {
     lowest_yield,
     highest_yield,
     members,
-    totals: @totals,
+    totals: Totals {
+      loads: @totals.get(:loads),
+      weight: @totals.get(:kg).map(units => Kilos.units(units)),
+      receipts: @totals.get(:receipts).map(units => Money.units(units)),
+    },
     has_semicolons,
+  }
+}
+
+fn no_row_for(what: Str) -> Held { Held.overall(:terms, ["there's no row for {what}"]) }
+
+fn check_within_a_trillion(entries: [Entry], what: Str) {
+  claim succeeds == (entries.sum(entry => entry.amount.units) <= 1_000_000_000_000 * 100)
+
+  if entries.sum(entry => i128(entry.amount.units)) > max_cents {
+    fail Held.overall(:terms, ["the {what} come to more than a trillion"])
   }
 }
