@@ -1,4 +1,8 @@
-// What follows from the rules of a payout, as a member would ask it. Nothing calls this code.
+// The promises that a member can rely on, and that follow from several steps of a payout together.
+// Nothing calls this code. A rule about one step is a claim on that step's function or type, and
+// README.md names the proof of each.
+part lemmas/fairness
+
 import ./division { Award, Division, extra_cents }
 import ./ledger { fees_due, received_as, received_by, weight_delivered, is_payable }
 import ./lists { permutation_filter_map }
@@ -13,13 +17,93 @@ import ./terms { Terms, Totals }
 import ./ticket_rules { agree_with, are_in_doubt, is_settled, voided_on, weighing_on, weighings_on }
 import ./tickets { Tickets, vet }
 
+// My share is right to the cent
+
+// How far an award is above the exact share, in cents, times the units of the total points.
+spec fn excess(division: Division, award: Award) -> Int {
+  award.amount.units * division.total.units - division.pot.units * award.points.units
+}
+
+// Nobody is a whole cent or more from their exact share. So a share that comes out even, as one of
+// nothing does, is awarded exactly.
+pub proof fn is_within_a_cent(division: Division, at: Int) {
+  require 0 <= at < division.awards.size
+  claim -division.total.units < excess(division, division.awards[at]) < division.total.units
+
+  // The excesses cancel out. If one were a whole cent, no other could be negative to make up for
+  // it.
+  awards = division.awards
+  excesses_add_up(division, awards)
+  if excess(division, awards[at]) >= division.total.units {
+    prove every award in awards { excess(division, award) >= 0 }
+    sum_without(awards, at, award => excess(division, award))
+  }
+}
+
+// Members who compare their statements find as many spare cents paid as each says were left over.
+pub proof fn every_spare_cent_is_paid(division: Division) {
+  claim division.awards.count(award => award.amount > award.portion.rounded_down)
+    == division.spare_cents
+}
+
+// The rules leave no choice: the same pot and the same points always give the same awards. If a
+// cent moved between two members, each would have to be ahead of the other in the queue.
+pub proof fn has_one_outcome(first: Division, second: Division) {
+  require first.pot == second.pot, first.awards.size == second.awards.size
+  require every at, award in first.awards { award.points == second.awards[at].points }
+  claim every at, award in first.awards { award.amount == second.awards[at].amount }
+}
+
+// A statement says "so you don't get one" to a member with no remainder, and "every share came to
+// whole cents" if there are no spare cents, without looking at who got what. Both are true.
+pub proof fn working_is_never_misleading(division: Division, at: Int) {
+  require 0 <= at < division.awards.size
+
+  spec award = division.awards[at]
+  claim if award.portion.remainder == 0 { award.amount == award.portion.rounded_down }
+  claim if division.spare_cents == 0 { award.portion.remainder == 0 }
+
+  is_within_a_cent(division, at)
+  awards = division.awards
+  excesses_add_up(division, awards)
+  if division.spare_cents == 0 {
+    prove every each in awards { excess(division, each) <= 0 }
+    sum_without(awards, at, each => excess(division, each))
+  }
+}
+
+// Nobody is paid more than their share, or made to owe more than their own fees and receipts.
+pub proof fn nobody_is_overpaid_or_overcharged(payout: Payout, at: Int) {
+  require 0 <= at < payout.tickets.terms.members.size
+
+  spec me = payout.tickets.terms.members[at].number
+  claim payout.balances[at].paid <= payout.division.awards[at].amount
+  claim payout.balances[at].owed.units
+    <= fees_due(payout.tickets, me) + received_by(payout.receipts, me)
+
+  prove weight_delivered(payout.tickets.loads, me) >= 0
+}
+
+// The order of the rows, and totals that agree, change nothing
+
+// The same rows in any order, and so on any lines.
 spec fn has_same_rows(first: [Row], second: [Row]) -> Bool {
   is_permutation(first.map(row => row.without_line()), second.map(row => row.without_line()))
 }
 
-// Shuffling the rows can't decide whether the payout is held up. If it isn't, the same loads are
-// paid and the same tickets are void.
-pub proof fn order_of_rows_is_ignored(first: [Row], second: [Row], terms: Terms) {
+// The same loads, in any order, whether their yields are typed in or say "same", under terms that
+// differ at most in their totals.
+spec fn has_same_loads(first: Tickets, second: Tickets) -> Bool {
+  first.terms.without_totals() == second.terms.without_totals()
+    and is_permutation(
+      first.loads.map(load => typed_in(load)),
+      second.loads.map(load => typed_in(load)),
+    )
+}
+
+// Shuffling the tickets can't decide whether they're accepted. If they are, the same loads earn the
+// same points, and the same tickets are void.
+pub proof fn tickets_are_accepted_in_any_order(first: [Row], second: [Row], terms: Terms) {
   require has_same_rows(first, second)
   claim if vet(first, terms) returns _ { not (vet(second, terms) fails _) }
   claim if vet(first, terms) returns one and vet(second, terms) returns other {
@@ -32,76 +116,21 @@ pub proof fn order_of_rows_is_ignored(first: [Row], second: [Row], terms: Terms)
   same_loads_are_paid(first, second, terms, terms)
 }
 
-proof fn same_loads_are_paid(first: [Row], second: [Row], terms: Terms, others: Terms) {
-  require terms.without_totals() == others.without_totals()
-  require if is_settled(first, terms) {
-    is_permutation(loads_for(weighings_on(first, terms)), loads_for(weighings_on(second, others)))
-  }
-
-  claim if vet(first, terms) returns one {
-    agree_with(one.loads, others.totals)
-      == agree_with(loads_for(weighings_on(second, others)), others.totals)
-  }
-
-  claim if vet(first, terms) returns one and vet(second, others) returns other {
-    is_permutation(one.loads, other.loads) and total_earned(one) == total_earned(other)
-  }
-
-  if vet(first, terms) returns one {
-    totals_ignore_order(one.loads, loads_for(weighings_on(second, others)), others.totals)
-    if vet(second, others) returns other { points_ignore_order(one, other) }
-  }
-}
-
-proof fn totals_ignore_order(a: [Load], b: [Load], totals: Totals) {
-  require is_permutation(a, b)
-  claim agree_with(a, totals) == agree_with(b, totals)
-}
-
-proof fn points_ignore_order(first: Tickets, second: Tickets) {
-  require has_same_loads(first, second)
-  claim every member: Int {
-    points_earned(first.loads, member) == points_earned(second.loads, member)
-  } by {
-    sums_ignore_order(first.loads, second.loads, member)
-  }
-
-  claim total_earned(first) == total_earned(second)
-}
-
-proof fn rows_are_read_in_any_order(first: [Row], second: [Row], terms: Terms) {
+// Shuffling the receipts can't decide whether they're accepted, or change what they are.
+pub proof fn receipts_are_accepted_in_any_order(first: [Row], second: [Row], terms: Terms) {
   require has_same_rows(first, second)
-  claim is_settled(first, terms) == is_settled(second, terms)
-  claim if is_settled(first, terms) {
-    is_permutation(loads_for(weighings_on(first, terms)), loads_for(weighings_on(second, terms)))
+  claim if receipts.vet(first, terms) returns _ { receipts.vet(second, terms) succeeds }
+  claim if receipts.vet(first, terms) returns one and receipts.vet(second, terms) returns other {
+    is_permutation(one, other)
   }
 
-  claim if is_settled(first, terms) {
-    agree_with(loads_for(weighings_on(first, terms)), terms.totals)
-      == agree_with(loads_for(weighings_on(second, terms)), terms.totals)
-  }
+  receipts_are_read_in_any_order(first, second, terms)
+}
 
-  claim is_permutation(
-    first.filter_map(row => voided_on(row, terms)),
-    second.filter_map(row => voided_on(row, terms)),
-  )
-
-  a = first.map(row => row.without_line())
-  b = second.map(row => row.without_line())
-  lines_are_ignored(first, terms)
-  lines_are_ignored(second, terms)
-  doubts_ignore_order(a, b)
-  permutation_filter_map(a, b, row => weighing_on(row, terms))
-  permutation_filter_map(a, b, row => voided_on(row, terms))
-  permutation_all(
-    a,
-    b,
-    row => weighing_on(row, terms) is not none or voided_on(row, terms) is not none,
-  )
-  one = weighings_on(first, terms)
-  other = weighings_on(second, terms)
-  if can_have_yields(one) { yields_ignore_order(one, other) }
-  if can_have_yields(other) { yields_ignore_order(other, one) }
+// Shuffling the receipts can't decide whether they come to their total.
+pub proof fn total_of_receipts_ignores_order(one: [Receipt], other: [Receipt], terms: Terms) {
+  require is_permutation(one, other)
+  claim come_to_their_total(one, terms) == come_to_their_total(other, terms)
 }
 
 // Tickets that are accepted without totals are still accepted, in any order, with totals that
@@ -123,67 +152,31 @@ pub proof fn totals_that_agree_are_ignored(first: [Row], second: [Row], terms: T
   same_loads_are_paid(first, second, terms.without_totals(), terms)
 }
 
-proof fn rows_are_read_without_totals(stack: [Row], terms: Terms) {
-  spec bare = terms.without_totals()
-  claim weighings_on(stack, bare) == weighings_on(stack, terms)
-  claim stack.filter_map(row => voided_on(row, bare))
-    == stack.filter_map(row => voided_on(row, terms))
-  claim is_settled(stack, bare) == is_settled(stack, terms)
+// Shuffling the tickets and receipts, stating totals or typing in a yield for "same" can't decide
+// whether the pot or the limit of a trillion holds up the payout.
+pub proof fn pot_ignores_order(first: Tickets, second: Tickets, one: [Receipt], other: [Receipt]) {
+  require has_same_loads(first, second), is_permutation(one, other)
+  claim is_payable(first, one) == is_payable(second, other)
+
+  fees_ignore_order(first, second)
 }
 
-proof fn doubts_ignore_order(a: [Row], b: [Row]) {
-  require is_permutation(a, b)
-  claim are_in_doubt(a) == are_in_doubt(b)
-}
-
-proof fn doubts_ignore_lines(stack: [Row]) {
-  claim are_in_doubt(stack.map(row => row.without_line())) == are_in_doubt(stack)
-}
-
-proof fn lines_are_ignored(stack: [Row], terms: Terms) {
-  spec bare = stack.map(row => row.without_line())
-  claim weighings_on(bare, terms) == weighings_on(stack, terms)
-  claim bare.filter_map(row => voided_on(row, terms))
-    == stack.filter_map(row => voided_on(row, terms))
-  claim is_settled(bare, terms) == is_settled(stack, terms) by { doubts_ignore_lines(stack) }
-
-  prove every row in stack {
-    weighing_on(row.without_line(), terms) == weighing_on(row, terms)
-  }
-}
-
-// Shuffling the receipts can't decide whether they're accepted, or change what they are.
-pub proof fn order_of_receipts_is_ignored(first: [Row], second: [Row], terms: Terms) {
-  require has_same_rows(first, second)
-  claim if receipts.vet(first, terms) returns _ { receipts.vet(second, terms) succeeds }
-  claim if receipts.vet(first, terms) returns one and receipts.vet(second, terms) returns other {
-    is_permutation(one, other)
+// Shuffling the tickets and receipts, stating totals or typing in a yield for "same" never moves a
+// cent, whatever Python answers each time.
+pub proof fn same_loads_and_receipts_are_paid_alike(first: Payout, second: Payout) {
+  require has_same_loads(first.tickets, second.tickets)
+  require is_permutation(first.receipts, second.receipts)
+  claim every at, award in first.division.awards {
+    award.amount == second.division.awards[at].amount
   }
 
-  a = first.map(row => row.without_line())
-  b = second.map(row => row.without_line())
-  lines_of_receipts_are_ignored(first, terms)
-  lines_of_receipts_are_ignored(second, terms)
-  permutation_filter_map(a, b, row => receipt_on(row, terms))
-  permutation_distinct(
-    a.filter_map(row => receipt_on(row, terms)),
-    b.filter_map(row => receipt_on(row, terms)),
-    receipt => receipt.number,
-  )
+  claim every at, balance in first.balances { balance == second.balances[at] }
+
+  fees_ignore_order(first.tickets, second.tickets)
+  shares_are_the_same(first, second)
 }
 
-// Nor can it decide whether they come to their total.
-pub proof fn total_of_receipts_ignores_order(one: [Receipt], other: [Receipt], terms: Terms) {
-  require is_permutation(one, other)
-  claim come_to_their_total(one, terms) == come_to_their_total(other, terms)
-}
-
-proof fn lines_of_receipts_are_ignored(stack: [Row], terms: Terms) {
-  spec bare = stack.map(row => row.without_line())
-  claim bare.filter_map(row => receipt_on(row, terms))
-    == stack.filter_map(row => receipt_on(row, terms))
-  claim receipts.is_settled(bare, terms) == receipts.is_settled(stack, terms)
-}
+// A load that says "same" is paid for the right yield
 
 // A load that says "same" has the yield of its member's previous load, from the same sample.
 pub proof fn same_takes_the_previous_yield(stack: [Row], terms: Terms, previous: Load, load: Load) {
@@ -204,26 +197,8 @@ pub proof fn same_takes_the_previous_yield(stack: [Row], terms: Terms, previous:
   }
 }
 
-// Adding, dropping or changing other members' tickets never changes one of my loads.
-pub proof fn tickets_of_others_are_ignored(first: [Row], second: [Row], terms: Terms, me: Int) {
-  require is_permutation(
-    weighings_on(first, terms).filter(each => each.member == me),
-    weighings_on(second, terms).filter(each => each.member == me),
-  )
-
-  claim if vet(first, terms) returns one and vet(second, terms) returns other {
-    every load in one.loads {
-      if load.member == me { other.loads.has(load) }
-    }
-  }
-
-  if is_settled(first, terms) {
-    others_are_ignored(weighings_on(first, terms), weighings_on(second, terms), me)
-  }
-}
-
 // Typing in the yields that "same" stands for gives the same loads, so it moves no cent, as
-// `order_of_tickets_is_ignored` goes on to show.
+// `same_loads_and_receipts_are_paid_alike` goes on to show.
 pub proof fn same_is_as_if_typed_in(first: [Row], second: [Row], terms: Terms) {
   claim if vet(first, terms) returns one
       and vet(second, terms) returns other
@@ -240,74 +215,24 @@ pub proof fn same_is_as_if_typed_in(first: [Row], second: [Row], terms: Terms) {
   }
 }
 
-// The same loads, in any order, whether their yields are typed in or say "same", under terms that
-// differ at most in their totals.
-spec fn has_same_loads(first: Tickets, second: Tickets) -> Bool {
-  first.terms.without_totals() == second.terms.without_totals()
-    and is_permutation(
-      first.loads.map(load => typed_in(load)),
-      second.loads.map(load => typed_in(load)),
-    )
-}
+// Other members can't change my loads or my bill
 
-proof fn sums_ignore_order(a: [Load], b: [Load], member: Int) {
-  require is_permutation(a.map(load => typed_in(load)), b.map(load => typed_in(load)))
-  claim points_earned(a, member) == points_earned(b, member)
-  claim weight_delivered(a, member) == weight_delivered(b, member)
+// Adding, dropping or changing other members' tickets never changes one of my loads.
+pub proof fn tickets_of_others_are_ignored(first: [Row], second: [Row], terms: Terms, me: Int) {
+  require is_permutation(
+    weighings_on(first, terms).filter(each => each.member == me),
+    weighings_on(second, terms).filter(each => each.member == me),
+  )
 
-  sums_as_typed_in(a, member)
-  sums_as_typed_in(b, member)
-}
-
-proof fn sums_as_typed_in(loads: [Load], member: Int) {
-  spec typed = loads.map(load => typed_in(load))
-  claim weight_delivered(loads, member)
-    == typed.sum(each => if each.member == member { each.weight.units } else { 0 })
-  claim points_earned(loads, member) == typed.sum(each => typed_points(each, member))
-}
-
-spec fn typed_points(each: Weighing, member: Int) -> Int {
-  if each.member == member and each.oil_yield is some(oil_yield) {
-    each.weight.units * oil_yield.units * (10_000 + each.grade.premium.units)
-  } else {
-    0
-  }
-}
-
-// Nor can shuffling or totals decide whether the pot or the limit of a trillion holds up the
-// payout.
-pub proof fn pot_ignores_order(first: Tickets, second: Tickets, one: [Receipt], other: [Receipt]) {
-  require has_same_loads(first, second), is_permutation(one, other)
-  claim is_payable(first, one) == is_payable(second, other)
-
-  fees_ignore_order(first, second)
-}
-
-proof fn fees_ignore_order(first: Tickets, second: Tickets) {
-  require has_same_loads(first, second)
-  claim every member: Int { fees_due(first, member) == fees_due(second, member) }
-  claim ledger.all_fees_due(first) == ledger.all_fees_due(second)
-
-  prove every member: Int {
-    weight_delivered(first.loads, member) == weight_delivered(second.loads, member)
-  } by {
-    sums_ignore_order(first.loads, second.loads, member)
-  }
-}
-
-// Shuffling the tickets and receipts, stating totals or typing in a yield for "same" never moves a
-// cent, whatever Python answers each time.
-pub proof fn order_of_tickets_is_ignored(first: Payout, second: Payout) {
-  require has_same_loads(first.tickets, second.tickets)
-  require is_permutation(first.receipts, second.receipts)
-  claim every at, award in first.division.awards {
-    award.amount == second.division.awards[at].amount
+  claim if vet(first, terms) returns one and vet(second, terms) returns other {
+    every load in one.loads {
+      if load.member == me { other.loads.has(load) }
+    }
   }
 
-  claim every at, balance in first.balances { balance == second.balances[at] }
-
-  fees_ignore_order(first.tickets, second.tickets)
-  shares_are_the_same(first, second)
+  if is_settled(first, terms) {
+    others_are_ignored(weighings_on(first, terms), weighings_on(second, terms), me)
+  }
 }
 
 spec fn is_oil_or_own(receipt: Receipt, member: Int) -> Bool {
@@ -332,94 +257,4 @@ pub proof fn advances_and_debts_of_others_are_ignored(first: Payout, second: Pay
   only_oil_and_own_count(second.receipts, me)
   fees_ignore_order(first.tickets, second.tickets)
   shares_are_the_same(first, second)
-}
-
-proof fn only_oil_and_own_count(all: [Receipt], member: Int) {
-  spec kept = all.filter(receipt => is_oil_or_own(receipt, member))
-  claim received_as(kept, :oil) == received_as(all, :oil)
-  claim received_by(kept, member) == received_by(all, member)
-}
-
-proof fn shares_are_the_same(first: Payout, second: Payout) {
-  require has_same_loads(first.tickets, second.tickets)
-  require received_as(first.receipts, :oil) == received_as(second.receipts, :oil)
-  claim every at, award in first.division.awards {
-    award.amount == second.division.awards[at].amount
-  }
-
-  // A member's points are a sum over the loads, so they're the same in any order.
-  points_ignore_order(first.tickets, second.tickets)
-  fees_ignore_order(first.tickets, second.tickets)
-  has_one_outcome(first.division, second.division)
-}
-
-// Nobody is paid more than their share, or made to owe more than their own fees and receipts.
-pub proof fn nobody_is_overpaid_or_overcharged(payout: Payout, at: Int) {
-  require 0 <= at < payout.tickets.terms.members.size
-
-  spec me = payout.tickets.terms.members[at].number
-  claim payout.balances[at].paid <= payout.division.awards[at].amount
-  claim payout.balances[at].owed.units
-    <= fees_due(payout.tickets, me) + received_by(payout.receipts, me)
-
-  prove weight_delivered(payout.tickets.loads, me) >= 0
-}
-
-// How far an award is above the exact share, in cents, times the units of the total points.
-spec fn excess(division: Division, award: Award) -> Int {
-  award.amount.units * division.total.units - division.pot.units * award.points.units
-}
-
-// Nobody is a whole cent or more from their exact share. So a share that comes out even, as one of
-// nothing does, is awarded exactly.
-pub proof fn is_within_a_cent(division: Division, at: Int) {
-  require 0 <= at < division.awards.size
-  claim -division.total.units < excess(division, division.awards[at]) < division.total.units
-
-  // The excesses cancel out. If one were a whole cent, no other could be negative to make up for
-  // it.
-  awards = division.awards
-  excesses_add_up(division, awards)
-  if excess(division, awards[at]) >= division.total.units {
-    prove every award in awards { excess(division, award) >= 0 }
-    sum_without(awards, at, award => excess(division, award))
-  }
-}
-
-proof fn excesses_add_up(division: Division, awards: [Award]) {
-  claim awards.sum(award => excess(division, award))
-    == awards.sum(award => award.amount.units) * division.total.units
-      - division.pot.units * awards.sum(award => award.points.units)
-}
-
-// A statement says "so you don't get one" to a member with no remainder, and "every share came to
-// whole cents" if there are no spare cents, without looking at who got what. Both are true.
-pub proof fn working_is_never_misleading(division: Division, at: Int) {
-  require 0 <= at < division.awards.size
-
-  spec award = division.awards[at]
-  claim if award.portion.remainder == 0 { award.amount == award.portion.rounded_down }
-  claim if division.spare_cents == 0 { award.portion.remainder == 0 }
-
-  is_within_a_cent(division, at)
-  awards = division.awards
-  excesses_add_up(division, awards)
-  if division.spare_cents == 0 {
-    prove every each in awards { excess(division, each) <= 0 }
-    sum_without(awards, at, each => excess(division, each))
-  }
-}
-
-// Members who compare their statements find as many spare cents paid as each says were left over.
-pub proof fn every_spare_cent_is_paid(division: Division) {
-  claim division.awards.count(award => award.amount > award.portion.rounded_down)
-    == division.spare_cents
-}
-
-// The rules leave no choice: the same pot and the same points always give the same awards. If a
-// cent moved between two members, each would have to be ahead of the other in the queue.
-pub proof fn has_one_outcome(first: Division, second: Division) {
-  require first.pot == second.pot, first.awards.size == second.awards.size
-  require every at, award in first.awards { award.points == second.awards[at].points }
-  claim every at, award in first.awards { award.amount == second.awards[at].amount }
 }
