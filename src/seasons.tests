@@ -9,27 +9,27 @@ import ./sheet
 import ./terms { Terms }
 import ./tickets { Tickets }
 
-// Most generated slips use a few round figures, so that remainders often tie.
-table Grower | number: Int | full_name: Str {
+// Most generated loads use a few round figures, so that remainders often tie.
+table Member | number: Int | full_name: Str {
   ana        | 1           | "Ana"
   bruno      | 2           | "Bruno"
   carla      | 10          | "Carla"
 }
 
-table Quality | grade: Str     | percent: Int {
-  extra       | "extra virgin" | 120
-  virgin      | "virgin"       | 100
-  spoiled     | "spoiled"      | 0
+table Grade | written: Str   | percent: Int {
+  extra     | "extra virgin" | 120
+  virgin    | "virgin"       | 100
+  spoiled   | "spoiled"      | 0
 }
 
 type WeightUnits = Int where 1 <= it <= 100_000_000
 type YieldUnits = Int where 800 <= it <= 3000
 type Cents = Int where 0 <= it <= 100_000_000_000_000
 type Figures = small | large | exact(WeightUnits, YieldUnits)
-data Slip { grower: Grower, quality: Quality, figures: Figures }
+data Load { member: Member, grade: Grade, figures: Figures }
 
 // Returns hundredths of a kilo, and hundredths of a percent.
-fn Slip.hundredths(self) -> (Int, Int) {
+fn Load.hundredths(self) -> (Int, Int) {
   match @figures {
     :small => (10_000, 2000)
     :large => (20_000, 2000)
@@ -39,20 +39,20 @@ fn Slip.hundredths(self) -> (Int, Int) {
 
 fn two_places(units: Int) -> Text { "{units / 100}.{(units % 100).zero_pad(2)}" }
 
-// Returns each grower's points, in hundred-millionths.
-fn claims_of(slips: [Slip]) -> List<i128> {
+// Returns each member's points, in hundred-millionths.
+fn claims_of(loads: [Load]) -> List<i128> {
   var claims: List<i128> = [0, 0, 0]
-  for slip in slips {
-    (weight, oil_yield) = slip.hundredths()
-    claims[Int(slip.grower)] += weight * oil_yield * slip.quality.percent
+  for load in loads {
+    (weight, oil_yield) = load.hundredths()
+    claims[Int(load.member)] += weight * oil_yield * load.grade.percent
   }
 
   claims
 }
 
 // Rounds every share down, and then gives one cent at a time to whoever is owed the most.
-fn model(pot: Int, slips: [Slip]) -> List<Int>? {
-  claims = claims_of(slips)
+fn model(pot: Int, loads: [Load]) -> List<Int>? {
+  claims = claims_of(loads)
   total = claims.sum()
   if total == 0 { return none }
   var cents = claims.map(own => Int(own * pot / total))
@@ -69,10 +69,10 @@ fn model(pot: Int, slips: [Slip]) -> List<Int>? {
   cents
 }
 
-fn Slip.line(self, ticket: Int, says_same: Bool = false) -> Text {
+fn Load.line(self, ticket: Int, says_same: Bool = false) -> Text {
   (weight, oil_yield) = @hundredths()
   cell: Text = if says_same { "same" } else { two_places(oil_yield) }
-  "{ticket},{@grower.number},{two_places(weight)},{cell},{@quality.grade}"
+  "{ticket},{@member.number},{two_places(weight)},{cell},{@grade.written}"
 }
 
 fn terms_with_pot(pot: Cents) -> Text {
@@ -85,11 +85,11 @@ fn cents_paid(result: Payout) -> List<Int> {
 
 test "any season, in any order, is paid as a plain model pays it" (
   pot: Cents,
-  slips: List<Slip>,
+  loads: List<Load>,
   seed: u32,
 ) {
-  lines = shuffled(List.filled_by(slips.size, ticket => slips[ticket].line(ticket)), seed)
-  if model(pot, slips) is some(cents) {
+  lines = shuffled(List.filled_by(loads.size, ticket => loads[ticket].line(ticket)), seed)
+  if model(pot, loads) is some(cents) {
     expect cents_paid(small_payout(lines.join("\n"), terms_with_pot(pot))) == cents
   } else {
     expect small_payout(lines.join("\n"), terms_with_pot(pot)) fails Held { cause: :points, .. }
@@ -98,30 +98,30 @@ test "any season, in any order, is paid as a plain model pays it" (
 
 // A row that the treasurer has to settle. `of` picks the good ticket that a duplicate repeats.
 type Flaw = duplicate(of: u8) | low_yield(u8) | high_yield(u8) | smudged
-data Doubt { slip: Slip, flaw: Flaw, is_void: Bool }
+data Doubt { load: Load, flaw: Flaw, is_void: Bool }
 
 fn Doubt.line(self, unused_ticket: Int, good_tickets: Int) -> Text {
-  start = "{unused_ticket},{@slip.grower.number}"
+  start = "{unused_ticket},{@load.member.number}"
   match @flaw {
-    :duplicate(of) => @slip.line(Int(of) % good_tickets)
+    :duplicate(of) => @load.line(Int(of) % good_tickets)
     :low_yield(by) => "{start},100,{two_places(799 - Int(by))},virgin"
     :high_yield(by) => "{start},100,{two_places(3001 + Int(by))},virgin"
     :smudged => "{start},1?0,20,virgin"
   }
 }
 
-type Slips = List<Slip> where it.size > 0
+type Loads = List<Load> where it.size > 0
 
-// The good slips are numbered from 0, and those in `unsampled` say same. The notes have the other
-// separator in them, since the reader guesses it from the first rows.
-fn shuffled_stack(slips: Slips, doubts: [Doubt], seed: u32, unsampled: [Int] = []) -> Text {
-  var lines = List.filled_by(slips.size, ticket => {
-    "{slips[ticket].line(ticket, says_same: unsampled.has(ticket))},,a;b"
+// The good loads are numbered from 0, and those in `unsampled` say same. The notes have another
+// separator in them, which mustn't change how the rows are split, whichever comes first.
+fn shuffled_stack(loads: Loads, doubts: [Doubt], seed: u32, unsampled: [Int] = []) -> Text {
+  var lines = List.filled_by(loads.size, ticket => {
+    "{loads[ticket].line(ticket, says_same: unsampled.has(ticket))},,a;b"
   })
 
   for at, doubt in doubts {
     status = if doubt.is_void { "void" } else { "" }
-    lines.push("{doubt.line(slips.size + at, slips.size)},{status},doubt;{at}")
+    lines.push("{doubt.line(loads.size + at, loads.size)},{status},doubt;{at}")
   }
 
   "{full_header}{shuffled(lines, seed).join("\n")}"
@@ -129,7 +129,7 @@ fn shuffled_stack(slips: Slips, doubts: [Doubt], seed: u32, unsampled: [Int] = [
 
 test "in any order, each doubt holds up the payout until it's void, and then earns nothing" (
   pot: Cents,
-  slips: Slips,
+  loads: Loads,
   doubts: List<Doubt>,
   seed: u32,
 ) {
@@ -137,24 +137,24 @@ test "in any order, each doubt holds up the payout until it's void, and then ear
   var settled = copy doubts
   for at in 0..=doubts.size {
     problems = problems_of(() => {
-      _ = Tickets.read(shuffled_stack(slips, settled, seed), agreed)
+      _ = Tickets.read(shuffled_stack(loads, settled, seed), agreed)
     })
 
     expect problems.size == settled.count(doubt => not doubt.is_void)
     if at < doubts.size { settled[at].is_void = true }
   }
 
-  vetted = Tickets.read(shuffled_stack(slips, settled, seed), agreed)
-  if model(pot, slips) is some(cents) {
+  vetted = Tickets.read(shuffled_stack(loads, settled, seed), agreed)
+  if model(pot, loads) is some(cents) {
     expect cents_paid(Payout.of(vetted)) == cents
   } else {
     expect Payout.of(vetted) fails Held { cause: :points, .. }
   }
 }
 
-// The terms, with the totals of the slips that crossed the weighbridge.
-fn terms_with_totals(pot: Cents, weighed: [Slip]) -> Terms {
-  kilos = two_places(weighed.sum(slip => slip.hundredths().0))
+// The terms, with the totals of the loads that crossed the weighbridge.
+fn terms_with_totals(pot: Cents, weighed: [Load]) -> Terms {
+  kilos = two_places(weighed.sum(load => load.hundredths().0))
   Terms.read("{terms_with_pot(pot)}total,kg,{kilos}\ntotal,loads,{weighed.size}")
 }
 
@@ -164,41 +164,41 @@ fn all_void(doubts: [Doubt]) -> List<Doubt> {
 
 test "in any order, a season whose totals agree is paid as the model pays it" (
   pot: Cents,
-  slips: Slips,
+  loads: Loads,
   doubts: List<Doubt>,
   seed: u32,
 ) {
-  stack = shuffled_stack(slips, all_void(doubts), seed)
-  vetted = Tickets.read(stack, terms_with_totals(pot, slips))
-  if model(pot, slips) is some(cents) {
+  stack = shuffled_stack(loads, all_void(doubts), seed)
+  vetted = Tickets.read(stack, terms_with_totals(pot, loads))
+  if model(pot, loads) is some(cents) {
     expect cents_paid(Payout.of(vetted)) == cents
   } else {
     expect Payout.of(vetted) fails Held { cause: :points, .. }
   }
 }
 
-type Mistake = lost | entered_twice | wrong_weight(WeightUnits)
+type Slip = lost | entered_twice | wrong_weight(WeightUnits)
 
 test "in any order, the totals show a lost load, one under two numbers, or a wrong weight" (
-  others: Slips,
+  others: Loads,
+  load: Load,
   slip: Slip,
-  mistake: Mistake,
   doubts: List<Doubt>,
   seed: u32,
 ) {
-  (weight, _) = slip.hundredths()
-  entries: List<Slip> = match mistake {
+  (weight, _) = load.hundredths()
+  copies: List<Load> = match slip {
     :lost => []
-    :entered_twice => [slip, slip]
+    :entered_twice => [load, load]
     :wrong_weight(typed) if typed == weight => return
-    :wrong_weight(typed) => [Slip { ..slip, figures: :exact(typed, 2000) }]
+    :wrong_weight(typed) => [Load { ..load, figures: :exact(typed, 2000) }]
   }
 
-  weighed = others + [slip]
-  entered = others + entries
-  kilos = [weighed, entered].map(slips => two_places(slips.sum(each => each.hundredths().0)))
+  weighed = others + [load]
+  entered = others + copies
+  kilos = [weighed, entered].map(loads => two_places(loads.sum(each => each.hundredths().0)))
   var expected: List<Text> = ["the terms expect {kilos[0]} kg, but the tickets have {kilos[1]}"]
-  if mistake is :lost | :entered_twice {
+  if slip is :lost | :entered_twice {
     expected.insert(0, "the terms expect {weighed.size} loads, but the tickets have {entered.size}")
   }
 
@@ -206,8 +206,8 @@ test "in any order, the totals show a lost load, one under two numbers, or a wro
   expect problems_of(() => { _ = Tickets.read(stack, terms_with_totals(100, weighed)) }) == expected
 }
 
-fn previous_ticket(slips: [Slip], ticket: Int) -> Int? {
-  slips[..ticket].find_last_where(slip => slip.grower == slips[ticket].grower)
+fn previous_ticket(loads: [Load], ticket: Int) -> Int? {
+  loads[..ticket].find_last_where(load => load.member == loads[ticket].member)
 }
 
 // The number on the doubt that's at `at` in its list.
@@ -215,13 +215,13 @@ fn Doubt.ticket(self, at: Int, good_tickets: Int) -> Int {
   if @flaw is :duplicate(of) { Int(of) % good_tickets } else { good_tickets + at }
 }
 
-// Returns the nearest of the grower's void tickets between this load and their previous one.
-fn void_before(slips: [Slip], voided: [Doubt], ticket: Int) -> Int? {
-  previous = try previous_ticket(slips, ticket)
+// Returns the nearest of the member's void tickets between this load and their previous one.
+fn void_before(loads: [Load], voided: [Doubt], ticket: Int) -> Int? {
+  previous = try previous_ticket(loads, ticket)
   for number in reverse previous + 1..ticket {
     for at, doubt in voided {
-      is_own = doubt.slip.grower == slips[ticket].grower
-      if is_own and doubt.ticket(at, slips.size) == number { return number }
+      is_own = doubt.load.member == loads[ticket].member
+      if is_own and doubt.ticket(at, loads.size) == number { return number }
     }
   }
 
@@ -229,26 +229,26 @@ fn void_before(slips: [Slip], voided: [Doubt], ticket: Int) -> Int? {
 }
 
 // Returns the tickets that the marks fall on.
-fn marked(slips: [Slip], marks: [Bool]) -> List<Int> {
-  List.filled_by(slips.size, ticket => ticket).filter(ticket => marks.get(ticket) == true)
+fn marked(loads: [Load], marks: [Bool]) -> List<Int> {
+  List.filled_by(loads.size, ticket => ticket).filter(ticket => marks.get(ticket) == true)
 }
 
 test "in any order, same holds up the payout just where it has no previous load, or follows a void" (
-  slips: Slips,
+  loads: Loads,
   marks: List<Bool>,
   doubts: List<Doubt>,
   seed: u32,
 ) {
-  unsampled = marked(slips, marks)
-  stack = shuffled_stack(slips, all_void(doubts), seed, unsampled)
+  unsampled = marked(loads, marks)
+  stack = shuffled_stack(loads, all_void(doubts), seed, unsampled)
   expected = unsampled.filter_map(ticket => {
-    message: Text = if previous_ticket(slips, ticket) is none {
+    message: Text = if previous_ticket(loads, ticket) is none {
       no_previous
     } else {
-      after_void(try void_before(slips, doubts, ticket))
+      after_void(try void_before(loads, doubts, ticket))
     }
 
-    row = "{slips[ticket].line(ticket, says_same: true)},,a;b"
+    row = "{loads[ticket].line(ticket, says_same: true)},,a;b"
     some((line_of(row, stack), message))
   })
 
@@ -262,23 +262,23 @@ type Entries = List<EntryCents> where it.size <= 5
 
 type FeeCents = Int where 0 <= it <= 5000
 type Fees = List<FeeCents> where it.size <= 3
-type ChitCents = Int where 1 <= it <= 10_000_000_000
-type Purpose = oil | advance | debt
+type ReceiptCents = Int where 1 <= it <= 10_000_000_000
+type Kind = oil | advance | debt
 
 // A receipt, whose number is its place in the season's list.
-data Chit { grower: Grower, purpose: Purpose, cents: ChitCents }
+data Receipt { member: Member, kind: Kind, cents: ReceiptCents }
 
 // The first sale is what covers the costs and leaves `margin` over.
 data Season {
   margin: EntryCents,
   other_sales: Entries,
   costs: Entries,
-  slips: Slips,
-  marks: List<Bool>,  // for the slips that say same, if that wouldn't hold up the payout
+  loads: Loads,
+  marks: List<Bool>,  // for the loads that say same, if that wouldn't hold up the payout
   voided: List<Doubt>,
   has_semicolons: Bool,
   fees: Fees,
-  chits: List<Chit>?,  // none if there's no file of receipts
+  receipts: List<Receipt>?,  // none if there's no file of receipts
 }
 
 fn Season.sales(self) -> List<Int> {
@@ -287,51 +287,51 @@ fn Season.sales(self) -> List<Int> {
 }
 
 // Few generated seasons have no fees, receipts or marks, so each is also tried without them.
-fn Season.plain(self) -> Season { Season { ..self, marks: [], fees: [], chits: none } }
+fn Season.plain(self) -> Season { Season { ..self, marks: [], fees: [], receipts: none } }
 
 fn Season.unsampled(self) -> List<Int> {
-  marked(@slips, @marks).filter(ticket => @sampled_for(ticket) != ticket)
+  marked(@loads, @marks).filter(ticket => @sampled_for(ticket) != ticket)
 }
 
 // Follows "same" back, a load at a time, to the one that was sampled.
 fn Season.sampled_for(self, ticket: Int) -> Int {
-  previous = previous_ticket(@slips, ticket) else return ticket
-  says_same = @marks.get(ticket) == true and void_before(@slips, @voided, ticket) is none
+  previous = previous_ticket(@loads, ticket) else return ticket
+  says_same = @marks.get(ticket) == true and void_before(@loads, @voided, ticket) is none
   if says_same { @sampled_for(previous) } else { ticket }
 }
 
-// The slips, with the yield typed in wherever one says same.
-fn Season.loads(self) -> Slips {
-  List.filled_by(@slips.size, ticket => {
-    (weight, _) = @slips[ticket].hundredths()
-    (_, oil_yield) = @slips[@sampled_for(ticket)].hundredths()
-    Slip { ..@slips[ticket], figures: :exact(weight, oil_yield) }
+// The loads, with the yield typed in wherever one says same.
+fn Season.typed_in(self) -> Loads {
+  List.filled_by(@loads.size, ticket => {
+    (weight, _) = @loads[ticket].hundredths()
+    (_, oil_yield) = @loads[@sampled_for(ticket)].hundredths()
+    Load { ..@loads[ticket], figures: :exact(weight, oil_yield) }
   })
 }
 
-fn Season.is_itemized(self) -> Bool { @fees.size > 0 or @chits is not none }
+fn Season.is_itemized(self) -> Bool { @fees.size > 0 or @receipts is not none }
 
-fn Season.kilos(self, grower: Grower) -> Int {
-  @slips.filter(slip => slip.grower == grower).sum(slip => slip.hundredths().0)
+fn Season.kilos(self, member: Member) -> Int {
+  @loads.filter(load => load.member == member).sum(load => load.hundredths().0)
 }
 
-fn Season.fee(self, grower: Grower, rate: Int) -> Int { @kilos(grower) * rate / 100 / 100 }
-fn Season.fees_of(self, grower: Grower) -> Int { @fees.sum(rate => @fee(grower, rate)) }
+fn Season.fee(self, member: Member, rate: Int) -> Int { @kilos(member) * rate / 100 / 100 }
+fn Season.fees_of(self, member: Member) -> Int { @fees.sum(rate => @fee(member, rate)) }
 
-fn Season.had(self, grower: Grower, purpose: Purpose) -> Int {
-  chits = @chits else return 0
-  chits
-    .filter(chit => chit.grower == grower and chit.purpose == purpose)
-    .sum(chit => Int(chit.cents))
+fn Season.had(self, member: Member, kind: Kind) -> Int {
+  receipts = @receipts else return 0
+  receipts
+    .filter(receipt => receipt.member == member and receipt.kind == kind)
+    .sum(receipt => Int(receipt.cents))
 }
 
-fn Season.all_had(self, purpose: Purpose) -> Int { Grower.all.sum(grower => @had(grower, purpose)) }
-fn Season.all_fees(self) -> Int { Grower.all.sum(grower => @fees_of(grower)) }
+fn Season.all_had(self, kind: Kind) -> Int { Member.all.sum(member => @had(member, kind)) }
+fn Season.all_fees(self) -> Int { Member.all.sum(member => @fees_of(member)) }
 fn Season.pot(self) -> Int { @margin + @other_sales.sum() + @all_fees() + @all_had(:oil) }
 
-// What's left of a grower's share, which is negative if they owe.
-fn Season.left(self, shares: [Int], grower: Grower) -> Int {
-  shares[Int(grower)] - @fees_of(grower) - Purpose.all.sum(purpose => @had(grower, purpose))
+// What's left of a member's share, which is negative if they owe.
+fn Season.left(self, shares: [Int], member: Member) -> Int {
+  shares[Int(member)] - @fees_of(member) - Kind.all.sum(kind => @had(member, kind))
 }
 
 fn Season.terms_lines(self) -> List<Text> {
@@ -347,16 +347,16 @@ fn Season.terms_lines(self) -> List<Text> {
 fn Season.payout(self, seed: u32) -> Payout { @payout_from(@terms_lines(), seed) }
 
 fn Season.payout_from(self, lines: [Text], seed: u32) -> Payout {
-  stack = shuffled_stack(@slips, all_void(@voided), seed, @unsampled())
+  stack = shuffled_stack(@loads, all_void(@voided), seed, @unsampled())
   terms_text = lines.join("\n").replace(",", if @has_semicolons { ";" } else { "," })
-  chits = @chits else return Payout.read(terms_text, stack)
-  Payout.read(terms_text, stack, shuffled_receipts(chits, seed))
+  receipts = @receipts else return Payout.read(terms_text, stack)
+  Payout.read(terms_text, stack, shuffled_receipts(receipts, seed))
 }
 
-fn shuffled_receipts(chits: [Chit], seed: u32) -> Text {
-  lines = List.filled_by(chits.size, at => {
-    chit = chits[at]
-    "{at},{chit.grower.number},{chit.purpose.name},{two_places(chit.cents)},chit;{at}"
+fn shuffled_receipts(receipts: [Receipt], seed: u32) -> Text {
+  lines = List.filled_by(receipts.size, at => {
+    receipt = receipts[at]
+    "{at},{receipt.member.number},{receipt.kind.name},{two_places(receipt.cents)},receipt;{at}"
   })
 
   "receipt,member,kind,amount,note\n{shuffled(lines, seed).join("\n")}"
@@ -376,12 +376,12 @@ fn plain_lines(text: Str) -> List<Text> {
   })
 }
 
-fn expected_deliveries(season: Season, grower: Grower) -> Text {
+fn expected_deliveries(season: Season, member: Member) -> Text {
   var rows = "", kilos = 0, oil = 0
-  for ticket, slip in season.loads() {
-    if slip.grower != grower { continue }
-    (weight, oil_yield) = slip.hundredths()
-    (grade, premium) = match slip.quality {
+  for ticket, load in season.typed_in() {
+    if load.member != member { continue }
+    (weight, oil_yield) = load.hundredths()
+    (grade, premium) = match load.grade {
       :extra => ("Extra virgin", "+20.00%")
       :virgin => ("Virgin", "0.00%")
       :spoiled => ("Spoiled", "-100.00%")
@@ -390,7 +390,7 @@ fn expected_deliveries(season: Season, grower: Grower) -> Text {
     rows.add(
       "{ticket} {two_places(weight)} {two_places(oil_yield)}% {fixed(weight * oil_yield, 6)} "
     )
-    rows.add("{grade} {premium} {fixed(weight * oil_yield * slip.quality.percent, 8)}\n")
+    rows.add("{grade} {premium} {fixed(weight * oil_yield * load.grade.percent, 8)}\n")
     kilos += weight
     oil += weight * oil_yield
   }
@@ -400,12 +400,12 @@ fn expected_deliveries(season: Season, grower: Grower) -> Text {
     A load's points are its kilos of oil, adjusted by the premium for its grade.
     Ticket Olives kg Yield Oil kg Grade Premium Points
     {rows}
-    Total {two_places(kilos)} {fixed(oil, 6)} {fixed(claims_of(season.loads())[Int(grower)], 8)}
+    Total {two_places(kilos)} {fixed(oil, 6)} {fixed(claims_of(season.typed_in())[Int(member)], 8)}
     """
 }
 
-fn expected_unsampled(season: Season, grower: Grower) -> Text {
-  own = season.unsampled().filter(ticket => season.slips[ticket].grower == grower)
+fn expected_unsampled(season: Season, member: Member) -> Text {
+  own = season.unsampled().filter(ticket => season.loads[ticket].member == member)
   own
     .map(ticket => {
       "Ticket {ticket} wasn't sampled, and has the yield of ticket {season.sampled_for(ticket)}."
@@ -413,11 +413,11 @@ fn expected_unsampled(season: Season, grower: Grower) -> Text {
     .join("\n")
 }
 
-fn expected_voided(season: Season, grower: Grower) -> Text {
+fn expected_voided(season: Season, member: Member) -> Text {
   var own = List<(Int, Text)>()
   for at, doubt in season.voided {
-    ticket = doubt.ticket(at, season.slips.size)
-    if doubt.slip.grower == grower { own.push((ticket, "doubt;{at}")) }
+    ticket = doubt.ticket(at, season.loads.size)
+    if doubt.load.member == member { own.push((ticket, "doubt;{at}")) }
   }
 
   if own.is_empty() { return "" }
@@ -431,7 +431,7 @@ fn expected_pot(season: Season) -> Text {
   var text = ""
   for at, cents in season.sales() { text.add("Sale: Lot {at} {two_places(cents)}\n") }
   for at, rate in season.fees {
-    text.add("Fee: Service {at} {two_places(Grower.all.sum(grower => season.fee(grower, rate)))}\n")
+    text.add("Fee: Service {at} {two_places(Member.all.sum(member => season.fee(member, rate)))}\n")
   }
 
   if season.is_itemized() {
@@ -445,7 +445,7 @@ fn expected_pot(season: Season) -> Text {
 
 fn expected_working(season: Season, paid: [Int], own: Int) -> Text {
   pot = season.pot()
-  claims = claims_of(season.loads())
+  claims = claims_of(season.typed_in())
   total = claims.sum()
   floors = claims.map(each => Int(each * pot / total))
   remainders = claims.map(each => each * pot % total)
@@ -469,10 +469,10 @@ fn expected_working(season: Season, paid: [Int], own: Int) -> Text {
     return "{left}\nYour share has no remainder, so you don't get one."
   }
 
-  growers = [0, 1, 2]
-  is_lucky = growers.map(at => paid[at] > floors[at])
-  ahead = growers.count(at => (remainders[at], -at) > (remainders[own], -own))
-  is_tied = growers.any(at => remainders[at] == remainders[own] and is_lucky[at] != is_lucky[own])
+  members = [0, 1, 2]
+  is_lucky = members.map(at => paid[at] > floors[at])
+  ahead = members.count(at => (remainders[at], -at) > (remainders[own], -own))
+  is_tied = members.any(at => remainders[at] == remainders[own] and is_lucky[at] != is_lucky[own])
   """
     {left}
     Your remainder is {fixed(remainders[own] * 10_000 / total, 4)}{dots} of a cent.
@@ -485,47 +485,47 @@ fn expected_outcome(left: Int) -> Text {
   if left < 0 { "You owe {two_places(-left)}" } else { "You are paid {two_places(left)}" }
 }
 
-fn expected_bill(season: Season, shares: [Int], grower: Grower) -> Text {
+fn expected_bill(season: Season, shares: [Int], member: Member) -> Text {
   var text = ""
   if season.fees.size > 0 {
     text.add("Each fee is on the total weight of your loads, and is rounded down to the cent.\n")
   }
 
-  text.add("Your share {two_places(shares[Int(grower)])}\n")
+  text.add("Your share {two_places(shares[Int(member)])}\n")
   for at, rate in season.fees {
-    working = "{two_places(season.kilos(grower))} kg × {two_places(rate)} per 100 kg"
-    text.add("Fee: Service {at} {negated(season.fee(grower, rate))} {working}\n")
+    working = "{two_places(season.kilos(member))} kg × {two_places(rate)} per 100 kg"
+    text.add("Fee: Service {at} {negated(season.fee(member, rate))} {working}\n")
   }
 
-  for at, chit in (season.chits else []) {
-    if chit.grower != grower { continue }
-    text.add("Receipt {at}: {chit.purpose.name} {negated(chit.cents)} chit;{at}\n")
+  for at, receipt in (season.receipts else []) {
+    if receipt.member != member { continue }
+    text.add("Receipt {at}: {receipt.kind.name} {negated(receipt.cents)} receipt;{at}\n")
   }
 
-  "{text}{expected_outcome(season.left(shares, grower))}"
+  "{text}{expected_outcome(season.left(shares, member))}"
 }
 
 fn check_statements(season: Season, seed: u32) {
-  shares = model(season.pot(), season.loads()) else return
+  shares = model(season.pot(), season.typed_in()) else return
   texts = statements_of(season.payout(seed))
   expect texts.keys() == [1, 2, 10]
-  for own, grower in Grower.all {
-    (start, bill) = texts[grower.number].cut_text("YOUR FEES AND RECEIPTS")
+  for own, member in Member.all {
+    (start, bill) = texts[member.number].cut_text("YOUR FEES AND RECEIPTS")
     expect (bill is not none) == season.is_itemized()
     if bill is some(section) {
-      expect plain_lines(section) == plain_lines(expected_bill(season, shares, grower))
+      expect plain_lines(section) == plain_lines(expected_bill(season, shares, member))
     }
 
     (working, rule) = start.cut_text("The rule: ")
     expect rule is some(text) and text.contains("the lower member number goes first")
     expect plain_lines(working) == plain_lines("""
       Hill Mill 2026
-      Statement for {grower.full_name}, member {grower.number}
-      {expected_outcome(season.left(shares, grower))}
+      Statement for {member.full_name}, member {member.number}
+      {expected_outcome(season.left(shares, member))}
       YOUR DELIVERIES
-      {expected_deliveries(season, grower)}
-      {expected_unsampled(season, grower)}
-      {expected_voided(season, grower)}
+      {expected_deliveries(season, member)}
+      {expected_unsampled(season, member)}
+      {expected_voided(season, member)}
       THE POT
       {expected_pot(season)}
       YOUR SHARE
@@ -547,7 +547,7 @@ fn expected_totals(season: Season, shares: [Int]) -> Text {
     return "{sales}\n{costs}\nPayouts {two_places(season.pot())}"
   }
 
-  left = Grower.all.map(grower => season.left(shares, grower))
+  left = Member.all.map(member => season.left(shares, member))
   """
     {sales}
     Fees {two_places(season.all_fees())}
@@ -562,27 +562,27 @@ fn expected_totals(season: Season, shares: [Int]) -> Text {
 }
 
 fn check_sheet_and_summary(season: Season, seed: u32) {
-  shares = model(season.pot(), season.loads()) else return
+  shares = model(season.pot(), season.typed_in()) else return
   result = season.payout(seed)
   written = sheet.as_csv(result)
   unquoted = if season.has_semicolons { written.replace(`"`, "") } else { written }
-  expect unquoted.lines()[1..].map(line => "{line}") == Grower.all.map(grower => {
-    own = season.loads().filter(slip => slip.grower == grower)
-    kilos = two_places(own.sum(slip => slip.hundredths().0))
+  expect unquoted.lines()[1..].map(line => "{line}") == Member.all.map(member => {
+    own = season.typed_in().filter(load => load.member == member)
+    kilos = two_places(own.sum(load => load.hundredths().0))
     points = fixed(claims_of(own).sum(), 8).without_trailing_zeros()
-    left = season.left(shares, grower)
+    left = season.left(shares, member)
     var amounts: List<Int> = [max(left, 0)]
     if season.is_itemized() {
-      amounts.extend([max(-left, 0), shares[Int(grower)], season.fees_of(grower)])
-      amounts += Purpose.all.map(purpose => season.had(grower, purpose))
+      amounts.extend([max(-left, 0), shares[Int(member)], season.fees_of(member)])
+      amounts += Kind.all.map(kind => season.had(member, kind))
     }
 
     figures = amounts.map(cents => two_places(cents)).join(",")
-    line = "{grower.number},{grower.full_name},{own.size},{kilos},{points},{figures}"
+    line = "{member.number},{member.full_name},{own.size},{kilos},{points},{figures}"
     if season.has_semicolons { line.replace(",", ";").replace(".", ",") } else { line }
   })
 
-  loads = season.slips.size.with_noun("load", "loads")
+  loads = season.loads.size.with_noun("load", "loads")
   voided = season.voided.size.with_noun("void ticket", "void tickets")
   expect plain_lines(sheet.summary(result)) == plain_lines("""
     Hill Mill 2026: 3 members, {loads}, {voided}
@@ -602,7 +602,7 @@ test "the order of the terms changes nothing in the sheet or the summary" (
   season: Season,
   seed: u32,
 ) {
-  if model(season.pot(), season.loads()) is none { return }
+  if model(season.pot(), season.typed_in()) is none { return }
   in_order = season.terms_lines()
   lines = in_order[..1] + shuffled(in_order[1..], seed)
   (first, second) = (season.payout(seed), season.payout_from(lines, seed))
@@ -612,28 +612,28 @@ test "the order of the terms changes nothing in the sheet or the summary" (
 
 test "in any order, a total of receipts shows one that's lost or mistyped, and else changes nothing" (
   season: Season,
-  chit: Chit,
-  typed: ChitCents?,
+  receipt: Receipt,
+  typed: ReceiptCents?,
   seed: u32,
 ) {
-  others = season.chits else []
-  whole = Season { ..season, chits: others + [chit] }
+  others = season.receipts else []
+  whole = Season { ..season, receipts: others + [receipt] }
   rest = others.sum(each => Int(each.cents))
-  total = two_places(rest + chit.cents)
+  total = two_places(rest + receipt.cents)
   lines = whole.terms_lines() + ["total,receipts,{total}"]
-  if typed != chit.cents {
-    chits = if typed is some(cents) {
-      some(others + [Chit { ..chit, cents }])
+  if typed != receipt.cents {
+    receipts = if typed is some(cents) {
+      some(others + [Receipt { ..receipt, cents }])
     } else {
-      season.chits
+      season.receipts
     }
 
     found = two_places(rest + (typed else 0))
     message = "the terms expect receipts of {total}, but they come to {found}"
-    expect refusal_of(() => { _ = Season { ..season, chits }.payout_from(lines, seed) })
+    expect refusal_of(() => { _ = Season { ..season, receipts }.payout_from(lines, seed) })
       == (:total_of_receipts, message)
   }
 
-  if model(whole.pot(), whole.loads()) is none { return }
+  if model(whole.pot(), whole.typed_in()) is none { return }
   expect whole.payout_from(lines, seed).accounts() == whole.payout(seed).accounts()
 }
