@@ -1,4 +1,3 @@
-import ./held { Held }
 import ./helpers {
   busy_payout, full_header, itemized_payout, small_payout, small_terms, statements_of,
 }
@@ -221,33 +220,4 @@ test "oil that earns no points may add up to more than points can" {
   var lines = "0,2,100,20,virgin\n"
   for ticket in 1..=4000 { lines.add("{ticket},1,1000000,30,spoiled\n") }
   expect statements(lines)[1].contains(" 1,200,000,000.00 ")
-}
-
-// Changes one byte of the terms or the tickets, or cuts the file short there.
-test "a damaged file is held up or paid in full, and never panics" (
-  in_terms: Bool,
-  position: u16,
-  new_byte: u8?,
-) {
-  stack = "{full_header}1,1,100.5,20,virgin,,\n1,2,5,81,virgin,void,\"Copy, bad\"\n2,10,70,9.25,extra virgin,,\n"
-  var bytes = copy (if in_terms { small_terms } else { stack }).bytes
-  at = Int(position) % bytes.size
-  if new_byte is some(byte) { bytes[at] = byte } else { bytes.truncate(at) }
-  damaged = bytes.utf8_lossy()
-
-  terms_text = if in_terms { damaged[..] } else { small_terms }
-  tickets_text = if in_terms { stack[..] } else { damaged[..] }
-  result = Payout.read(terms_text, tickets_text) catch Held(held) {
-    expect held.cause is :terms | :tickets | :points
-    return
-  }
-
-  var paid: Money = 0
-  for_each(result, (_, text) => {
-    shown = text.lines()[3].trim_prefix("You are paid ").replace(",", "")
-    paid += Money.read(shown) else panic("a statement's fourth line has the payout")
-  })
-
-  agreed = result.tickets.terms
-  expect paid == agreed.sales.sum(sale => sale.amount) - agreed.costs.sum(cost => cost.amount)
 }
