@@ -3,7 +3,7 @@
 // README.md names the proof of each.
 part lemmas/fairness
 
-import ./division { Award, Division, extra_cents }
+import ./division { Award, Division }
 import ./ledger { fees_due, received_as, received_by, weight_delivered, is_payable }
 import ./lists { permutation_filter_map }
 import ./loads {

@@ -28,10 +28,8 @@ pub spec fn come_to_their_total(receipts: [Receipt], terms: Terms) -> Bool {
 pub fn read(text: Str, terms: Terms) -> List<Receipt> {
   claim if succeeds { belong_to_members(result, terms) }
 
-  vet(
-    rows.read(:receipts, text, ["receipt", "member", "kind", "amount"], optional: ["note"]),
-    terms,
-  )
+  required = ["receipt", "member", "kind", "amount"]
+  vet(rows.read(:receipts, text, required, optional: ["note"]), terms)
 }
 
 // The receipt that a row stands for, or none if anything on it is in doubt. This says what `vet`

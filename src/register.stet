@@ -30,10 +30,10 @@ pub type TicketNumbers { by_member: Map<Int, List<Int>> }
   claim every _, tickets in @by_member { tickets.is_sorted() }
 
 pub spec fn TicketNumbers.has(self, member: Int, ticket: Int) -> Bool {
-  lists(@by_member, member, ticket)
+  is_listed(@by_member, member, ticket)
 }
 
-spec fn lists(by_member: Map<Int, List<Int>>, member: Int, ticket: Int) -> Bool {
+spec fn is_listed(by_member: Map<Int, List<Int>>, member: Int, ticket: Int) -> Bool {
   by_member.get(member) is some(tickets) and tickets.has(ticket)
 }
 
@@ -48,7 +48,7 @@ fn TicketNumbers.of(stubs: [Stub], status: Status) -> TicketNumbers {
   for at, stub in stubs {
     invariant every member: Int {
       every ticket: Int {
-        lists(by_member, member, ticket) == stubs[..at].has(Stub { status, ticket, member })
+        is_listed(by_member, member, ticket) == stubs[..at].has(Stub { status, ticket, member })
       }
     }
 

@@ -2,7 +2,7 @@
 // to get one while any ticket is in doubt.
 part lemmas/tickets
 
-import ./amounts { Kilos, Percent, Weight, Yield, read_figure, read_number }
+import ./amounts { Kilos, Percent, Weight, Yield, read_figure }
 import ./held { Held, Problem }
 import ./loads {
   Load, Voided, Weighing, can_have_yields, has_previous, is_first_from, loads_for,
@@ -52,12 +52,8 @@ pub type Tickets {
 pub fn Tickets.read(text: Str, terms: Terms) -> Tickets {
   claim if succeeds { result.terms == terms }
 
-  vet(
-    rows.read(:tickets, text, ["ticket", "member", "kg", "yield", "grade"], optional: [
-      "status", "note",
-    ]),
-    terms,
-  )
+  required = ["ticket", "member", "kg", "yield", "grade"]
+  vet(rows.read(:tickets, text, required, optional: ["status", "note"]), terms)
 }
 
 // Returns a list for each member in the terms, with their loads in order of ticket number.
@@ -173,22 +169,11 @@ fn vet_row(stack: [Row], at: Int, register: Register, terms: Terms, members: Set
   if stub.status is not :load {
     member = known_member(row, stub.member, members)
     reason = read_reason(row, stub.status)
-
-    // A void row with a weight is a copy of the load, which is how a duplicate is settled.
-    if row.cell("kg").is_empty() and register.first_loads.get(ticket) is some(first) {
-      line = stack[first].line
-      fail row.problem(
-        "ticket {ticket} still counts on line {line}, as this voids only its own row"
-      )
-    }
-
+    check_no_load_is_missed(stack, at, ticket, register)
     return :void(Voided { ticket, member, reason })
   }
 
-  if register.first_loads.get(ticket) is some(first) and first != at {
-    fail row.problem("ticket {ticket} is a duplicate of the one on line {stack[first].line}")
-  }
-
+  check_not_duplicate(stack, at, ticket, register)
   member = known_member(row, stub.member, members)
   proof register_answers_for_same(stack, register, row, member, ticket)
   weight = read_weight(row)
@@ -198,6 +183,22 @@ fn vet_row(stack: [Row], at: Int, register: Register, terms: Terms, members: Set
   check_note(row)
   if oil_yield is none { check_no_void_between(row, member, ticket, register) }
   :load(Weighing { ticket, member, weight, oil_yield, grade })
+}
+
+// A void sets aside only its own row. One with a weight is a copy of the load, which is how a
+// duplicate is settled, but one without was meant to stop the load.
+fn check_no_load_is_missed(stack: [Row], at: Int, ticket: Int, register: Register) {
+  row = stack[at]
+  if row.cell("kg").is_empty() and register.first_loads.get(ticket) is some(first) {
+    line = stack[first].line
+    fail row.problem("ticket {ticket} still counts on line {line}, as this voids only its own row")
+  }
+}
+
+fn check_not_duplicate(stack: [Row], at: Int, ticket: Int, register: Register) {
+  if register.first_loads.get(ticket) is some(first) and first != at {
+    fail stack[at].problem("ticket {ticket} is a duplicate of the one on line {stack[first].line}")
+  }
 }
 
 // A member's first load can't say "same".
