@@ -8,6 +8,9 @@ import ./amounts { Money }
 import ./calculator { Calculator, Delivery }
 import ./helpers { after_void, full_header, no_previous, short_header, small_terms }
 
+const example_terms: [u8] = embed "../example/terms.csv"
+const example_tickets: [u8] = embed "../example/tickets.csv"
+
 const mill_terms = """
   kind,name,value
   season,Mill 2026,
@@ -123,6 +126,28 @@ test "a clean season is paid" with scenarios {
       expect read_file("out/statements/member-{member}.txt") is some(statement_text)
         and statement_text.contains("You are paid {paid}\n")
     }
+  })
+}
+
+test "the example prints and saves what README.md shows" with scenarios {
+  with_tool(() => {
+    stdout = """
+      San Isidro Olive Mill, 2026/27: 4 members, 7 loads, 1 void ticket
+      Sales    10,795.50
+      Costs     1,425.25
+      Payouts   9,370.25
+      Saved in payout
+
+      """
+    expect run_season(example_terms.utf8_lossy(), example_tickets.utf8_lossy(), out: "payout")
+      == CommandResult { stdout }
+    expect read_file("payout/payouts.csv") is some(written)
+      and written.lines()[1..] == [
+        "1,Ana Ruiz,2,3365.00,709.441,2721.18",
+        "2,José Molina,2,3400.50,681.1036875,2612.48",
+        "5,Carmen Vega,2,1700.00,349.296,1339.78",
+        "12,Iñaki Soto,1,3080.00,703.087,2696.81",
+      ]
   })
 }
 
