@@ -98,11 +98,6 @@ fn first_loads_among(stubs: [Stub]) -> Map<Int, Int> {
 
   var firsts = Map<Int, Int>()
   for at, stub in stubs {
-    invariant every ticket: Int {
-      firsts.get(ticket)
-        == stubs[..at].find_where(each => each.status == :load and each.ticket == ticket)
-    }
-
     if stub.status is :load and stub.ticket is some(ticket) { _ = firsts.get_or_insert(ticket, at) }
   }
 

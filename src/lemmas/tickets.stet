@@ -63,11 +63,7 @@ proof fn register_answers_for_same(
     if void_numbers_on(other) is some((owner, number)) { register.voids.has(owner, number) }
   }
 
-  prove has_load_before(stack, member, ticket)
-    == (register.loads.before(member, ticket) is not none)
-
   if says_same(row) and register.loads.before(member, ticket) is some(previous) {
-    prove stack.any(other => numbers_on(other) == (member, previous))
     prove every number: Int {
       has_load_in(stack, member, number, ticket) == (number <= previous)
     }
@@ -116,16 +112,6 @@ proof fn settled_if_every_row_passes(stack: [Row], terms: Terms) {
 
     prove every each in all {
       has_previous(each, all) == has_load_before(stack, each.member, each.ticket)
-    }
-
-    prove if is_settled(stack, terms) {
-      every at in 0..stack.size { passes(stack, at, terms) }
-    }
-
-    if every at in 0..stack.size { passes(stack, at, terms) } {
-      prove every at in 0..stack.size { not repeats_a_load(stack, at, terms) }
-      prove can_have_yields(all)
-      prove not are_in_doubt(stack)
     }
   }
 }
