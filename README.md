@@ -132,4 +132,4 @@ Nothing is proved about the Python. Its shares are checked on every run, and `di
 - The sheet in both forms, the statements and the printed totals have the right words, and print and add up the proved figures correctly.
 - The folder has every file, appears whole or not at all, and replaces no other. That's tried with kills, power cuts, a failing disk and two runs at once.
 
-The tests shuffle generated seasons and compare every figure with a plain model, draw the slips that a treasurer could make, and check 100,000 tickets against exact fractions. A million tickets for 50,000 members take about 10 seconds and under 1 GB.
+The tests shuffle generated seasons and compare every figure with a plain model, draw the slips that a treasurer could make, and check 100,000 tickets against exact fractions. A million tickets for 50,000 members take about 12 seconds and under 1 GB.
